@@ -1,0 +1,43 @@
+// Turns the lines that players type into names and commands.
+
+pub const max_name_size = 10
+
+pub type Command = say(message: Text) | whisper(listener: Text, message: Text) | who | quit
+
+// Why a line couldn't be obeyed, in words for the player who typed it.
+pub data Refusal { reason: Text }
+
+// Names are capitalized, so that "ann" and "ANN" are the same child.
+pub fn parse_name(word: Str) -> Text? {
+  if not (2 <= word.size <= max_name_size and word.bytes.all(byte => byte.is_letter())) {
+    return none
+  }
+
+  name = word[..1].upper_ascii() + word[1..].lower_ascii()
+  if name == "You" { none } else { name }  // The game calls the reader "you".
+}
+
+// Returns none for a blank line. Speech needs a command too, or a mistyped whisper would be public.
+pub fn parse(line: [u8]) -> Command? fails Refusal {
+  text = line.utf8() else fail Refusal { reason: "That isn't UTF-8 text." }
+
+  // Control characters and runs of spaces could make speech look like the game's own lines.
+  var spaced = ""
+  for letter in text.chars {
+    spaced.push_char(if letter.is_unsafe_to_print() or letter.is_space() { ' ' } else { letter })
+  }
+
+  words = spaced.words().list()
+  verb = (try words.first()).lower_ascii()
+  rest = words[1..]
+  match verb {
+    "say" if rest.size >= 1 => :say(rest.join(" "))
+    "say" => fail Refusal { reason: "Say what? Try: say nice dam" }
+    "whisper" | "w" if rest.size >= 2 and parse_name(rest[0]) is some(name) =>
+      :whisper(name, rest[1..].join(" "))
+    "whisper" | "w" => fail Refusal { reason: "Whisper what, to whom? Try: whisper NAME hello" }
+    "who" => :who
+    "quit" => :quit
+    else => fail Refusal { reason: "That isn't a command. To talk, begin with say or whisper." }
+  }
+}

@@ -1,0 +1,28 @@
+// Serves Called In for Supper, a game about damming a rainy gutter, to line-by-line TCP clients.
+
+import cli
+import net
+import shared_state
+import tasks
+import server/listener
+import ./street { Street }
+import ./talk { Shared }
+
+data Options is cli.Cli {
+  listen: net.Address,  // where players connect
+}
+
+fn main() {
+  Options { listen: address } = cli.read<Options>("supper")
+  with Shared = shared_state.new(Street.new(), Street.visit_tables) {
+    has_listened = listener.serve(
+      address.host,
+      address.port,
+      talk.options,
+      port => Console.line("listening on {address.line_with_port(port)}"),
+      connection => talk.handle_connection(edit connection),
+      talk.send_goodbye,
+    )
+    if not has_listened { tasks.quit(1) }
+  }
+}

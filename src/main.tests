@@ -1,0 +1,77 @@
+// These tests run the real main on a simulated network and clock.
+import tasks
+import server/scenarios { checkpoint, close, send_sigterm, write_bytes }
+
+fn with_server(scenario: fn()) {
+  scenarios.run(main, settings: ["--listen", "127.0.0.1:8090"], scenario)
+}
+
+// Sends text on the named connection, which stays open, and returns what arrives within a second.
+fn send(connection: Str, text: Str) -> Text {
+  write_bytes(connection, text, 1s).bytes().utf8_lossy()
+}
+
+fn receive(connection: Str) -> Text { send(connection, "") }
+
+// Connects each name, and reads all that they're sent on arrival.
+fn come_out(names: [Str]) {
+  for name in names { expect send(name, "{name}\n").contains("Hello, {name}.") }
+  for name in names { _ = receive(name) }
+}
+
+test "everyone hears talk, and only the listener hears a whisper" with scenarios {
+  with_server(() => {
+    come_out(["Ann", "Bob", "Cy"])
+    expect send("Ann", "say hello\r\nwhisper bob psst\n")
+      == "Ann says: hello\nYou whisper to Bob: psst\n"
+    expect receive("Bob") == "Ann says: hello\nAnn whispers: psst\n"
+    expect receive("Cy") == "Ann says: hello\n"
+  })
+}
+
+test "a mistake is explained, and the connection stays open" with scenarios {
+  with_server(() => {
+    expect send("Ann", "4nn\n").ends_with("letters, A to Z.\nWhat's your name?\n")
+    come_out(["Ann"])
+    expect send("Ann", "whisper zed hi\n") == "! There's no Zed here.\n"
+    expect send("Ann", "say {"x".repeat(5000)}\n") == "! That line is too long.\n"
+    expect send("Ann", "who\n") == "On the street: Ann.\n"
+  })
+}
+
+test "only one of those who ask for a name at once gets it" with scenarios {
+  with_server(() => {
+    replies = simulate(only: [], () => tasks.map_index(3, i => send("client-{i}", "ann\n")))
+    expect replies.count(reply => reply.contains("Hello, Ann.")) == 1
+    expect replies.count(reply => reply.contains("Ann is taken.")) == 2
+  })
+}
+
+test "a name is free again once its owner quits or drops" with scenarios {
+  with_server(() => {
+    come_out(["Ann", "Bob", "Cy"])
+    expect write_bytes("Ann", "quit\n", 1s).is_closed()
+    close("Ann")
+    close("Bob")
+    expect receive("Cy") == "Ann has gone.\nBob has gone.\n"
+    come_out(["Ann", "Bob"])
+  })
+}
+
+test "a flood of talk is slowed down" with scenarios {
+  with_server(() => {
+    come_out(["Ann", "Bob"])
+    _ = send("Ann", "say hey\n".repeat(200))
+    expect 20 <= receive("Bob").lines().size <= 25
+  })
+}
+
+test "a shutdown says goodbye, and doesn't wait for anyone" with scenarios {
+  with_server(() => {
+    come_out(["Ann"])
+    since = checkpoint()
+    send_sigterm()
+    expect receive("Ann") == "The streetlights are on. Everybody in!\n"
+    expect since.exit_codes() == [0]
+  })
+}

@@ -1,0 +1,113 @@
+// Handles one connection: it asks for a name, and then passes lines to and from the street.
+import net
+import rate_limit { Bucket, BucketLimit }
+import shared_state { SharedState }
+import tasks
+import server/listener
+import ./command { Refusal }
+import ./street { Street }
+
+const max_line_size = 400
+const max_silence = 30m
+
+// A faster typist is slowed down, so that nobody can fill other people's outboxes.
+const typing_pace = BucketLimit { n: 4, per: 1s, burst: 20 }
+
+const street_changed = tasks.Notify.new()
+
+pub shared port Shared = SharedState<Street>
+
+pub const options: listener.Options = listener.Options {
+  shutdown_timeout: 4s,
+  files_per_connection: 0,
+  limits: tasks.Limits { cpu: :per_slice(10s), memory: 32 << 20 },
+}
+
+// However a connection ends, its Visit is dropped, and that takes the person off the street.
+unique type Visit { name: Text } cleanup leave(name)
+
+fn leave(name: Str) { change_street(street => street.leave(name)) }
+
+fn change_street<E>(change: pure fn(edit Street) fails E) {
+  shared_state.change(Shared, (street, tx) => {
+    change(edit street)
+    tx.wake_all(street_changed)
+  })
+}
+
+pub fn handle_connection(edit connection: listener.Connection) {
+  connection.send("CALLED IN FOR SUPPER\nIt's raining, and the gutter is starting to run.\n")
+  var pace = Bucket.full(typing_pace, Clock.monotonic())
+  visit = greet(edit connection, edit pace)
+  connection.idle_timeout = max_silence
+
+  var is_staying = true
+  loop {
+    outbox = shared_state.change(Shared, (street, _) => street.outboxes.collect(visit.name))
+    connection.send(outbox.text)
+    if outbox.has_overflowed or not is_staying { return }
+
+    connection.mark_idle()
+    line = connection.read_line_or(
+      max_line_size,
+      street_changed,
+      () => shared_state.read(Shared, street => street.outboxes.has_text_for(visit.name)),
+    ) catch :too_long {
+      connection.skip_line()
+      connection.send("! That line is too long.\n")
+      continue
+    }
+
+    typed = line else continue
+    wait_for_pace(edit connection, edit pace)
+    is_staying = obey(visit.name, typed) catch refusal {
+      connection.send("! {refusal.reason}\n")
+      true
+    }
+  }
+}
+
+// Asks for a name until the street accepts one.
+fn greet(edit connection: listener.Connection, edit pace: Bucket) -> Visit {
+  loop {
+    connection.send("What's your name?\n")
+    connection.mark_idle()
+    line = connection.read_line(max_line_size).utf8_lossy()
+    wait_for_pace(edit connection, edit pace)
+    name = command.parse_name(line.trim()) else {
+      connection.send("! Pick a name of 2 to {command.max_name_size} letters, A to Z.\n")
+      continue
+    }
+
+    change_street(street => street.join(name)) catch refusal {
+      connection.send("! {refusal.reason}\n")
+      continue
+    }
+
+    return Visit { name }
+  }
+}
+
+fn wait_for_pace(edit connection: listener.Connection, edit pace: Bucket) {
+  while pace.try_take(typing_pace, Clock.monotonic()) is :wait(delay) {
+    connection.flush()
+    if tasks.sleep(delay) is not :woke { fail listener.EndReason.aborted }
+  }
+}
+
+// Returns false if the line asks to leave.
+fn obey(name: Str, line: [u8]) -> Bool fails Refusal {
+  typed = command.parse(line) else return true
+  change_street(street => street.obey(name, typed))
+  typed is not :quit
+}
+
+pub fn send_goodbye(socket: net.Conn, reason: listener.EndReason) {
+  match reason {
+    :full => _ = Net.write(socket, "! The street is full. Try again later.\n")
+    :draining => _ = Net.write(socket, "The streetlights are on. Everybody in!\n")
+    :idle => _ = Net.write(socket, "! You were quiet for so long that you wandered home.\n")
+    :too_long => _ = Net.write(socket, "! That line is too long.\n")
+    :stopped(_) | :closed | :aborted => {}
+  }
+}
