@@ -1,0 +1,95 @@
+// The whole gutter, and its accounts of water and mud. Stop 0 is at the top of the hill, and the
+// last stop empties into the drain.
+import ./dam { Care, Dam, Flow, Passage }
+
+pub const handfuls_per_pack = 4
+pub const handfuls_per_scoop = 3
+
+pub type Gutter {
+  pub readonly dams: List<Dam>,
+  pub readonly rain_per_stop: Size,  // Rain falls evenly, so this is all that any one stop has had.
+  pub readonly drained_water: Size,
+  pub readonly drained_mud: Size,
+  pub readonly original_mud: Size,
+}
+  // Every drop is accounted for.
+  claim water_in(@dams) + @drained_water == @rain_per_stop * @dams.size
+
+  // Mud is never created or lost.
+  claim mud_in(@dams) + @drained_mud == @original_mud
+  claim every method {
+    @original_mud == old @original_mud and @dams.size == old @dams.size
+  }
+
+  claim every method { only_flowed_down(old self, self) }
+
+spec fn water_in(dams: [Dam]) -> Int { dams.sum(dam => dam.water) }
+
+spec fn mud_in(dams: [Dam]) -> Int { dams.sum(dam => dam.wall + dam.loose) }
+
+// Wherever you draw a line across the gutter, the stops above it gained nothing but their own rain.
+pub spec fn only_flowed_down(was: Gutter, now: Gutter) -> Bool {
+  rain = now.rain_per_stop - was.rain_per_stop
+  now.dams.size == was.dams.size and rain >= 0 and every line in 0..=was.dams.size {
+    water_in(now.dams[..line]) <= water_in(was.dams[..line]) + rain * line
+  }
+}
+
+// A dry gutter, in which every stop has the same amount of loose mud.
+pub fn Gutter.new(walls: [Size], loose: Size) -> Gutter {
+  claim result.dams.size == walls.size
+
+  dams = walls.map(wall => Dam { wall, loose, water: 0 })
+  original_mud = dams.sum(dam => dam.wall + dam.loose)
+  Gutter { dams, rain_per_stop: 0, drained_water: 0, drained_mud: 0, original_mud }
+}
+
+// Presses a stop's loose mud onto its wall, and returns how much.
+pub fn Gutter.pack(edit self, stop: Size) -> Size {
+  claim @rain_per_stop == old @rain_per_stop
+
+  dam = @dams[stop]
+  handfuls = min(dam.loose, handfuls_per_pack)
+  @dams[stop] = Dam { ..dam, wall: dam.wall + handfuls, loose: dam.loose - handfuls }
+  handfuls
+}
+
+// Carries mud from one stop to another, and returns how much. Once the loose mud has run out, it
+// comes off the wall.
+pub fn Gutter.scoop(edit self, from: Size, to: Size) -> Size {
+  claim @rain_per_stop == old @rain_per_stop
+
+  source = @dams[from]
+  loose = min(source.loose, handfuls_per_scoop)
+  wall = min(source.wall, handfuls_per_scoop - loose)
+  @dams[from] = Dam { ..source, wall: source.wall - wall, loose: source.loose - loose }
+  @dams[to].loose += loose + wall
+  loose + wall
+}
+
+// Rains on every stop and lets the water run, from the top down. Returns what happened at each.
+pub fn Gutter.run(edit self, rain: Size, care: [Care]) -> List<Passage> {
+  require care.size == @dams.size
+  claim @rain_per_stop == old @rain_per_stop + rain
+
+  var dams = List<Dam>(), passages = List<Passage>(), flow = Flow {}
+  for stop, dam in @dams {
+    invariant dams.size == stop
+    invariant water_in(dams) + flow.water == water_in(@dams[..stop]) + rain * stop
+    invariant mud_in(dams) + flow.mud == mud_in(@dams[..stop])
+    invariant every line in 0..=stop {
+      water_in(dams[..line]) <= water_in(@dams[..line]) + rain * line
+    }
+
+    passage = dam.pass(rain, flow, care[stop])
+    flow = passage.outflow
+    dams.push(passage.after)
+    passages.push(passage)
+  }
+
+  @dams = dams
+  @rain_per_stop += rain
+  @drained_water += flow.water
+  @drained_mud += flow.mud
+  passages
+}
