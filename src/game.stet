@@ -1,0 +1,205 @@
+// The rules of a turn. Supper times are private to this module, and `news` is the only way to learn
+// one before its shout.
+import ./dam { Care, Passage }
+import ./gutter { Gutter }
+
+pub const min_children = 3
+pub const max_children = 8
+
+// Each case but `pack` names a stop.
+pub type Action = pack | scoop(Size) | poke(Size) | move(Size)
+
+// Children are known by their position in the game's list. `overheard` is such a position.
+pub data Child { stop: Size, supper_turn: Int, overheard: Size, score: Size? = none }
+
+fn Child.is_at(self, stop: Size) -> Bool { @score is none and @stop == stop }
+
+// That child is called in at the end of that turn.
+pub data News { child: Size, turn: Int }
+
+// What a child did with their hands. `handfuls` is the mud that it shifted.
+pub data Deed { child: Size, stop: Size, action: Action, handfuls: Size }
+
+pub type Arrival = arrived | occupied | beaten
+pub data Trip { child: Size, to: Size, arrival: Arrival }
+
+// All that happened in a turn, in order. None of it is secret.
+pub data Report {
+  deeds: List<Deed>,
+  passages: List<Passage>,
+  called_in: List<Size>,
+  trips: List<Trip>,
+}
+
+pub type Game { pub readonly gutter: Gutter, pub readonly turn: Int, children: List<Child> }
+  claim is_in_order(@children, @gutter.dams.size, @turn)
+
+fn is_in_order(children: [Child], stop_count: Size, turn: Int) -> Bool {
+  every i, child in children {
+    child.stop < stop_count
+      // Everyone has overheard about somebody else.
+      and child.overheard < children.size
+      and child.overheard != i
+      // A child stays out until exactly their supper turn.
+      and (child.score is none) == (turn <= child.supper_turn)
+  } and nobody_shares_a_stop(children)
+}
+
+fn nobody_shares_a_stop(children: [Child]) -> Bool {
+  every i, a in children {
+    every j, b in children { i == j or not (a.is_at(b.stop) and b.is_at(b.stop)) }
+  }
+}
+
+pub fn Game.new(take gutter: Gutter, take children: List<Child>) -> Game {
+  require is_in_order(children, gutter.dams.size, 1)
+
+  Game { gutter, turn: 1, children }
+}
+
+pub fn Game.child_count(self) -> Size { @children.size }
+
+pub fn Game.stop_of(self, child: Size) -> Size { @children[child].stop }
+
+pub fn Game.score(self, child: Size) -> Size? { @children[child].score }
+
+pub fn Game.is_outside(self, child: Size) -> Bool { @children[child].score is none }
+
+pub fn Game.is_over(self) -> Bool { @children.all(child => child.score is not none) }
+
+pub fn Game.keeper_of(self, stop: Size) -> Size? { keeper_among(@children, stop) }
+
+fn keeper_among(children: [Child], stop: Size) -> Size? {
+  children.find_where(child => child.is_at(stop))
+}
+
+pub fn Game.news(self, listener: Size) -> News {
+  claim result.child != listener
+  claim result.turn == @children[result.child].supper_turn
+
+  child = @children[listener].overheard
+  News { child, turn: @children[child].supper_turn }
+}
+
+// A child can reach the stops next door, and can poke their own dam too.
+pub fn Game.allows(self, child: Size, action: Action) -> Bool {
+  here = @stop_of(child)
+  match action {
+    :pack => true
+    :scoop(stop) => stop < @gutter.dams.size and (stop - here).abs() == 1
+    :poke(stop) => stop < @gutter.dams.size and (stop - here).abs() <= 1
+    :move(stop) => stop < @gutter.dams.size and stop != here
+  }
+}
+
+// Plays everyone's choices at once: hands, then water, then shouts, then feet. Moving comes last so
+// that a child who knows that a dam is about to be left can get there before anyone else. The
+// actions of children who are indoors are ignored.
+pub fn Game.play(edit self, actions: [Action], rain: Size) -> Report {
+  require actions.size == @children.size
+  require every child, action in actions { @allows(child, action) }
+
+  claim @turn == old @turn + 1 and @children.size == old @children.size
+  claim gutter.only_flowed_down(old @gutter, @gutter)
+  claim @gutter.rain_per_stop == old @gutter.rain_per_stop + rain
+  claim @gutter.original_mud == old @gutter.original_mud
+
+  // Supper times never change, so news stays true.
+  claim every i, was in old @children {
+    @children[i].supper_turn == was.supper_turn and @children[i].overheard == was.overheard
+  }
+
+  // A child scores the water behind their dam when they're called, and at no other time.
+  claim every i, was in old @children {
+    @children[i].score
+      == if was.supper_turn == old @turn { some(@gutter.dams[was.stop].water) } else { was.score }
+  }
+
+  deeds = use_hands(edit @gutter, @children, actions)
+  passages = @gutter.run(rain, care_of_stops(@children, actions, @gutter.dams.size))
+
+  var called_in = List<Size>()
+  for i, child in @children {
+    if child.supper_turn == @turn { called_in.push(i) }
+  }
+
+  scored = @children.map(child => {
+    if child.supper_turn != @turn { return child }
+    Child { ..child, score: @gutter.dams[child.stop].water }
+  })
+
+  trips = plan_trips(scored, actions)
+  @children = after_trips(scored, actions)
+  @turn += 1
+  Report { deeds, passages, called_in, trips }
+}
+
+// All the packing comes first, and then the scoops and pokes, from the top of the hill down.
+fn use_hands(edit line: Gutter, children: [Child], actions: [Action]) -> List<Deed> {
+  claim gutter.only_flowed_down(old line, line)
+  claim line.rain_per_stop == old line.rain_per_stop
+  claim line.original_mud == old line.original_mud
+
+  var deeds = List<Deed>()
+  for stop in 0..line.dams.size {
+    child = keeper_among(children, stop) else continue
+    if actions[child] is :pack {
+      deeds.push(Deed { child, stop, action: :pack, handfuls: line.pack(stop) })
+    }
+  }
+
+  for stop in 0..line.dams.size {
+    child = keeper_among(children, stop) else continue
+    action = actions[child]
+    match action {
+      :scoop(from) => deeds.push(Deed { child, stop, action, handfuls: line.scoop(from, stop) })
+      :poke(_) => deeds.push(Deed { child, stop, action, handfuls: 0 })
+      :pack | :move(_) => {}
+    }
+  }
+
+  deeds
+}
+
+fn care_of_stops(children: [Child], actions: [Action], stop_count: Size) -> List<Care> {
+  var care = List.filled(stop_count, Care { keeper: :nobody })
+  for i, child in children {
+    if child.score is not none { continue }
+    care[child.stop].keeper = if actions[i] is :pack { :packing } else { :busy }
+    if actions[i] is :poke(stop) { care[stop].is_poked = true }
+  }
+
+  care
+}
+
+// Returns none unless the child is still outside, and chose to move. Of those who run for the same
+// free stop, the nearest gets it, and if they're equally near then neither does.
+fn trip_of(children: [Child], actions: [Action], child: Size) -> Trip? {
+  :move(to) = actions[child] else return none
+  if children[child].score is not none { return none }
+  if keeper_among(children, to) is not none { return Trip { child, to, arrival: :occupied } }
+
+  distance = (children[child].stop - to).abs()
+  is_first = every i, rival in children {
+    is_racing = i != child and rival.score is none and actions[i] == :move(to)
+    not is_racing or (rival.stop - to).abs() > distance
+  }
+
+  Trip { child, to, arrival: if is_first { :arrived } else { :beaten } }
+}
+
+fn plan_trips(children: [Child], actions: [Action]) -> List<Trip> {
+  var trips = List<Trip>()
+  for child in 0..children.size {
+    if trip_of(children, actions, child) is some(trip) { trips.push(trip) }
+  }
+
+  trips
+}
+
+fn after_trips(children: [Child], actions: [Action]) -> List<Child> {
+  List.filled_by(children.size, i => match trip_of(children, actions, i) {
+    some(Trip { to, arrival: :arrived, .. }) => Child { ..children[i], stop: to }
+    else => children[i]
+  })
+}

@@ -1,0 +1,59 @@
+// Children stand at stops 0, 1 and 3 of five, each behind a wall of 4, with 2 loose mud.
+fn game_with_suppers(turns: [Int]) -> Game {
+  stops: List<Size> = [0, 1, 3]
+  children = List.filled_by(3, i => {
+    Child { stop: stops[i], supper_turn: turns[i], overheard: (i + 1) % 3 }
+  })
+
+  Game.new(Gutter.new([4, 4, 0, 4, 0], 2), children)
+}
+
+fn Game.stops(self) -> List<Size> { @children.map(child => child.stop) }
+
+test "a child is called in when the news said, and keeps that score" {
+  var game = game_with_suppers([9, 2, 9])
+  expect game.news(0) == News { child: 1, turn: 2 }
+  expect game.play([:pack, :pack, :pack], 3).called_in == []
+  expect game.play([:pack, :pack, :pack], 3).called_in == [1]
+  expect game.score(1) == 6
+
+  // The dam that's left goes on filling and starts to slump, and its owner can't act.
+  expect game.play([:pack, :poke(0), :pack], 3).deeds.size == 2
+  expect game.gutter.dams[1] == dam.Dam { wall: 5, loose: 1, water: 9 }
+  expect game.score(1) == 6
+}
+
+test "a poke brings the neighbor's water down, in time to be scored" {
+  var game = game_with_suppers([9, 2, 9])
+  _ = game.play([:pack, :pack, :pack], 6)
+  _ = game.play([:scoop(1), :poke(0), :pack], 0)
+  expect game.gutter.dams[0].water == 3
+  expect game.score(1) == 9
+}
+
+test "a child can move to a dam in the very turn that its keeper is called in, and no sooner" {
+  var game = game_with_suppers([9, 2, 9])
+  expect game.play([:pack, :pack, :move(1)], 1).trips[0].arrival == :occupied
+  expect game.play([:pack, :pack, :move(1)], 1).trips[0].arrival == :arrived
+  expect game.keeper_of(1) == 2
+}
+
+test "a child who's called in while moving scores the old dam" {
+  var game = game_with_suppers([1, 9, 9])
+  expect game.play([:move(4), :pack, :pack], 2).trips == []
+  expect game.score(0) == 2
+}
+
+test "the nearest child wins a race for a stop, and a tie leaves both where they were" {
+  var game = game_with_suppers([9, 9, 9])
+  _ = game.play([:pack, :move(2), :move(2)], 1)
+  expect game.stops() == [0, 1, 3]
+  _ = game.play([:move(2), :pack, :move(2)], 1)
+  expect game.stops() == [0, 1, 2]
+}
+
+test "hands only reach next door" {
+  game = game_with_suppers([9, 9, 9])
+  expect game.allows(2, each(:scoop(2), :scoop(4), :poke(2), :poke(3), :poke(4), :move(0)))
+  expect not game.allows(2, each(:scoop(3), :scoop(1), :poke(1), :move(3), :move(5)))
+}
