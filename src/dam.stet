@@ -2,6 +2,7 @@
 // handfuls.
 
 pub const cups_per_handful = 4
+pub const handfuls_per_catch = 3
 
 // `loose` is mud that's lying about and holds nothing back. A stop with no wall has no dam.
 pub data Dam { wall: Size, loose: Size, water: Size }
@@ -61,11 +62,14 @@ pub fn Dam.pass(self, rain: Size, inflow: Flow, care: Care) -> Passage {
   }
 }
 
-// A child who's packing catches the arriving mud and slaps it straight on the wall. An abandoned
-// wall slumps, but keeps its last handful until the water takes it.
+// A child who's packing catches some of the arriving mud and slaps it straight on the wall. An
+// abandoned wall slumps, but keeps its last handful until the water takes it.
 fn Dam.after_settling(self, mud: Size, keeper: Keeper) -> Dam {
   match keeper {
-    :packing => Dam { ..self, wall: @wall + mud }
+    :packing => {
+      caught = min(mud, handfuls_per_catch)
+      Dam { ..self, wall: @wall + caught, loose: @loose + mud - caught }
+    }
     :nobody if @wall > 1 => Dam { ..self, wall: @wall - 1, loose: @loose + mud + 1 }
     :nobody | :busy => Dam { ..self, loose: @loose + mud }
   }

@@ -27,6 +27,11 @@ test "one surge is a fortune for a child who's packing, and ruin for one who isn
   expect ruined.after == Dam { wall: 0, loose: 4, water: 0 }
 }
 
+test "a child who's packing catches only a few handfuls, and the rest lands loose" {
+  caught = full.pass(0, Flow { ..surge, mud: 10 }, Care { keeper: :packing })
+  expect caught.after == Dam { wall: 7, loose: 8, water: 26 }
+}
+
 test "a hole lets out half the puddle, unless its keeper is packing" {
   expect full.pass(0, Flow {}, Care { keeper: :busy, is_poked: true }).after.water == 8
   expect full.pass(0, Flow {}, Care { keeper: :packing, is_poked: true }).after.water == 16

@@ -3,7 +3,7 @@ import random { Rng }
 import ./game { Child, Game }
 import ./gutter { Gutter }
 
-pub const first_supper_turn = 6
+pub const first_supper_turn = 7
 
 const spare_stops = 2
 const starting_wall = 3
@@ -44,10 +44,10 @@ pub fn new_game(child_count: Size, edit rng: Rng) -> Game {
   Game.new(Gutter.new(walls, starting_loose_mud), children)
 }
 
-// The odds of a shout rise from 1 in 6 to 1 in 2, and each child's is drawn by itself. There's no
+// The odds of a shout rise from 1 in 4 to 1 in 2, and each child's is drawn by itself. There's no
 // last turn, so nobody can work out their own time by waiting or by watching the others go.
 fn supper_turn(edit rng: Rng) -> Int {
-  var turn = first_supper_turn, odds = 6
+  var turn = first_supper_turn, odds = 4
   while rng.below(odds) != 0 {
     turn += 1
     odds = max(odds - 1, 2)

@@ -1,0 +1,102 @@
+// The children that the server plays. They see only what a player would: the board, their own
+// overheard news, and what they're whispered.
+import random { Rng }
+import ./dam { Care, Dam, Flow }
+import ./deal
+import ./game { Action, Game, News }
+
+// A gain of fewer cups than this isn't worth a turn.
+const worthwhile_cups = 4
+
+pub type StandIn {
+  overheard: News,
+  story: News,                     // what it tells others, which is a lie for a fibber
+  rumors: Map<Size, Int> = Map(),  // the supper turn that it was last told for each child
+  known_liars: Set<Size> = Set(),
+}
+
+// One stand-in in three is a fibber, and sticks to its story.
+pub fn StandIn.new(overheard: News, edit rng: Rng) -> StandIn {
+  error = if rng.below(3) == 0 { rng.between(1, 2) } else { 0 }
+  is_early = rng.below(2) == 0 and overheard.turn - error >= deal.first_supper_turn
+  turn = if is_early { overheard.turn - error } else { overheard.turn + error }
+  StandIn { overheard, story: News { ..overheard, turn } }
+}
+
+pub type Answer = trades(News) | wants_news | spots_lie | sulks
+
+// A stand-in trades news for news, and believes whatever it can't see to be false. One that has
+// caught a lie never trades with that child again, or its news could be found out by guessing.
+pub fn StandIn.hear(edit self, speaker: Size, rumor: News?, turn: Int) -> Answer {
+  if @known_liars.has(speaker) { return :sulks }
+  told = rumor else return :wants_news
+  if told.turn < turn { return :wants_news }
+  if told.child == @overheard.child and told != @overheard {
+    @known_liars.add(speaker)
+    return :spots_lie
+  }
+
+  @rumors[told.child] = told.turn
+  :trades(@story)
+}
+
+fn StandIn.expects_shout(self, child: Size, turn: Int) -> Bool {
+  @overheard == News { child, turn } or @rumors.get(child) == turn
+}
+
+pub fn StandIn.choose(self, game: Game, me: Size, rain: Size, edit rng: Rng) -> Action {
+  here = game.stop_of(me)
+  mine = game.gutter.dams[here]
+  room = mine.capacity() - mine.water - rain
+  is_last_turn = @expects_shout(me, game.turn)
+
+  if not is_last_turn and @better_stop(game, me, rain) is some(stop) { return :move(stop) }
+  if is_surge_due(game, here, rain) { return :pack }
+
+  if here > 0 {
+    prize = min(game.gutter.dams[here - 1].water / 2, room)
+    if prize > 0 and is_last_turn { return :poke(here - 1) }
+    if prize >= worthwhile_cups and rng.below(3) > 0 { return :poke(here - 1) }
+  }
+
+  if is_last_turn or mine.loose >= 2 { return :pack }
+  neighbors = [here - 1, here + 1].filter(stop => 0 <= stop < game.gutter.dams.size)
+  richest = neighbors.max_by(stop => game.gutter.dams[stop].loose + rng.below(3))
+  :scoop(richest else panic("every stop has a neighbor"))
+}
+
+// Returns the best stop that should be free by the end of the turn, if it's clearly better than
+// this child's own.
+fn StandIn.better_stop(self, game: Game, me: Size, rain: Size) -> Size? {
+  dams = game.gutter.dams
+  var best: Size? = none, to_beat = worth(dams[game.stop_of(me)]) + 2 * worthwhile_cups
+  for stop, dam in dams {
+    is_available = match game.keeper_of(stop) {
+      some(child) => child != me and @expects_shout(child, game.turn)
+      none => not is_about_to_burst(dam, rain)
+    }
+
+    if is_available and worth(dam) > to_beat {
+      best = stop
+      to_beat = worth(dam)
+    }
+  }
+
+  best
+}
+
+fn worth(dam: Dam) -> Int { dam.water + dam.wall + dam.loose / 2 }
+
+fn is_about_to_burst(abandoned: Dam, rain: Size) -> Bool {
+  abandoned.pass(rain, Flow {}, Care { keeper: :nobody }).outcome is :burst
+}
+
+// Looks uphill as far as the next child.
+fn is_surge_due(game: Game, here: Size, rain: Size) -> Bool {
+  for stop in reverse 0..here {
+    if game.keeper_of(stop) is not none { return false }
+    if is_about_to_burst(game.gutter.dams[stop], rain) { return true }
+  }
+
+  false
+}
