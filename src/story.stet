@@ -1,0 +1,125 @@
+// Tells what happened in a turn, as a list of beats with a pause after each.
+import random { Rng }
+import ./board { stop_names }
+import ./dam { Passage }
+import ./game { Deed, Game, Report, Trip }
+
+// `was` and `now` are the game before and after the turn.
+pub data Story { names: List<Text>, was: Game, now: Game, report: Report }
+
+pub fn Story.beats(self, edit rng: Rng) -> List<Text> {
+  var opening = @report.deeds.map(deed => @deed(deed))
+  for stop, passage in @report.passages { opening.append(@trickles(stop, passage)) }
+
+  var beats: List<Text> = ["\n-- The rain comes down. --\n{opening.join("\n")}".trim_end()]
+  for stop, passage in @report.passages { beats.append(@announcements(stop, passage)) }
+  for child in @report.called_in { beats.push(@calling_in(child, edit rng)) }
+  for trip in @report.trips { beats.push(@trip(trip)) }
+  beats
+}
+
+pub fn cups(count: Int) -> Text { count.with_noun("cup", "cups") }
+
+fn Story.dam_at(self, stop: Size) -> Text {
+  match @was.keeper_of(stop) {
+    some(child) => "{@names[child]}'s dam"
+    none => "the abandoned dam"
+  }
+}
+
+fn Story.deed(self, deed: Deed) -> Text {
+  name = @names[deed.child]
+  match deed.action {
+    :pack if deed.handfuls == 0 => "{name} stands guard, with no loose mud to pack."
+    :pack => "{name} packs {deed.handfuls} mud onto the wall."
+    :scoop(from) if deed.handfuls == 0 => "{name} finds no mud to scoop at {stop_names[from]}."
+    :scoop(from) => {
+      victim = @was.keeper_of(from).map(child => ", under {@names[child]}'s nose") else ""
+      "{name} scoops {deed.handfuls} mud from {stop_names[from]}{victim}."
+    }
+    :poke(stop) if stop == deed.stop => "{name} pokes a hole at home, to ease the strain."
+    :poke(stop) if @was.gutter.dams[stop].wall == 0 => "{name} pokes about at {stop_names[stop]}."
+    :poke(stop) if @is_packed(stop) => "{name} pokes {@dam_at(stop)}, but the hole is plugged."
+    :poke(stop) => "{name} pokes a hole in {@dam_at(stop)} at {stop_names[stop]}."
+    :move(_) => panic("a move is reported as a trip")
+  }
+}
+
+fn Story.is_packed(self, stop: Size) -> Bool {
+  @report.deeds.any(deed => deed.stop == stop and deed.action is :pack)
+}
+
+// The water that left a dam without a surge.
+fn Story.trickles(self, stop: Size, passage: Passage) -> List<Text> {
+  var lines = List<Text>()
+  if passage.leaked > 0 {
+    lines.push("The hole at {stop_names[stop]} lets out {cups(passage.leaked)}.")
+  }
+
+  spilled = passage.outflow.water - passage.leaked
+  if passage.outcome is :held and not passage.inflow.is_surge and spilled > 0 {
+    lines.push("{stop_names[stop]} brims over, and spills {cups(spilled)}.")
+  }
+
+  lines
+}
+
+// A surge's arrival is a beat of its own, so that there's a pause before the dam's fate is known.
+fn Story.announcements(self, stop: Size, passage: Passage) -> List<Text> {
+  place = stop_names[stop]
+  var beats = List<Text>()
+  if passage.inflow.is_surge and passage.outcome is :ran_through {
+    beats.push(">>> Running express through {place}. Stand back from the curb.")
+  } else if passage.inflow.is_surge {
+    beats.push(">>> Now arriving at {place}: {cups(passage.inflow.water)}, for {@dam_at(stop)}...")
+    beats.push(@fate(stop, passage))
+  } else if passage.outcome is :burst {
+    beats.push("CRACK! At {place}, {@dam_at(stop)} gives way!\n{@departure(stop, passage)}")
+  }
+
+  if passage.outflow.is_surge and stop == @report.passages.size - 1 {
+    beats.push(">>> This is the Drain, the end of the line. All change, please. Glug.")
+  }
+
+  beats
+}
+
+fn Story.fate(self, stop: Size, passage: Passage) -> Text {
+  if passage.outcome is :burst { return "    SWEPT AWAY!\n{@departure(stop, passage)}" }
+
+  change = "from {@was.gutter.dams[stop].water} to {cups(passage.after.water)}"
+  spill = if passage.outflow.water > 0 { " It spills {cups(passage.outflow.water)}." } else { "" }
+  "    IT HOLDS! The puddle goes {change}, and {passage.inflow.mud} mud washes up.\n"
+    + ">>> This surge terminates here.{spill}"
+}
+
+fn Story.departure(self, stop: Size, passage: Passage) -> Text {
+  next = if stop + 1 < @report.passages.size { stop_names[stop + 1] } else { "the Drain" }
+  load = "{cups(passage.outflow.water)} and {passage.outflow.mud} mud"
+  ">>> Now departing {stop_names[stop]}, with {load}. Next stop, {next}."
+}
+
+fn Story.calling_in(self, child: Size, edit rng: Rng) -> Text {
+  name = @names[child]
+  loud = name.upper_ascii()
+  shouts: List<Text> = [
+    "A screen door bangs. \"{loud}! SUPPER!\"",
+    "A window goes up. \"{loud}! It's on the TABLE!\"",
+    "A porch light comes on. \"{loud}! I'm counting to THREE!\"",
+    "A spoon bangs on a pot. \"{loud}! Are those your SCHOOL shoes?\"",
+    "From far up the street: \"{loud}{loud.last_bytes(1).repeat(5)}! It's getting COLD!\"",
+    "A grandmother appears, arms folded. \"{name}. Now.\"",
+  ]
+  score = @now.score(child) else panic("a child who was called in has a score")
+  ending = if score == 0 { "nothing but wet socks" } else { cups(score) }
+  "*** {shouts[rng.below(shouts.size)]}\n*** {name} goes in with {ending}."
+}
+
+fn Story.trip(self, trip: Trip) -> Text {
+  run = "{@names[trip.child]} runs to {stop_names[trip.to]}"
+  match trip.arrival {
+    :arrived => "{run}, and takes over."
+    :occupied => "{run}, finds it still taken, and trudges back."
+    :beaten => "{run}, but so does somebody else, and has to go back."
+  }
+}

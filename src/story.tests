@@ -1,0 +1,53 @@
+import ./gutter { Gutter }
+
+// Ann is at Mailbox and goes in on turn 2, and Bob is at Oak.
+fn tell(walls: [Size], turns: [(List<game.Action>, Size)]) -> List<Text> {
+  children: List<game.Child> = [
+    game.Child { stop: 2, supper_turn: 2, overheard: 1 },
+    game.Child { stop: 3, supper_turn: 9, overheard: 0 },
+  ]
+  var now = Game.new(Gutter.new(walls, 1), children), rng = random.new(1), beats = List<Text>()
+  for (actions, rain) in turns {
+    was = copy now
+    report = now.play(actions, rain)
+    beats = Story { names: ["Ann", "Bob"], was, now, report }.beats(edit rng)
+  }
+
+  beats.join("\n").trim().lines().map(line => copy line)
+}
+
+test "a surge is announced stop by stop, and brings ruin and a fortune" {
+  expect tell([2, 0, 1, 4], [([:pack, :pack], 6)]) == [
+    "-- The rain comes down. --",
+    "Ann packs 1 mud onto the wall.",
+    "Bob packs 1 mud onto the wall.",
+    "CRACK! At Hydrant, the abandoned dam gives way!",
+    ">>> Now departing Hydrant, with 6 cups and 1 mud. Next stop, Bakery.",
+    ">>> Running express through Bakery. Stand back from the curb.",
+    ">>> Now arriving at Mailbox: 12 cups, for Ann's dam...",
+    "    IT HOLDS! The puddle goes from 0 to 12 cups, and 1 mud washes up.",
+    ">>> This surge terminates here. It spills 6 cups.",
+  ]
+
+  expect tell([2, 0, 1, 1], [([:move(0), :move(2)], 6)])[4..] == [
+    ">>> Now arriving at Mailbox: 12 cups, for Ann's dam...",
+    "    SWEPT AWAY!",
+    ">>> Now departing Mailbox, with 18 cups and 1 mud. Next stop, Oak.",
+    ">>> Now arriving at Oak: 18 cups, for Bob's dam...",
+    "    SWEPT AWAY!",
+    ">>> Now departing Oak, with 24 cups and 1 mud. Next stop, the Drain.",
+    ">>> This is the Drain, the end of the line. All change, please. Glug.",
+    "Ann runs to Hydrant, and takes over.",
+    "Bob runs to Mailbox, finds it still taken, and trudges back.",
+  ]
+}
+
+test "a poke, a scoop and a shout are told" {
+  lines = tell([9, 9, 4, 4], [([:pack, :pack], 4), ([:scoop(1), :poke(2)], 1)])
+  expect lines[1..4] == [
+    "Ann scoops 3 mud from Bakery.",
+    "Bob pokes a hole in Ann's dam at Mailbox.",
+    "The hole at Mailbox lets out 2 cups.",
+  ]
+  expect lines.last() == "*** Ann goes in with 3 cups."
+}
