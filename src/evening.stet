@@ -1,0 +1,159 @@
+// One game as it's played out in time: who has each seat, their secret choices, and the clock.
+import random { Rng }
+import ./deal { Weather }
+import ./game { Action, Game }
+import ./stand_in { StandIn }
+import ./story { Story }
+
+const stand_in_names: List<Text> = [
+  "Mo", "Pip", "Dot", "Gus", "Wren", "Otis", "Bea", "Ike", "Nell", "Rufus",
+]
+
+// `turn` is the longest that a turn waits for choices, and `pause` is the time between beats.
+pub data Pace { turn: Duration, pause: Duration } where turn >= 0s and pause >= 0s
+
+// A person who let the last turn go by, and has typed nothing since, is daydreaming.
+type Player = person | daydreamer | stand_in(StandIn)
+
+data Seat { player: Player, choice: Action? = none }
+
+pub type Evening {
+  pub readonly game: Game,
+  pub readonly names: List<Text>,
+  pub readonly weather: Weather,
+  seats: List<Seat>,
+  beats: List<Text>?,  // what's left to tell of the last turn, or none while children are choosing
+  since: MonotonicTime,  // when the turn opened, or the last beat was told
+  pace: Pace,
+  rng: Rng,
+}
+  // Nothing that a player does can restart the clock, or change the game between turns.
+  claim every method except [advance, play_turn] {
+    @since == old @since
+      and @pace == old @pace
+      and @beats == old @beats
+      and identical(@game, old @game)
+  }
+
+// Seats the people, and fills the other seats with stand-ins.
+pub fn Evening.new(
+  people: [Text],
+  child_count: Size,
+  pace: Pace,
+  seed: u64,
+  now: MonotonicTime,
+) -> Evening {
+  require people.size <= child_count
+
+  var rng = random.new(seed)
+  dealt = deal.new_game(child_count, edit rng)
+  free_names = stand_in_names.filter(name => not people.has(name))
+  var names = copy people
+  names.append(rng.sample(free_names, child_count - people.size))
+  seats = List.filled_by(child_count, child => Seat {
+    player: if child < people.size {
+      :person
+    } else {
+      :stand_in(StandIn(dealt.news(child), edit rng))
+    },
+  })
+
+  weather = deal.weather(edit rng)
+  Evening { game: dealt, names, weather, seats, beats: none, since: now, pace, rng }
+}
+
+pub fn Evening.is_choosing(self) -> Bool { @beats is none }
+
+pub fn Evening.is_stand_in(self, child: Size) -> Bool { @seats[child].player is :stand_in(_) }
+
+pub fn Evening.is_awaited(self, child: Size) -> Bool {
+  @game.is_outside(child) and @seats[child].player is :person and @seats[child].choice is none
+}
+
+// A later choice in the same turn replaces an earlier one.
+pub fn Evening.choose(edit self, child: Size, action: Action) {
+  require @is_choosing() and @game.is_outside(child) and @game.allows(child, action)
+
+  @seats[child].choice = action
+}
+
+pub fn Evening.wake(edit self, child: Size) {
+  if @seats[child].player is :daydreamer { @seats[child].player = :person }
+}
+
+// Gives a disconnected player's seat to a stand-in.
+pub fn Evening.hand_over(edit self, child: Size) {
+  claim not @is_awaited(child)
+
+  @seats[child].player = :stand_in(StandIn(@game.news(child), edit @rng))
+}
+
+// When `advance` should next be called.
+pub fn Evening.due(self) -> MonotonicTime {
+  // Whatever the players do or don't do, the street waits no longer than this.
+  claim result <= @since + max(@pace.turn, @pace.pause)
+
+  // Someone who's paying attention gets the whole turn to choose.
+  claim every child in 0..@seats.size {
+    if @is_choosing() and @is_awaited(child) { result == @since + @pace.turn }
+  }
+
+  if not @is_choosing() { return @since + @pace.pause }
+  if any child in 0..@seats.size { @is_awaited(child) } { return @since + @pace.turn }
+
+  // If only daydreamers are left, the game slows down enough for them to come back to it.
+  has_daydreamer = any child, seat in @seats {
+    @game.is_outside(child) and seat.player is :daydreamer
+  }
+
+  if has_daydreamer and @seats.all(seat => seat.choice is none) {
+    return @since + max(@pace.turn / 4, @pace.pause)
+  }
+
+  @since + @pace.pause
+}
+
+// What the street should be shown next.
+pub type Cue = beat(Text) | new_turn | the_end
+
+// Plays the turn if children were choosing, and then tells its story a beat at a time.
+pub fn Evening.advance(edit self, now: MonotonicTime) -> Cue {
+  claim if (old self).is_choosing() { @game.turn == old @game.turn + 1 }
+  claim if old @beats is some(was) {
+    identical(@game, old @game)
+      and if was.is_empty() { @is_choosing() } else { @beats is some(left) and left == was[1..] }
+  }
+
+  @since = now
+  var beats = @beats else @play_turn()
+  if beats.is_empty() {
+    @beats = none
+    @weather = deal.weather(edit @rng)
+    return if @game.is_over() { :the_end } else { :new_turn }
+  }
+
+  beat = beats.remove(0)
+  @beats = beats
+  :beat(beat)
+}
+
+// A person who hasn't chosen packs.
+fn Evening.play_turn(edit self) -> List<Text> {
+  claim @game.turn == old @game.turn + 1
+
+  var actions = List.filled(@seats.size, Action.pack)
+  for child in 0..@seats.size {
+    if not @game.is_outside(child) { continue }
+    if @seats[child].choice.take() is some(action) {
+      actions[child] = action
+    } else if @seats[child].player is :stand_in(stand_in) {
+      actions[child] = stand_in.choose(@game, child, @weather.cups, edit @rng)
+    } else {
+      @seats[child].player = :daydreamer
+    }
+  }
+
+  was = copy @game
+  report = @game.play(actions, @weather.cups)
+  Story { names: @names, was, now: @game, report }.beats(edit @rng)
+}

@@ -1,0 +1,53 @@
+const pace = Pace { turn: 60s, pause: 1s }
+
+fn with_ann_and_bob() -> Evening { Evening.new(["Ann", "Bob"], 3, pace, 1, Clock.monotonic()) }
+
+fn Evening.wait(self) -> Duration { @due() - @since }
+
+fn Evening.finish_turn(edit self) -> Cue {
+  loop {
+    cue = @advance(@due())
+    if cue is not :beat(_) { return cue }
+  }
+}
+
+test "a turn waits until everyone has chosen" {
+  var evening = with_ann_and_bob()
+  evening.choose(0, :pack)
+  expect evening.wait() == 60s
+  evening.choose(1, :pack)
+  expect evening.wait() == 1s
+}
+
+test "a silent player is waited for once, and then not until they're back" {
+  var evening = with_ann_and_bob()
+  evening.choose(0, :pack)
+  expect evening.finish_turn() == :new_turn
+  expect evening.game.gutter.dams[evening.game.stop_of(1)].wall > 3
+
+  evening.choose(0, :pack)
+  expect evening.wait() == 1s
+  evening.wake(1)
+  expect evening.wait() == 60s
+}
+
+test "a disconnected player isn't waited for at all" {
+  var evening = with_ann_and_bob()
+  evening.choose(0, :pack)
+  evening.hand_over(1)
+  expect evening.wait() == 1s
+}
+
+test "a game in which nobody types anything still ends" {
+  var evening = with_ann_and_bob()
+  _ = evening.finish_turn()
+  expect evening.wait() == 15s
+  while evening.finish_turn() is :new_turn { expect evening.wait() <= 15s }
+  expect evening.game.is_over()
+}
+
+test "stand-ins never have a person's name" {
+  people = copy stand_in_names[..each(1..=8)]
+  evening = Evening.new(people, 8, pace, 1, Clock.monotonic())
+  expect Set.of(evening.names).size == 8
+}
