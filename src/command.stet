@@ -1,8 +1,19 @@
 // Turns the lines that players type into names and commands.
+import ./game { max_children, min_children }
 
 pub const max_name_size = 10
 
-pub type Command = say(message: Text) | whisper(listener: Text, message: Text) | who | quit
+pub type Verb = pack | scoop | poke | move
+
+pub type Command =
+  | say(message: Text)
+  | whisper(listener: Text, message: Text)
+  | start(child_count: Size)
+  | choose(verb: Verb, target: Text)
+  | look
+  | who
+  | help
+  | quit
 
 // Why a line couldn't be obeyed, in words for the player who typed it.
 pub data Refusal { reason: Text }
@@ -30,14 +41,24 @@ pub fn parse(line: [u8]) -> Command? fails Refusal {
   words = spaced.words().list()
   verb = (try words.first()).lower_ascii()
   rest = words[1..]
+  if Verb.from_name(verb) is some(action) {
+    return :choose(action, (rest.last() else "").lower_ascii())  // "move to Oak" works too.
+  }
+
   match verb {
     "say" if rest.size >= 1 => :say(rest.join(" "))
     "say" => fail Refusal { reason: "Say what? Try: say nice dam" }
     "whisper" | "w" if rest.size >= 2 and parse_name(rest[0]) is some(name) =>
       :whisper(name, rest[1..].join(" "))
     "whisper" | "w" => fail Refusal { reason: "Whisper what, to whom? Try: whisper NAME hello" }
+    "start" if rest.is_empty() => :start(min_children)
+    "start" if rest[0].to_int() is some(count) and min_children <= count <= max_children =>
+      :start(count)
+    "start" => fail Refusal { reason: "A game has {min_children} to {max_children} children." }
+    "look" | "news" => :look
     "who" => :who
+    "help" | "rules" | "?" => :help
     "quit" => :quit
-    else => fail Refusal { reason: "That isn't a command. To talk, begin with say or whisper." }
+    else => fail Refusal { reason: "That isn't a command. To talk, begin with say. Or try help." }
   }
 }

@@ -88,6 +88,9 @@ pub fn Evening.hand_over(edit self, child: Size) {
   @seats[child].player = :stand_in(StandIn(@game.news(child), edit @rng))
 }
 
+// When the time for choosing runs out.
+pub fn Evening.deadline(self) -> MonotonicTime { @since + @pace.turn }
+
 // When `advance` should next be called.
 pub fn Evening.due(self) -> MonotonicTime {
   // Whatever the players do or don't do, the street waits no longer than this.
@@ -99,7 +102,7 @@ pub fn Evening.due(self) -> MonotonicTime {
   }
 
   if not @is_choosing() { return @since + @pace.pause }
-  if any child in 0..@seats.size { @is_awaited(child) } { return @since + @pace.turn }
+  if any child in 0..@seats.size { @is_awaited(child) } { return @deadline() }
 
   // If only daydreamers are left, the game slows down enough for them to come back to it.
   has_daydreamer = any child, seat in @seats {

@@ -5,16 +5,21 @@ import net
 import shared_state
 import tasks
 import server/listener
+import ./evening { Pace }
 import ./street { Street }
 import ./talk { Shared }
 
 data Options is cli.Cli {
   listen: net.Address,  // where players connect
+  turn: Delay = 60s,    // the longest that a turn waits for choices
+  pause: Delay = 1s,    // the time between announcements
 }
 
+type Delay = Duration where it >= 0s
+
 fn main() {
-  Options { listen: address } = cli.read<Options>("supper")
-  with Shared = shared_state.new(Street.new(), Street.visit_tables) {
+  Options { listen: address, turn, pause } = cli.read<Options>("supper")
+  with Shared = shared_state.new(Street.new(Pace { turn, pause }), Street.visit_tables) {
     has_listened = listener.serve(
       address.host,
       address.port,
@@ -22,6 +27,7 @@ fn main() {
       port => Console.line("listening on {address.line_with_port(port)}"),
       connection => talk.handle_connection(edit connection),
       talk.send_goodbye,
+      background: talk.keep_time,
     )
     if not has_listened { tasks.quit(1) }
   }

@@ -1,6 +1,6 @@
 // These tests run the real main on a simulated network and clock.
 import tasks
-import server/scenarios { checkpoint, close, send_sigterm, write_bytes }
+import server/scenarios { checkpoint, close, send_sigterm, wait, write_bytes }
 
 fn with_server(scenario: fn()) {
   scenarios.run(main, settings: ["--listen", "127.0.0.1:8090"], scenario)
@@ -55,6 +55,91 @@ test "a name is free again once its owner quits or drops" with scenarios {
     close("Bob")
     expect receive("Cy") == "Ann has gone.\nBob has gone.\n"
     come_out(["Ann", "Bob"])
+  })
+}
+
+// Returns all that a connection is sent until `wanted` arrives, which has to be within `seconds`.
+fn receive_until(connection: Str, wanted: Str, seconds: Int) -> Text {
+  deadline = checkpoint().at + 1000 * seconds
+  var text = ""
+  while not text.contains(wanted) {
+    expect checkpoint().at <= deadline
+    text.add(receive(connection))
+  }
+
+  text
+}
+
+test "one player and two stand-ins play a whole game, and can start another" with scenarios {
+  with_server(() => {
+    come_out(["Ann"])
+    var text = send("Ann", "start\n")
+    expect text.count("(stand-in)") == 2
+    while not text.contains("=== SUPPER ===") {
+      expect text.contains("=== TURN")
+      text = if text.contains("Choose within") { send("Ann", "pack\n") } else { "" }
+      text.add(receive_until("Ann", "\n=== ", 40))
+    }
+
+    expect text.contains("the biggest puddle")
+    expect send("Ann", "start 8\n").count("(stand-in)") == 7
+  })
+}
+
+test "players who choose at once play exactly one turn" with scenarios {
+  with_server(() => {
+    names = ["Ann", "Bob", "Cy"]
+    come_out(names)
+    _ = simulate(only: [], () => tasks.map(names, name => send(name, "start\npack\n")))
+    wait(20s)
+    for name in names {
+      text = send(name, "look\n")
+      expect text.contains("=== TURN 2 ===") and not text.contains("=== TURN 3 ===")
+    }
+  })
+}
+
+test "a silent player delays one turn, and a disconnected one delays none" with scenarios {
+  with_server(() => {
+    come_out(["Ann", "Bob", "Cy"])
+    _ = send("Ann", "start\npack\n")
+    wait(55s)
+    expect not receive("Ann").contains("The rain comes down")
+    _ = send("Cy", "pack\n")
+    _ = receive_until("Ann", "=== TURN 2 ===", 15)
+
+    _ = send("Ann", "pack\n")
+    close("Cy")
+    expect receive_until("Ann", "The rain comes down", 2).contains("A stand-in takes over as Cy.")
+    expect send("impostor", "cy\n").contains("Cy is taken.")
+  })
+}
+
+test "a player who chooses a moment too late is waited for in the next turn" with scenarios {
+  with_server(() => {
+    come_out(["Ann", "Bob"])
+    _ = send("Ann", "start\npack\n")
+    _ = receive_until("Bob", "The rain comes down", 61)
+    expect send("Bob", "pack\n").contains("! Wait for the water to settle.")
+    _ = receive_until("Ann", "=== TURN 2 ===", 15)
+    _ = send("Ann", "pack\n")
+    wait(50s)
+    expect not receive("Ann").contains("The rain comes down")
+  })
+}
+
+test "talking, changing a choice or half a line can't stretch a turn" with scenarios {
+  with_server(() => {
+    come_out(["Ann", "Bob", "Cy"])
+    _ = send("Ann", "start\n")
+    _ = send("Cy", "pa")
+    for _ in 0..11 {
+      _ = send("Ann", "pack\npoke mine\n")
+      _ = send("Bob", "say hang on\n")
+      wait(5s)
+    }
+
+    _ = receive_until("Ann", "The rain comes down", 4)
   })
 }
 

@@ -1,24 +1,38 @@
-// Everyone who is connected, and what they say to each other.
+// Everyone who is connected, what they say to each other, and the game that they're playing.
 import shared_state { Visitor }
-import ./command { Command, Refusal }
+import ./choice
+import ./command { Command, Refusal, Verb }
+import ./evening { Evening, Pace }
+import ./game
 import ./outboxes { Outboxes }
+import ./screens
 
 pub const max_people = 32
 
-data Person { name: Text }
+pub type Street {
+  people: List<Text>,  // in line for the next game, with those who've waited longest first
+  evening: Evening?,
+  pace: Pace,
+  pub outboxes: Outboxes,
+}
 
-pub type Street { people: List<Person>, pub outboxes: Outboxes }
-
-pub fn Street.new() -> Street { Street { people: [], outboxes: Outboxes.new() } }
+pub fn Street.new(pace: Pace) -> Street {
+  Street { people: [], evening: none, pace, outboxes: Outboxes.new() }
+}
 
 pub fn Street.visit_tables(edit self, edit visitor: Visitor) {
   @outboxes.visit_tables(edit visitor)
 }
 
-fn Street.is_connected(self, name: Str) -> Bool { @people.any(person => person.name == name) }
+fn Street.seat_of(self, name: Str) -> Size? {
+  (try @evening).names.find_where(each => each == name)
+}
 
-pub fn Street.join(edit self, name: Str) fails Refusal {
-  if @is_connected(name) {
+// A seat's name stays taken until its game ends, or anyone could claim its news and its dam.
+fn Street.has_name(self, name: Str) -> Bool { @people.has(name) or @seat_of(name) is not none }
+
+pub fn Street.join(edit self, name: Str, now: MonotonicTime) fails Refusal {
+  if @has_name(name) {
     fail Refusal { reason: "{name} is taken. Try another name." }
   }
 
@@ -27,33 +41,115 @@ pub fn Street.join(edit self, name: Str) fails Refusal {
   }
 
   @outboxes.tell_everyone("{name} comes out.")
-  @people.push(Person { name })
+  @people.push(name)
   @outboxes.open(name)
   @outboxes.tell(name, "Hello, {name}. {@roll_call()}")
+  if @evening is not none {
+    @outboxes.tell(name, "A game is on. You can watch, talk, and play next.")
+  }
+
+  @look(name, now)
 }
 
 pub fn Street.leave(edit self, name: Str) {
-  @people.retain(person => person.name != name)
+  @people.retain(person => person != name)
   @outboxes.close(name)
   @outboxes.tell_everyone("{name} has gone.")
+  child = @seat_of(name) else return
+  edit evening = @evening else panic("a seat is in a game")
+  evening.hand_over(child)
+  if not evening.names.any(player => @people.has(player)) {
+    @evening = none
+    @outboxes.tell_everyone("All the players have gone, so that game is off.\n{screens.porch}")
+  } else if evening.game.is_outside(child) {
+    @outboxes.tell_everyone("A stand-in takes over as {name}.")
+  }
 }
 
-pub fn Street.obey(edit self, name: Str, command: Command) fails Refusal {
+// Any line at all shows that a player is back, even one that's then refused.
+pub fn Street.wake(edit self, name: Str) {
+  if @seat_of(name) is some(child) and edit @evening is some(evening) { evening.wake(child) }
+}
+
+// `seed` decides everything in a game that this command starts.
+pub fn Street.obey(edit self, name: Str, command: Command, now: MonotonicTime, seed: u64) {
   match command {
     :say(message) => @outboxes.tell_everyone("{name} says: {message}")
     :whisper(listener, message) => @whisper(name, listener, message)
+    :start(child_count) => @start(name, child_count, now, seed)
+    :choose(verb, target) => @choose(name, verb, target)
+    :look => @look(name, now)
     :who => @outboxes.tell(name, @roll_call())
+    :help => @outboxes.tell(name, screens.help)
     :quit => @outboxes.tell(name, "Bye. Wipe your feet.")
   }
 }
 
 fn Street.whisper(edit self, name: Str, listener: Str, message: Str) fails Refusal {
   if listener == name { fail Refusal { reason: "You mutter to yourself." } }
-  if not @is_connected(listener) { fail Refusal { reason: "There's no {listener} here." } }
+  if not @people.has(listener) { fail Refusal { reason: "There's no {listener} here." } }
+
   @outboxes.tell(name, "You whisper to {listener}: {message}")
   @outboxes.tell(listener, "{name} whispers: {message}")
 }
 
-fn Street.roll_call(self) -> Text {
-  "On the street: {@people.map(person => person.name).join(", ")}."
+fn Street.roll_call(self) -> Text { "On the street: {@people.join(", ")}." }
+
+fn Street.start(edit self, name: Str, child_count: Size, now: MonotonicTime, seed: u64) {
+  if @evening is not none { fail Refusal { reason: "A game is on already." } }
+
+  players = copy @people.first_items(game.max_children)
+  evening = Evening.new(players, max(child_count, players.size), @pace, seed, now)
+  @people = @people[players.size..] + players
+  @outboxes.tell_everyone("{name} starts a game.\n{screens.line_up(evening)}")
+  @evening = evening
+  @show_everyone(now)
+}
+
+fn Street.choose(edit self, name: Str, verb: Verb, target: Str) fails Refusal {
+  seat = @seat_of(name)
+  edit evening = @evening else fail Refusal { reason: "There's no game yet. Type start." }
+  child = seat else fail Refusal { reason: "You're only watching this game." }
+  if not evening.is_choosing() { fail Refusal { reason: "Wait for the water to settle." } }
+  if not evening.game.is_outside(child) { fail Refusal { reason: "You're indoors. Eat up." } }
+
+  action = choice.action_for(evening.game, evening.names, child, verb, target)
+  was_awaited = evening.is_awaited(child)
+  evening.choose(child, action)
+  @outboxes.tell(name, "You'll {choice.describe(action)}.")
+  if not was_awaited { return }
+  for other in @people {
+    if other != name { @outboxes.tell(other, "{name} has chosen.") }
+  }
+}
+
+fn Street.look(edit self, name: Str, now: MonotonicTime) {
+  screen = match @evening {
+    none => copy screens.porch
+    some(evening) if evening.is_choosing() => screens.turn(evening, @seat_of(name), now)
+    some(_) => "The water's still running. You'll see the street when it settles."
+  }
+
+  @outboxes.tell(name, screen)
+}
+
+fn Street.show_everyone(edit self, now: MonotonicTime) {
+  for name in copy @people { @look(name, now) }
+}
+
+// When `tick` next has something to do.
+pub fn Street.due(self) -> MonotonicTime? { (try @evening).due() }
+
+pub fn Street.tick(edit self, now: MonotonicTime) {
+  edit evening = @evening else return
+  if now < evening.due() { return }
+
+  match evening.advance(now) {
+    :beat(text) => @outboxes.tell_everyone(text)
+    :new_turn => @show_everyone(now)
+    :the_end => {
+      @outboxes.tell_everyone("{screens.results(evening)}\n{screens.porch}")
+      @evening = none
+    }
+  }
 }

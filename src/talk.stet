@@ -1,4 +1,4 @@
-// Handles one connection: it asks for a name, and then passes lines to and from the street.
+// Joins the street to the outside world: a task for each connection, and one for the clock.
 import net
 import rate_limit { Bucket, BucketLimit }
 import shared_state { SharedState }
@@ -33,6 +33,20 @@ fn change_street<E>(change: pure fn(edit Street) fails E) {
     change(edit street)
     tx.wake_all(street_changed)
   })
+}
+
+// Moves the game along. It never touches a socket, so no connection can hold it up.
+pub fn keep_time() {
+  while not tasks.is_canceled() {
+    due = shared_state.read(Shared, street => street.due())
+    delay = due.map(time => max(time - Clock.monotonic(), 0s)) else forever
+    _ = street_changed.wait_until(
+      delay,
+      () => shared_state.read(Shared, street => street.due()) != due,
+    )
+    now = Clock.monotonic()
+    change_street(street => street.tick(now))
+  }
 }
 
 pub fn handle_connection(edit connection: listener.Connection) {
@@ -79,7 +93,8 @@ fn greet(edit connection: listener.Connection, edit pace: Bucket) -> Visit {
       continue
     }
 
-    change_street(street => street.join(name)) catch refusal {
+    now = Clock.monotonic()
+    change_street(street => street.join(name, now)) catch refusal {
       connection.send("! {refusal.reason}\n")
       continue
     }
@@ -97,8 +112,11 @@ fn wait_for_pace(edit connection: listener.Connection, edit pace: Bucket) {
 
 // Returns false if the line asks to leave.
 fn obey(name: Str, line: [u8]) -> Bool fails Refusal {
+  change_street(street => street.wake(name))
   typed = command.parse(line) else return true
-  change_street(street => street.obey(name, typed))
+  now = Clock.monotonic()
+  seed = Random.bytes(8).load_le64(0)
+  change_street(street => street.obey(name, typed, now, seed))
   typed is not :quit
 }
 

@@ -1,0 +1,98 @@
+// The longer texts that players are shown.
+import ./board
+import ./dam { cups_per_handful, handfuls_per_catch }
+import ./deal { first_supper_turn }
+import ./evening { Evening }
+import ./gutter { handfuls_per_pack, handfuls_per_scoop }
+import ./story { cups }
+
+pub const porch: Text = """
+  When your friends are here, type start. Stand-ins make up the numbers, and
+  start 6 makes it a game of six. Type help for the rules.
+  """
+
+pub const help: Text = """
+
+  You score the water behind your dam when you're called in for supper. That's
+  at the end of turn {first_supper_turn} or later. Only one other child knows when.
+
+  Each turn, choose one in secret. If you don't, you pack.
+    pack               Put up to {handfuls_per_pack} loose mud on your wall, plug any hole, and
+                       catch up to {handfuls_per_catch} more mud from a surge as it hits.
+    scoop up|down      Take {handfuls_per_scoop} mud from next door: loose mud first, then wall.
+    poke up|down|mine  Let half of that puddle out. It runs downhill.
+    move STOP          Take over a stop. Moves come after the shouts, so you can
+                       get a dam on the very turn its keeper is called in.
+
+  Each mud in a wall holds {cups_per_handful} cups. Your dam spills up to half as much again,
+  and bursts past that. An abandoned dam slumps by 1 each turn, and bursts as
+  soon as it overflows. A burst sends its water and its wall down the street.
+
+  Any time: say TEXT, whisper NAME TEXT, look, who, help, quit.
+  """
+
+pub fn line_up(evening: Evening) -> Text {
+  names = List.filled_by(evening.names.size, child => {
+    evening.names[child] + if evening.is_stand_in(child) { " (stand-in)" } else { "" }
+  })
+
+  "Out in the rain: {names.join(", ")}."
+}
+
+// The street as `reader` sees it while children are choosing. A watcher has no seat.
+pub fn turn(evening: Evening, reader: Size?, now: MonotonicTime) -> Text {
+  game = evening.game
+  weather = "{evening.weather.phrase} will drop {cups(evening.weather.cups)} on every stop."
+  var lines: List<Text> = [
+    "\n=== TURN {game.turn} === {weather}",
+    board.draw(game, evening.names, reader),
+  ]
+
+  indoors = by_score(evening).map(((child, score)) => "{evening.names[child]} {score}")
+  if not indoors.is_empty() { lines.push("At the table: {indoors.join(", ")}.") }
+
+  child = reader else return lines.join("\n")
+  news = game.news(child)
+  if game.is_outside(news.child) {
+    when = if news.turn == game.turn { "THIS turn" } else { "turn {news.turn}" }
+    lines.push("You overheard: {evening.names[news.child]} gets called in at the end of {when}.")
+  }
+
+  if game.is_outside(child) {
+    seconds = max(evening.deadline() - now, 0s).ms().ceil_div(1000)
+    lines.push("Choose within {seconds}s: pack, scoop up|down, poke up|down|mine, or move STOP.")
+  }
+
+  lines.join("\n")
+}
+
+// The children who are indoors, with the best score first.
+fn by_score(evening: Evening) -> List<(Size, Size)> {
+  var scores = List<(Size, Size)>()
+  for child in 0..evening.names.size {
+    if evening.game.score(child) is some(score) { scores.push((child, score)) }
+  }
+
+  scores.sorted_by(((_, score)) => -score)
+}
+
+// Also tells who knew what, so that the lies come out.
+pub fn results(evening: Evening) -> Text {
+  names = evening.names
+  scores = by_score(evening)
+  var lines: List<Text> = ["\n=== SUPPER === The street is empty, and it's still raining."]
+  for (child, score) in scores {
+    news = evening.game.news(child)
+    knew = "knew that {names[news.child]} would go on turn {news.turn}"
+    lines.push("  {names[child].pad_end(10)} {cups(score).pad_start(8)}   {knew}")
+  }
+
+  (_, best) = scores[0]
+  winners = scores.filter(((_, score)) => score == best).map(((child, _)) => names[child])
+  lines.push(match winners {
+    [winner] => "{winner} had the biggest puddle, and wins!"
+    else => "{winners.join(" and ")} tie for the biggest puddle!"
+  })
+
+  lines.join("\n")
+}
