@@ -2,6 +2,7 @@
 import random { Rng }
 import ./deal { Weather }
 import ./game { Action, Game }
+import ./gossip
 import ./stand_in { StandIn }
 import ./story { Story }
 
@@ -86,6 +87,29 @@ pub fn Evening.hand_over(edit self, child: Size) {
   claim not @is_awaited(child)
 
   @seats[child].player = :stand_in(StandIn(@game.news(child), edit @rng))
+}
+
+// Whispers to a stand-in, and returns what it whispers back.
+pub fn Evening.confide(edit self, speaker: Size, listener: Size, message: Str) -> Text {
+  rumor = gossip.find_rumor(message, @names, speaker, listener)
+  edit player = @seats[listener].player
+  if edit player is :stand_in(stand_in) {
+    return gossip.reply(stand_in.hear(speaker, rumor, @game.turn), @names, speaker)
+  }
+
+  panic("only a stand-in is confided in")
+}
+
+// What stand-ins say aloud as a turn opens, each with the speaker's name.
+pub fn Evening.small_talk(self) -> List<(Text, Text)> {
+  var remarks = List<(Text, Text)>()
+  for child, name in @names {
+    if not @is_stand_in(child) { continue }
+    about = @names[@game.news(child).child]
+    if gossip.offer(child, about, @game.turn) is some(offer) { remarks.push((name, offer)) }
+  }
+
+  remarks
 }
 
 // When the time for choosing runs out.

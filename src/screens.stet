@@ -29,6 +29,7 @@ pub const help: Text = """
   soon as it overflows. A burst sends its water and its wall down the street.
 
   Any time: say TEXT, whisper NAME TEXT, look, who, help, quit.
+  Stand-ins swap news: whisper one "Bob goes on turn 8". Some of them fib.
   """
 
 pub fn line_up(evening: Evening) -> Text {

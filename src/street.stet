@@ -74,7 +74,7 @@ pub fn Street.wake(edit self, name: Str) {
 // `seed` decides everything in a game that this command starts.
 pub fn Street.obey(edit self, name: Str, command: Command, now: MonotonicTime, seed: u64) {
   match command {
-    :say(message) => @outboxes.tell_everyone("{name} says: {message}")
+    :say(message) => @say(name, message)
     :whisper(listener, message) => @whisper(name, listener, message)
     :start(child_count) => @start(name, child_count, now, seed)
     :choose(verb, target) => @choose(name, verb, target)
@@ -85,12 +85,23 @@ pub fn Street.obey(edit self, name: Str, command: Command, now: MonotonicTime, s
   }
 }
 
+fn Street.say(edit self, name: Str, message: Str) {
+  @outboxes.tell_everyone("{name} says: {message}")
+}
+
 fn Street.whisper(edit self, name: Str, listener: Str, message: Str) fails Refusal {
   if listener == name { fail Refusal { reason: "You mutter to yourself." } }
-  if not @people.has(listener) { fail Refusal { reason: "There's no {listener} here." } }
+  if not @has_name(listener) { fail Refusal { reason: "There's no {listener} here." } }
 
   @outboxes.tell(name, "You whisper to {listener}: {message}")
-  @outboxes.tell(listener, "{name} whispers: {message}")
+  if @people.has(listener) {
+    return @outboxes.tell(listener, "{name} whispers: {message}")
+  }
+
+  speaker = @seat_of(name) else fail Refusal { reason: "{listener} only whispers with players." }
+  stand_in = @seat_of(listener) else panic("a name that isn't a person's is a seat's")
+  edit evening = @evening else panic("a seat is in a game")
+  @outboxes.tell(name, "{listener} whispers: {evening.confide(speaker, stand_in, message)}")
 }
 
 fn Street.roll_call(self) -> Text { "On the street: {@people.join(", ")}." }
@@ -103,7 +114,7 @@ fn Street.start(edit self, name: Str, child_count: Size, now: MonotonicTime, see
   @people = @people[players.size..] + players
   @outboxes.tell_everyone("{name} starts a game.\n{screens.line_up(evening)}")
   @evening = evening
-  @show_everyone(now)
+  @open_turn(now)
 }
 
 fn Street.choose(edit self, name: Str, verb: Verb, target: Str) fails Refusal {
@@ -133,8 +144,10 @@ fn Street.look(edit self, name: Str, now: MonotonicTime) {
   @outboxes.tell(name, screen)
 }
 
-fn Street.show_everyone(edit self, now: MonotonicTime) {
+fn Street.open_turn(edit self, now: MonotonicTime) {
   for name in copy @people { @look(name, now) }
+  remarks = (@evening else panic("a turn is in a game")).small_talk()
+  for (name, remark) in remarks { @say(name, remark) }
 }
 
 // When `tick` next has something to do.
@@ -146,7 +159,7 @@ pub fn Street.tick(edit self, now: MonotonicTime) {
 
   match evening.advance(now) {
     :beat(text) => @outboxes.tell_everyone(text)
-    :new_turn => @show_everyone(now)
+    :new_turn => @open_turn(now)
     :the_end => {
       @outboxes.tell_everyone("{screens.results(evening)}\n{screens.porch}")
       @evening = none
