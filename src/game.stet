@@ -148,11 +148,16 @@ fn use_hands(edit line: Gutter, children: [Child], actions: [Action]) -> List<De
     }
   }
 
+  // What a child has just scooped is still in their hands, or going first would shield their wall.
+  var in_hand = List.filled(line.dams.size, Size(0))
   for stop in 0..line.dams.size {
     child = keeper_among(children, stop) else continue
     action = actions[child]
     match action {
-      :scoop(from) => deeds.push(Deed { child, stop, action, handfuls: line.scoop(from, stop) })
+      :scoop(from) => {
+        in_hand[stop] = line.scoop(from, stop, in_hand[from])
+        deeds.push(Deed { child, stop, action, handfuls: in_hand[stop] })
+      }
       :poke(_) => deeds.push(Deed { child, stop, action, handfuls: 0 })
       :pack | :move(_) => {}
     }

@@ -52,6 +52,12 @@ test "the nearest child wins a race for a stop, and a tie leaves both where they
   expect game.stops() == [0, 1, 2]
 }
 
+test "neighbors who scoop from each other come off alike" {
+  var game = game_with_suppers([9, 9, 9])
+  _ = game.play([:scoop(1), :scoop(0), :pack], 0)
+  expect game.gutter.dams[each(0, 1)] == dam.Dam { wall: 3, loose: 3, water: 0 }
+}
+
 test "hands only reach next door" {
   game = game_with_suppers([9, 9, 9])
   expect game.allows(2, each(:scoop(2), :scoop(4), :poke(2), :poke(3), :poke(4), :move(0)))

@@ -55,12 +55,13 @@ pub fn Gutter.pack(edit self, stop: Size) -> Size {
 }
 
 // Carries mud from one stop to another, and returns how much. Once the loose mud has run out, it
-// comes off the wall.
-pub fn Gutter.scoop(edit self, from: Size, to: Size) -> Size {
+// comes off the wall. `in_hand` is loose mud at `from` that can't be taken.
+pub fn Gutter.scoop(edit self, from: Size, to: Size, in_hand: Size = 0) -> Size {
+  require in_hand <= @dams[from].loose
   claim @rain_per_stop == old @rain_per_stop
 
   source = @dams[from]
-  loose = min(source.loose, handfuls_per_scoop)
+  loose = min(source.loose - in_hand, handfuls_per_scoop)
   wall = min(source.wall, handfuls_per_scoop - loose)
   @dams[from] = Dam { ..source, wall: source.wall - wall, loose: source.loose - loose }
   @dams[to].loose += loose + wall
