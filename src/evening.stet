@@ -26,6 +26,7 @@ pub type Evening {
   beats: List<Text>?,  // what's left to tell of the last turn, or none while children are choosing
   since: MonotonicTime,  // when the turn opened, or the last beat was told
   pace: Pace,
+  first_shout: Size,
   rng: Rng,
 }
   // Nothing that a player does can restart the clock, or change the game between turns.
@@ -60,7 +61,8 @@ pub fn Evening.new(
   })
 
   weather = deal.weather(edit rng)
-  Evening { game: dealt, names, weather, seats, beats: none, since: now, pace, rng }
+  first_shout = rng.below(game.max_children)
+  Evening { game: dealt, names, weather, seats, beats: none, since: now, pace, first_shout, rng }
 }
 
 pub fn Evening.is_choosing(self) -> Bool { @beats is none }
@@ -182,5 +184,5 @@ fn Evening.play_turn(edit self) -> List<Text> {
 
   was = copy @game
   report = @game.play(actions, @weather.cups)
-  Story { names: @names, was, now: @game, report }.beats(edit @rng)
+  Story { names: @names, was, now: @game, report, first_shout: @first_shout }.beats()
 }

@@ -60,9 +60,12 @@ pub fn StandIn.choose(self, game: Game, me: Size, rain: Size, edit rng: Rng) -> 
   }
 
   if is_last_turn or mine.loose >= 2 { return :pack }
-  neighbors = [here - 1, here + 1].filter(stop => 0 <= stop < game.gutter.dams.size)
-  richest = neighbors.max_by(stop => game.gutter.dams[stop].loose + rng.below(3))
-  :scoop(richest else panic("every stop has a neighbor"))
+  dams = game.gutter.dams
+  muddy = [here - 1, here + 1].filter(stop => {
+    dams.get(stop) is some(dam) and dam.wall + dam.loose > 0
+  })
+
+  :scoop(muddy.max_by(stop => dams[stop].loose + rng.below(3)) else return :pack)
 }
 
 // Returns the best stop that should be free by the end of the turn, if it's clearly better than

@@ -29,6 +29,13 @@ test "a lie sends a stand-in running for a dam that isn't free" {
   expect mo.choose(dealt, 0, 1, edit rng) == :move(2)
 }
 
+test "a stand-in doesn't scoop where there's no mud" {
+  children = List.filled_by(2, i => game.Child { stop: 2 * i, supper_turn: 9, overheard: 1 - i })
+  dealt = Game.new(Gutter.new([2, 0, 2], 0), children)
+  var rng = random.new(1)
+  expect honest(dealt.news(0)).choose(dealt, 0, 1, edit rng) == :pack
+}
+
 data Tally { games: Int = 0, turns: Int = 0, fortunes: Int = 0, ruins: Int = 0, moves: Int = 0 }
 
 // Plays a game among stand-ins. `Game.play` panics if one of them chooses what isn't allowed.

@@ -1,19 +1,19 @@
 // Tells what happened in a turn, as a list of beats with a pause after each.
-import random { Rng }
 import ./board { stop_names }
 import ./dam { Passage }
 import ./game { Deed, Game, Report, Trip }
 
-// `was` and `now` are the game before and after the turn.
-pub data Story { names: List<Text>, was: Game, now: Game, report: Report }
+// `was` and `now` are the game before and after the turn. `first_shout` is the same all
+// game, so that each child's family has a shout of its own.
+pub data Story { names: List<Text>, was: Game, now: Game, report: Report, first_shout: Size }
 
-pub fn Story.beats(self, edit rng: Rng) -> List<Text> {
+pub fn Story.beats(self) -> List<Text> {
   var opening = @report.deeds.map(deed => @deed(deed))
   for stop, passage in @report.passages { opening.append(@trickles(stop, passage)) }
 
   var beats: List<Text> = ["\n-- The rain comes down. --\n{opening.join("\n")}".trim_end()]
   for stop, passage in @report.passages { beats.append(@announcements(stop, passage)) }
-  for child in @report.called_in { beats.push(@calling_in(child, edit rng)) }
+  for child in @report.called_in { beats.push(@calling_in(child)) }
   for trip in @report.trips { beats.push(@trip(trip)) }
   beats
 }
@@ -99,7 +99,7 @@ fn Story.departure(self, stop: Size, passage: Passage) -> Text {
   ">>> Now departing {stop_names[stop]}, with {load}. Next stop, {next}."
 }
 
-fn Story.calling_in(self, child: Size, edit rng: Rng) -> Text {
+fn Story.calling_in(self, child: Size) -> Text {
   name = @names[child]
   loud = name.upper_ascii()
   shouts: List<Text> = [
@@ -108,11 +108,13 @@ fn Story.calling_in(self, child: Size, edit rng: Rng) -> Text {
     "A porch light comes on. \"{loud}! I'm counting to THREE!\"",
     "A spoon bangs on a pot. \"{loud}! Are those your SCHOOL shoes?\"",
     "From far up the street: \"{loud}{loud.last_bytes(1).repeat(5)}! It's getting COLD!\"",
+    "A big sister leans over the gate. \"{name}, you are in SO much trouble.\"",
+    "Somebody's dad whistles through two fingers. \"{loud}! Fish sticks!\"",
     "A grandmother appears, arms folded. \"{name}. Now.\"",
   ]
   score = @now.score(child) else panic("a child who was called in has a score")
   ending = if score == 0 { "nothing but wet socks" } else { cups(score) }
-  "*** {shouts[rng.below(shouts.size)]}\n*** {name} goes in with {ending}."
+  "*** {shouts[(@first_shout + child) % shouts.size]}\n*** {name} goes in with {ending}."
 }
 
 fn Story.trip(self, trip: Trip) -> Text {

@@ -6,11 +6,11 @@ fn tell(walls: [Size], turns: [(List<game.Action>, Size)]) -> List<Text> {
     game.Child { stop: 2, supper_turn: 2, overheard: 1 },
     game.Child { stop: 3, supper_turn: 9, overheard: 0 },
   ]
-  var now = Game.new(Gutter.new(walls, 1), children), rng = random.new(1), beats = List<Text>()
+  var now = Game.new(Gutter.new(walls, 1), children), beats = List<Text>()
   for (actions, rain) in turns {
     was = copy now
     report = now.play(actions, rain)
-    beats = Story { names: ["Ann", "Bob"], was, now, report }.beats(edit rng)
+    beats = Story { names: ["Ann", "Bob"], was, now, report, first_shout: 0 }.beats()
   }
 
   beats.join("\n").trim().lines().map(line => copy line)
