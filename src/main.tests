@@ -143,6 +143,17 @@ test "talking, changing a choice or half a line can't stretch a turn" with scena
   })
 }
 
+test "a player who stops reading holds nobody up" with scenarios {
+  with_server(() => {
+    come_out(["Ann", "Bob"])
+    _ = send("Ann", "start\n")
+    _ = send("Bob", "pack\n{"help\n".repeat(1000)}")
+    wait(40s)
+    _ = send("Ann", "pack\n")
+    _ = receive_until("Ann", "=== TURN 2 ===", 15)
+  })
+}
+
 test "a flood of talk is slowed down" with scenarios {
   with_server(() => {
     come_out(["Ann", "Bob"])

@@ -34,3 +34,90 @@ test "a watcher can't choose, or pump a stand-in" {
   mo = street.names_in_game()[1]
   expect street.type_line("Zed", each("pack", "start", "w {mo} you go on 8")) fails Refusal { .. }
 }
+
+test "with more than eight people, those who watched play next" {
+  names = List.filled_by(max_people, i => "Kid{Char(u8(65 + i / 8))}{Char(u8(97 + i % 8))}")
+  var street = street_with(names)
+  expect street.join("Late", Clock.monotonic()) fails Refusal { .. }
+  street.type_line(names[20], "start")
+  expect street.names_in_game() == names[..8]
+  while street.due() is some(time) { street.tick(time) }
+  street.type_line(names[0], "start")
+  expect street.names_in_game() == names[8..16]
+}
+
+test "a game is off once all its players have gone" {
+  var street = street_with(["Ann"])
+  street.type_line("Ann", "start")
+  street.join("Zed", Clock.monotonic())
+  street.leave("Ann")
+  expect street.due() is none
+  street.type_line("Zed", "start")
+}
+
+// Returns all that Bob can find out in a turn in which Ann types `lines`.
+fn seen_by_bob(lines: [Text]) -> Text {
+  var street = street_with(["Ann", "Bob", "Cy"])
+  street.type_line("Ann", "start 4")
+  for line in lines {
+    street.type_line("Ann", line.replace("STAND_IN", street.names_in_game()[3]))
+  }
+
+  for line in ["look", "who", "move hydrant"] { street.type_line("Bob", line) }
+  street.sent_to("Bob")
+}
+
+test "what others see doesn't depend on my choice or my whispers" {
+  secret = each("poke up", "scoop up", "move hydrant", "w cy bob goes on 8", "w STAND_IN i go on 8")
+  expect seen_by_bob(["pack", secret]) == seen_by_bob(["pack"])
+}
+
+test "the news that each player is shown comes true, and is never about them" (seed: u64) {
+  names: List<Text> = ["Ann", "Bob", "Cy"]
+  var street = street_with(names)
+  street.type_line("Ann", "start {each(3, 8)}", seed)
+  while street.due() is some(time) { street.tick(time) }
+
+  for name in names {
+    text = street.sent_to(name)
+    news = text.lines().filter(line => line.starts_with("You overheard: "))
+    words = news[0].trim_suffix(".").words().list()
+    (about, turn) = (words[2], words[words.size - 1])
+    expect about != name and news.all(line => line.contains(": {about} gets"))
+
+    (before_shout, after_shout) = text.cut_text("*** {about} goes in with")
+    expect after_shout is not none
+    expect before_shout.split_text("=== TURN ").last()?.starts_with("{turn} ") == true
+  }
+}
+
+type Who = Int where 0 <= it < 4
+type Step = come(Who) | go(Who) | types(Who, line: u8) | ticks(u8)
+
+const sample_lines: List<Text> = [
+  "start", "start 8", "pack", "scoop up", "scoop down", "poke up", "poke mine", "poke mo", "look",
+  "move down", "move oak", "move corner", "w mo you go on 8", "w pip i go on 1", "w ann hi", "who",
+]
+
+test "whatever people do, and in whatever order, the game can run to its end" (
+  steps: List<Step>,
+  seed: u64,
+) {
+  names: List<Text> = ["Ann", "Bob", "Mo", "Pip"]
+  var street = street_with(names[..2])
+  street.type_line("Ann", "start 8", seed)
+  for step in steps {
+    match step {
+      :come(who) => street.join(names[who], Clock.monotonic()) catch _ {}
+      :go(who) => if street.people.has(names[who]) { street.leave(names[who]) }
+      :types(who, line) => if street.people.has(names[who]) {
+        street.wake(names[who])
+        street.type_line(names[who], sample_lines[Int(line) % sample_lines.size], seed) catch _ {}
+      }
+      :ticks(count) => for _ in 0..count % 16 { street.tick(street.due() else break) }
+    }
+  }
+
+  for _ in 0..2000 { street.tick(street.due() else break) }
+  expect street.evening is none
+}
