@@ -14,3 +14,23 @@
 5. My score is the water behind my dam at the moment I'm called in, and it never changes afterward.
 6. Nobody else sees my whispers, or learns my choice before the turn is played.
 7. A silent or disconnected player never stalls the street.
+
+## Other rules
+- A turn goes: packing, scoops and pokes, slumping and water from the top down, shouts, and moves.
+- Suppers begin on turn 7. A child's odds of being called are 1 in 4, then 1 in 3, and then 1 in 2 on every later turn, so no turn is certain. Several children can be called at once.
+- Each child's supper time is overheard by exactly one other. The results show who knew what.
+- The gutter has two more stops than children. They start with abandoned dams, and Hydrant is one.
+- The weather is announced before the choices, and drops 1, 2, 3 or 6 cups on every stop.
+- Choices can be changed until the turn is played, which is as soon as everyone has chosen. Others are told that you've chosen, and afterward what you did. A choice typed while a turn is being told is refused.
+- A target can also be a stop's name or a child's.
+- A hole lasts one turn, and lets out half of what was there before the rain, rounded up. Two pokes make one hole.
+- Mud that was scooped in a turn can't be scooped back in it. If two children scoop one stop, the uphill one goes first.
+- A wall slumps into loose mud, but not below 1. A burst takes the wall and leaves the loose mud. Mud that isn't caught lands loose at the next stop with a wall or a child, or goes down the drain.
+- A child who moves still tends the old dam that turn, and scores it if called. A stop that another child is only moving away from isn't free. The nearest runner gets a stop, and in a tie nobody does.
+- Equal best scores share the win.
+- A player who doesn't choose packs, and isn't waited for again until they type a line. If only such players are outside, turns take a quarter of the time.
+- A disconnected player's seat goes to a stand-in for the rest of the game, and can't be taken back. The game is off if all its players disconnect.
+- A stand-in trades its news for any whisper that names a child and then a turn that hasn't passed, and acts on what it's told. One in three fibs, by a turn or two. One that's told something it knows to be false never trades with that player again.
+- Up to 32 people can be on the street. The eight who've waited longest are dealt in, and the others watch and talk. Children who are indoors can talk too.
+- A name is 2 to 10 letters from A to Z, and isn't "You". A line is at most 400 bytes, and after a burst of 20, lines are read at 4 a second. Control characters and runs of spaces in talk become one space.
+- A connection is closed after a minute of silence before it has a name, after 30 minutes of silence later, or if it stops reading what it's sent.
