@@ -60,7 +60,7 @@ Proved, of the game's rules:
 - No two children who are outside have the same stop.
 - The next step of a game is never due later than one turn's time (or one pause, if that's longer)
   after the last, whatever players do. Each step plays a turn, tells one part of its story, or
-  opens the next turn.
+  moves on to the next turn or the results.
 
 Only tested: that the server takes each step when it's due, that it waits less for silent and
 disconnected players, that a broken dam's mud lands at the next dam, that whispers and choices stay

@@ -147,6 +147,7 @@ pub type Cue = beat(Text) | new_turn | the_end
 
 // Plays the turn if children were choosing, and then tells its story a beat at a time.
 pub fn Evening.advance(edit self, now: MonotonicTime) -> Cue {
+  claim @since == now and @pace == old @pace
   claim if (old self).is_choosing() { @game.turn == old @game.turn + 1 }
   claim if old @beats is some(was) {
     identical(@game, old @game)
