@@ -3,6 +3,7 @@ import ./board
 import ./dam { cups_per_handful, handfuls_per_catch }
 import ./deal { first_supper_turn }
 import ./evening { Evening }
+import ./game { Game }
 import ./gutter { handfuls_per_pack, handfuls_per_scoop }
 import ./story { cups }
 
@@ -49,7 +50,7 @@ pub fn turn(evening: Evening, reader: Size?, now: MonotonicTime) -> Text {
     board.draw(game, evening.names, reader),
   ]
 
-  indoors = by_score(evening).map(((child, score)) => "{evening.names[child]} {score}")
+  indoors = by_score(game).map(((child, score)) => "{evening.names[child]} {score}")
   if not indoors.is_empty() { lines.push("At the table: {indoors.join(", ")}.") }
 
   child = reader else return lines.join("\n")
@@ -67,33 +68,55 @@ pub fn turn(evening: Evening, reader: Size?, now: MonotonicTime) -> Text {
   lines.join("\n")
 }
 
-// The children who are indoors, with the best score first.
-fn by_score(evening: Evening) -> List<(Size, Size)> {
+// The children who are indoors, each with their score, and with the best score first.
+fn by_score(game: Game) -> List<(Size, Size)> {
+  claim every (child, score) in result { child < game.child_count() and game.score(child) == score }
+  claim every child in 0..game.child_count() {
+    if game.score(child) is some(score) { result.has((child, score)) }
+  }
+
+  claim every i in 1..result.size { result[i - 1].1 >= result[i].1 }
+
   var scores = List<(Size, Size)>()
-  for child in 0..evening.names.size {
-    if evening.game.score(child) is some(score) { scores.push((child, score)) }
+  for child in 0..game.child_count() {
+    if game.score(child) is some(score) { scores.push((child, score)) }
   }
 
   scores.sorted_by(((_, score)) => -score)
 }
 
+// A child wins unless somebody went in with more.
+spec fn wins(game: Game, child: Size) -> Bool {
+  game.score(child) is some(score) and every other in 0..game.child_count() {
+    if game.score(other) is some(theirs) { theirs <= score }
+  }
+}
+
+fn winners(game: Game) -> List<Size> {
+  claim every child in 0..game.child_count() { result.has(child) == wins(game, child) }
+
+  scores = by_score(game)
+  (_, best) = scores[0]
+  scores.filter(((_, score)) => score == best).map(((child, _)) => child)
+}
+
+fn verdict(winners: [Size], names: [Text]) -> Text {
+  match winners.map(child => names[child]) {
+    [winner] => "{winner} had the biggest puddle, and wins!"
+    tied => "{tied.join(" and ")} tie for the biggest puddle!"
+  }
+}
+
 // Also tells who knew what, so that the lies come out.
-pub fn results(evening: Evening) -> Text {
-  names = evening.names
-  scores = by_score(evening)
+pub fn results(game: Game, names: [Text]) -> Text {
+  claim result.ends_with(verdict(winners(game), names))
+
   var lines: List<Text> = ["\n=== SUPPER === The street is empty, and it's still raining."]
-  for (child, score) in scores {
-    news = evening.game.news(child)
+  for (child, score) in by_score(game) {
+    news = game.news(child)
     knew = "knew that {names[news.child]} would go on turn {news.turn}"
     lines.push("  {names[child].pad_end(10)} {cups(score).pad_start(8)}   {knew}")
   }
 
-  (_, best) = scores[0]
-  winners = scores.filter(((_, score)) => score == best).map(((child, _)) => names[child])
-  lines.push(match winners {
-    [winner] => "{winner} had the biggest puddle, and wins!"
-    else => "{winners.join(" and ")} tie for the biggest puddle!"
-  })
-
-  lines.join("\n")
+  "{lines.join("\n")}\n{verdict(winners(game), names)}"
 }

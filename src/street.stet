@@ -161,7 +161,7 @@ pub fn Street.tick(edit self, now: MonotonicTime) {
     :beat(text) => @outboxes.tell_everyone(text)
     :new_turn => @open_turn(now)
     :the_end => {
-      @outboxes.tell_everyone("{screens.results(evening)}\n{screens.porch}")
+      @outboxes.tell_everyone("{screens.results(evening.game, evening.names)}\n{screens.porch}")
       @evening = none
     }
   }
