@@ -29,6 +29,18 @@ test "everyone hears talk, and only the listener hears a whisper" with scenarios
   })
 }
 
+test "during a game, neither a player nor a watcher hears the others' whispers" with scenarios {
+  with_server(() => {
+    come_out(["Ann", "Bob", "Cy"])
+    _ = send("Ann", "start\n")
+    come_out(["Zed"])
+    for name in ["Ann", "Bob", "Cy"] { _ = receive(name) }
+    expect send("Ann", "whisper bob psst\n") == "You whisper to Bob: psst\n"
+    expect receive("Bob") == "Ann whispers: psst\n"
+    expect receive("Cy") == "" and receive("Zed") == ""
+  })
+}
+
 test "a mistake is explained, and the connection stays open" with scenarios {
   with_server(() => {
     expect send("Ann", "4nn\n").ends_with("letters, A to Z.\nWhat's your name?\n")

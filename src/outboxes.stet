@@ -13,11 +13,24 @@ pub fn Outboxes.new() -> Outboxes { Outboxes { by_name: Table() } }
 
 pub fn Outboxes.visit_tables(edit self, edit visitor: Visitor) { @by_name.visit(edit visitor) }
 
+// What's waiting to be sent to that person, or none if they aren't connected.
+pub spec fn Outboxes.of(self, name: Str) -> Outbox? { @by_name.get(name) }
+
+// That person has been sent this line and nothing else, unless they've fallen too far behind.
+pub spec fn was_told(was: Outboxes, now: Outboxes, name: Str, line: [u8]) -> Bool {
+  was.of(name) is some(before)
+    and now.of(name) is some(after)
+    and (after.has_overflowed or after.text == before.text + line + "\n")
+}
+
 pub fn Outboxes.open(edit self, name: Str) { @by_name.put(name, Outbox {}) }
 
 pub fn Outboxes.close(edit self, name: Str) { @by_name.remove(name) }
 
 pub fn Outboxes.tell(edit self, name: Str, line: Str) {
+  claim was_told(old self, self, name, line)
+  claim every other: Text { other == name or @of(other) == (old self).of(other) }
+
   edit outbox = @by_name.at_to_edit(name)
   if outbox.has_overflowed { return }
   outbox.has_overflowed = outbox.text.size + line.size >= max_outbox_size

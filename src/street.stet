@@ -4,7 +4,7 @@ import ./choice
 import ./command { Command, Refusal, Verb }
 import ./evening { Evening, Pace }
 import ./game
-import ./outboxes { Outboxes }
+import ./outboxes { Outboxes, was_told }
 import ./screens
 
 pub const max_people = 32
@@ -73,6 +73,20 @@ pub fn Street.wake(edit self, name: Str) {
 
 // `seed` decides everything in a game that this command starts.
 pub fn Street.obey(edit self, name: Str, command: Command, now: MonotonicTime, seed: u64) {
+  // Only the two ends of a whisper are sent anything, whether or not it's refused.
+  claim if command is :whisper(listener, _) {
+    every other: Text {
+      other == name or other == listener or @outboxes.of(other) == (old @outboxes).of(other)
+    }
+  }
+
+  // A whisper to another person reaches them, and the street keeps no record of it.
+  claim if command is :whisper(listener, message) and listener != name and @people.has(listener) {
+    succeeds
+      and was_told(old @outboxes, @outboxes, listener, name + " whispers: " + message)
+      and identical(self, Street { ..old self, outboxes: @outboxes })
+  }
+
   match command {
     :say(message) => @say(name, message)
     :whisper(listener, message) => @whisper(name, listener, message)

@@ -55,21 +55,44 @@ test "a game is off once all its players have gone" {
   street.type_line("Zed", "start")
 }
 
-// Returns all that Bob can find out in a turn in which Ann types `lines`.
-fn seen_by_bob(lines: [Text]) -> Text {
+// Starts a game of Ann, Bob, Cy and a stand-in, with Zed watching. Then Ann types `lines`.
+fn street_after_ann_types(lines: [Text]) -> Street {
   var street = street_with(["Ann", "Bob", "Cy"])
   street.type_line("Ann", "start 4")
+  street.join("Zed", Clock.monotonic())
   for line in lines {
     street.type_line("Ann", line.replace("STAND_IN", street.names_in_game()[3]))
   }
 
-  for line in ["look", "who", "move hydrant"] { street.type_line("Bob", line) }
-  street.sent_to("Bob")
+  street
+}
+
+// Returns all that `outsider` can find out in a turn in which Ann types `lines`.
+fn seen_by(outsider: Str, lines: [Text]) -> Text {
+  var street = street_after_ann_types(lines)
+  for line in ["look", "who"] { street.type_line(outsider, line) }
+  street.type_line("Bob", "move hydrant")
+  street.sent_to(outsider)
 }
 
 test "what others see doesn't depend on my choice or my whispers" {
   secret = each("poke up", "scoop up", "move hydrant", "w cy bob goes on 8", "w STAND_IN i go on 8")
-  expect seen_by_bob(["pack", secret]) == seen_by_bob(["pack"])
+  outsider = each("Bob", "Zed")
+  expect seen_by(outsider, ["pack", secret]) == seen_by(outsider, ["pack"])
+  expect seen_by(outsider, ["poke up"]) == seen_by(outsider, ["pack"])
+}
+
+test "a whisper between people leaves no trace for others, to the end of the game" {
+  (listener, outsider) = each(("Cy", "Bob"), ("Cy", "Zed"), ("Zed", "Bob"))
+  var loud = street_after_ann_types([]), quiet = street_after_ann_types([])
+  while loud.due() is some(time) {
+    loud.type_line("Ann", "whisper {listener} bob goes on 8")
+    loud.tick(time)
+    quiet.tick(time)
+  }
+
+  expect loud.sent_to(listener).contains("Ann whispers: bob goes on 8")
+  expect loud.sent_to(outsider) == quiet.sent_to(outsider)
 }
 
 test "the news that each player is shown comes true, and is never about them" (seed: u64) {
