@@ -37,6 +37,12 @@ pub type Evening {
       and identical(@game, old @game)
   }
 
+  // A choice stands until it's changed or played, even if its player disconnects.
+  claim every method except [choose, advance, play_turn] { @choices() == (old self).choices() }
+
+// What each child has chosen so far this turn.
+pub spec fn Evening.choices(self) -> [Action?] { @seats.map(seat => seat.choice) }
+
 // Seats the people, and fills the other seats with stand-ins.
 pub fn Evening.new(
   people: [Text],
@@ -76,6 +82,7 @@ pub fn Evening.is_awaited(self, child: Size) -> Bool {
 // A later choice in the same turn replaces an earlier one.
 pub fn Evening.choose(edit self, child: Size, action: Action) {
   require @is_choosing() and @game.is_outside(child) and @game.allows(child, action)
+  claim @choices() == (old self).choices().with_item_at(child, action)
 
   @seats[child].choice = action
 }
@@ -152,6 +159,23 @@ pub fn Evening.advance(edit self, now: MonotonicTime) -> Cue {
   claim if old @beats is some(was) {
     identical(@game, old @game)
       and if was.is_empty() { @is_choosing() } else { @beats is some(left) and left == was[1..] }
+  }
+
+  // What's played is each child's latest choice, and a person who made none packs.
+  claim before Game.play(_, actions, _) {
+    every child, seat in old @seats {
+      if (old @game).is_outside(child) {
+        match seat.choice {
+          some(action) => actions[child] == action
+          none => seat.player is :stand_in(_) or actions[child] == :pack
+        }
+      }
+    }
+  }
+
+  // No choice is carried over to another turn.
+  claim if (old self).is_choosing() {
+    every child, seat in @seats { seat.choice is none or not (old @game).is_outside(child) }
   }
 
   @since = now

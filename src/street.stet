@@ -132,6 +132,19 @@ fn Street.start(edit self, name: Str, child_count: Size, now: MonotonicTime, see
 }
 
 fn Street.choose(edit self, name: Str, verb: Verb, target: Str) fails Refusal {
+  // The choice that's confirmed is the one that's now kept for the turn.
+  claim if succeeds {
+    @evening is some(evening)
+      and @seat_of(name) is some(child)
+      and evening.choices()[child] is some(action)
+      and was_told(old @outboxes, @outboxes, name, "You'll " + choice.describe(action) + ".")
+  }
+
+  // Others are told that there was a choice, and not what it was.
+  claim before Outboxes.tell(_, listener, line) {
+    listener == name or line == name + " has chosen."
+  }
+
   seat = @seat_of(name)
   edit evening = @evening else fail Refusal { reason: "There's no game yet. Type start." }
   child = seat else fail Refusal { reason: "You're only watching this game." }

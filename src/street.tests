@@ -95,6 +95,60 @@ test "a whisper between people leaves no trace for others, to the end of the gam
   expect loud.sent_to(outsider) == quiet.sent_to(outsider)
 }
 
+// Returns all that Ann is sent from now until the next turn has opened.
+fn Street.finish_turn(edit self) -> Text {
+  _ = @sent_to("Ann")
+  var text = ""
+  while not text.contains("=== TURN") {
+    @tick(@due() else panic("the game ended"))
+    text.add(@sent_to("Ann"))
+  }
+
+  text
+}
+
+// What Ann can type at Bakery, how it's confirmed, and how it's told once it has been played.
+table Choice | line: Str      | confirmation: Str        | telling: Str {
+  pack       | "pack"         | "pack your wall"         | "Ann packs 3 mud"
+  scoop      | "scoop up"     | "scoop mud from Hydrant" | "Ann scoops 3 mud from Hydrant"
+  poke       | "poke up"      | "poke a hole at Hydrant" | "Ann pokes a hole in the abandoned dam"
+  move       | "move hydrant" | "move to Hydrant"        | "Ann runs to Hydrant"
+}
+
+fn street_with_ann_at_bakery() -> Street {
+  for seed in 0..100 {
+    var street = street_with(["Ann", "Bob", "Cy"])
+    street.type_line("Ann", "start", u64(seed))
+    if street.evening?.game.stop_of(0) == 1 { return street }
+  }
+
+  panic("Ann is never dealt Bakery")
+}
+
+test "the last choice that was confirmed is played, once" {
+  (first, last) = (each(Choice.all), each(Choice.all))
+  var street = street_with_ann_at_bakery()
+  street.type_line("Ann", first.line)
+  _ = street.sent_to("Ann")
+  street.type_line("Ann", last.line)
+  expect street.sent_to("Ann").starts_with("You'll {last.confirmation}")
+  expect street.type_line("Ann", "scoop mine") fails Refusal { .. }
+
+  story = street.finish_turn()
+  for kind in Choice.all { expect story.contains(kind.telling) == (kind == last) }
+
+  next = street.finish_turn()
+  expect next.contains("Ann packs") or next.contains("Ann stands guard")
+}
+
+test "a choice is played even if its player then disconnects" {
+  var street = street_with(["Ann", "Bob", "Cy"])
+  street.type_line("Ann", "start")
+  street.type_line("Bob", "poke mine")
+  street.leave("Bob")
+  expect street.finish_turn().contains("Bob pokes a hole at home")
+}
+
 test "the news that each player is shown comes true, and is never about them" (seed: u64) {
   names: List<Text> = ["Ann", "Bob", "Cy"]
   var street = street_with(names)
