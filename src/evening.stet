@@ -29,11 +29,12 @@ pub type Evening {
   first_shout: Size,
   rng: Rng,
 }
-  // Nothing that a player does can restart the clock, or change the game between turns.
+  // Nothing that a player does can restart the clock, or change the game or the forecast.
   claim every method except [advance, play_turn] {
     @since == old @since
       and @pace == old @pace
       and @beats == old @beats
+      and @weather == old @weather
       and identical(@game, old @game)
   }
 
@@ -159,6 +160,11 @@ pub fn Evening.advance(edit self, now: MonotonicTime) -> Cue {
   claim if old @beats is some(was) {
     identical(@game, old @game)
       and if was.is_empty() { @is_choosing() } else { @beats is some(left) and left == was[1..] }
+  }
+
+  // The rain that falls is the rain that was forecast while the children were choosing.
+  claim if (old self).is_choosing() {
+    @game.gutter.rain_per_stop == old @game.gutter.rain_per_stop + (old @weather).cups
   }
 
   // What's played is each child's latest choice, and a person who made none packs.

@@ -43,6 +43,9 @@ pub fn line_up(evening: Evening) -> Text {
 
 // The street as `reader` sees it while children are choosing. A watcher has no seat.
 pub fn turn(evening: Evening, reader: Size?, now: MonotonicTime) -> Text {
+  // The forecast is of the rain that `Evening.advance` will drop.
+  claim result.contains(" will drop " + cups(evening.weather.cups) + " on every stop.")
+
   game = evening.game
   weather = "{evening.weather.phrase} will drop {cups(evening.weather.cups)} on every stop."
   var lines: List<Text> = [
