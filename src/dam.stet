@@ -20,6 +20,8 @@ pub type Outcome = held | burst | ran_through
 // `leaked` is the part of the outflow that went through a poked hole.
 pub data Passage { inflow: Flow, outflow: Flow, after: Dam, outcome: Outcome, leaked: Size = 0 }
 
+pub spec fn Dam.mud(self) -> Int { @wall + @loose }
+
 pub fn Dam.capacity(self) -> Int { @wall * cups_per_handful }
 
 // A child can guide half as much again over the top. An abandoned dam goes at the first overflow.

@@ -1,7 +1,7 @@
 // The rules of a turn. Supper times are private to this module, and `news` is the only way to learn
 // one before its shout.
 import ./dam { Care, Passage }
-import ./gutter { Gutter }
+import ./gutter { Gutter, flow_to, runs_stop_to_stop, washes_down }
 
 pub const min_children = 3
 pub const max_children = 8
@@ -115,6 +115,32 @@ pub fn Game.play(edit self, actions: [Action], rain: Size) -> Report {
       == if was.supper_turn == old @turn { some(@gutter.dams[was.stop].water) } else { was.score }
   }
 
+  // What leaves each stop is what reaches the next, and the report gives those amounts.
+  claim runs_stop_to_stop(old @gutter, @gutter, result.passages)
+  claim every stop, passage in result.passages {
+    washes_down(passage, (old self).keeper_of(stop) is not none)
+  }
+
+  // So a broken dam's mud all arrives, in a surge, at the next stop with a wall or a child.
+  claim every from, passage in result.passages {
+    every to in from + 1..=result.passages.size {
+      is_clear_between = every stop in from + 1..to {
+        (old self).keeper_of(stop) is none and result.passages[stop].outcome is :ran_through
+      }
+
+      arrival = flow_to(result.passages, to)
+      if passage.outcome is :burst and is_clear_between {
+        arrival.is_surge and arrival.mud == passage.outflow.mud
+      }
+    }
+  }
+
+  // A stop's mud changes only by what's scooped, and by what washes in and out.
+  claim every stop, passage in result.passages {
+    @gutter.dams[stop].mud() + passage.outflow.mud
+      == (old @gutter).dams[stop].mud() + scooped_to(stop, result.deeds) + passage.inflow.mud
+  }
+
   deeds = use_hands(edit @gutter, @children, actions)
   passages = @gutter.run(rain, care_of_stops(@children, actions, @gutter.dams.size))
 
@@ -134,14 +160,38 @@ pub fn Game.play(edit self, actions: [Action], rain: Size) -> Report {
   Report { deeds, passages, called_in, trips }
 }
 
+// The mud that was scooped to a stop, less what was scooped from it.
+spec fn scooped_to(stop: Int, deeds: [Deed]) -> Int {
+  deeds.sum(deed => match deed.action {
+    :scoop(from) if from == deed.stop => 0
+    :scoop(from) if from == stop => -deed.handfuls
+    :scoop(_) if deed.stop == stop => deed.handfuls
+    else => 0
+  })
+}
+
+// The deeds account for all that changed, and they moved no water.
+spec fn changed_by_hand(was: Gutter, now: Gutter, deeds: [Deed]) -> Bool {
+  now.dams.size == was.dams.size
+    and now.drained_water == was.drained_water
+    and now.drained_mud == was.drained_mud
+    and every stop, dam in now.dams {
+      dam.water == was.dams[stop].water
+        and dam.mud() == was.dams[stop].mud() + scooped_to(stop, deeds)
+    }
+}
+
 // All the packing comes first, and then the scoops and pokes, from the top of the hill down.
 fn use_hands(edit line: Gutter, children: [Child], actions: [Action]) -> List<Deed> {
   claim gutter.only_flowed_down(old line, line)
   claim line.rain_per_stop == old line.rain_per_stop
   claim line.original_mud == old line.original_mud
+  claim changed_by_hand(old line, line, result)
 
   var deeds = List<Deed>()
   for stop in 0..line.dams.size {
+    invariant changed_by_hand(old line, line, deeds)
+
     child = keeper_among(children, stop) else continue
     if actions[child] is :pack {
       deeds.push(Deed { child, stop, action: :pack, handfuls: line.pack(stop) })
@@ -151,6 +201,8 @@ fn use_hands(edit line: Gutter, children: [Child], actions: [Action]) -> List<De
   // What a child has just scooped is still in their hands, or going first would shield their wall.
   var in_hand = List.filled(line.dams.size, Size(0))
   for stop in 0..line.dams.size {
+    invariant changed_by_hand(old line, line, deeds)
+
     child = keeper_among(children, stop) else continue
     action = actions[child]
     match action {
@@ -167,6 +219,11 @@ fn use_hands(edit line: Gutter, children: [Child], actions: [Action]) -> List<De
 }
 
 fn care_of_stops(children: [Child], actions: [Action], stop_count: Size) -> List<Care> {
+  claim result.size == stop_count
+  claim every stop, care in result {
+    (care.keeper is :nobody) == not children.any(child => child.is_at(stop))
+  }
+
   var care = List.filled(stop_count, Care { keeper: :nobody })
   for i, child in children {
     if child.score is not none { continue }
