@@ -116,3 +116,74 @@ test "the scores that are shouted are the puddles on the board, and the best one
     expect results[child_count].words().has(name) == (score == scores.values().max())
   }
 }
+
+// The numbers in the line that begins with `start`, if there is one.
+fn Turn.told(self, start: Str) -> List<Int>? {
+  numbers_in(try @lines.first_where(line => line.starts_with(start)))
+}
+
+// The mud that was said to be scooped to a stop, less what was said to be scooped from it.
+fn Turn.scooped_to(self, row: Row) -> Int {
+  @lines.filter(line => line.contains(" scoops ")).sum(line => {
+    direction = if line.starts_with("{row.keeper} scoops") {
+      1
+    } else if line.contains(" mud from {row.stop}") {
+      -1
+    } else {
+      0
+    }
+
+    direction * numbers_in(line)[0]
+  })
+}
+
+// What the boards before and after a turn show to have run from one stop to the next.
+data Load { water: Int = 0, mud: Int = 0, is_surge: Bool = false }
+
+// Checks all that was announced of one stop, and returns what left it.
+fn Turn.check_stop(self, was: Row, now: Row, arriving: Load) -> Load {
+  water = was.water + @forecast + arriving.water - now.water
+  mud = was.wall + was.loose + @scooped_to(was) + arriving.mud - now.wall - now.loose
+  expect water >= 0 and mud >= 0
+
+  arrival = @lines.find_where(line => line.starts_with(">>> Now arriving at {was.stop}:"))
+  is_express = @told(">>> Running express through {was.stop}.") is not none
+  expect (arrival is not none or is_express) == arriving.is_surge
+  if arrival is some(at) { expect numbers_in(@lines[at]) == [arriving.water] }
+
+  if @told(">>> Now departing {was.stop},") is some(load) {
+    expect load == [water, mud] and mud > 0 and now.wall == 0
+    return Load { water, mud, is_surge: true }
+  }
+
+  if now.wall == 0 {
+    expect arrival is none and mud == if was.keeper == "" { arriving.mud } else { 0 }
+    return Load { water, mud, is_surge: arriving.is_surge }
+  }
+
+  // The dam stands, so it kept the mud, and each cup that it let by is told once.
+  var spills = @told("{was.stop} brims over") else []
+  if arrival is some(at) {
+    expect numbers_in(@lines[at + 1]) == [was.water, now.water, arriving.mud]
+    spills.append(numbers_in(@lines[at + 2]))
+  }
+
+  expect not is_express and mud == 0
+  expect spills.sum() + (@told("The hole at {was.stop}") else []).sum() == water
+  Load { water }
+}
+
+fn check_announcements(transcript: Str) {
+  turns = read_turns(transcript)
+  for i in 1..turns.size {
+    (turn, next) = (turns[i - 1], turns[i])
+    var load = Load {}
+    for stop, row in turn.rows { load = turn.check_stop(row, next.rows[stop], load) }
+    expect next.drained == turn.drained + load.water
+    expect (turn.told(">>> This is the Drain") is not none) == load.is_surge
+  }
+}
+
+test "the announcements tell what ran from stop to stop" (seed: u64) {
+  check_announcements(watch_game(each(3, 8), seed))
+}

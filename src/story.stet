@@ -49,6 +49,9 @@ fn Story.is_packed(self, stop: Size) -> Bool {
   @report.deeds.any(deed => deed.stop == stop and deed.action is :pack)
 }
 
+// What went over the top of a dam that held, and not through a hole.
+fn spill_of(passage: Passage) -> Int { passage.outflow.water - passage.leaked }
+
 // The water that left a dam without a surge.
 fn Story.trickles(self, stop: Size, passage: Passage) -> List<Text> {
   var lines = List<Text>()
@@ -56,7 +59,7 @@ fn Story.trickles(self, stop: Size, passage: Passage) -> List<Text> {
     lines.push("The hole at {stop_names[stop]} lets out {cups(passage.leaked)}.")
   }
 
-  spilled = passage.outflow.water - passage.leaked
+  spilled = spill_of(passage)
   if passage.outcome is :held and not passage.inflow.is_surge and spilled > 0 {
     lines.push("{stop_names[stop]} brims over, and spills {cups(spilled)}.")
   }
@@ -88,7 +91,8 @@ fn Story.fate(self, stop: Size, passage: Passage) -> Text {
   if passage.outcome is :burst { return "    SWEPT AWAY!\n{@departure(stop, passage)}" }
 
   change = "from {@was.gutter.dams[stop].water} to {cups(passage.after.water)}"
-  spill = if passage.outflow.water > 0 { " It spills {cups(passage.outflow.water)}." } else { "" }
+  spilled = spill_of(passage)
+  spill = if spilled > 0 { " It spills {cups(spilled)}." } else { "" }
   "    IT HOLDS! The puddle goes {change}, and {passage.inflow.mud} mud washes up.\n"
     + ">>> This surge terminates here.{spill}"
 }

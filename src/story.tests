@@ -51,3 +51,17 @@ test "a poke, a scoop and a shout are told" {
   ]
   expect lines.last() == "*** Ann goes in with 3 cups."
 }
+
+test "water that a hole lets out isn't told again as a surge's spill" {
+  lines = tell([9, 3, 9, 9], [([:pack, :pack], 4), ([:poke(2), :pack], 1)])
+  expect lines[3..] == [
+    "The hole at Mailbox lets out 2 cups.",
+    "CRACK! At Bakery, the abandoned dam gives way!",
+    ">>> Now departing Bakery, with 5 cups and 1 mud. Next stop, Mailbox.",
+    ">>> Now arriving at Mailbox: 5 cups, for Ann's dam...",
+    "    IT HOLDS! The puddle goes from 4 to 8 cups, and 1 mud washes up.",
+    ">>> This surge terminates here.",
+    "*** A screen door bangs. \"ANN! SUPPER!\"",
+    "*** Ann goes in with 8 cups.",
+  ]
+}
