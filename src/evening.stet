@@ -162,6 +162,13 @@ pub fn Evening.advance(edit self, now: MonotonicTime) -> Cue {
       and if was.is_empty() { @is_choosing() } else { @beats is some(left) and left == was[1..] }
   }
 
+  // The whole of a turn's story is told, in order.
+  claim every Story.beats(_) returned story {
+    result is :beat(first) and @beats is some(rest) and [first] + rest == story
+  }
+
+  claim if old @beats is some(was) and not was.is_empty() { result == :beat(was[0]) }
+
   // The rain that falls is the rain that was forecast while the children were choosing.
   claim if (old self).is_choosing() {
     @game.gutter.rain_per_stop == old @game.gutter.rain_per_stop + (old @weather).cups

@@ -2,17 +2,26 @@
 import ./board { stop_names }
 import ./dam { Passage }
 import ./game { Deed, Game, Report, Trip }
+import ./gutter { flow_to, runs_stop_to_stop }
 
 // `was` and `now` are the game before and after the turn. `first_shout` is the same all
 // game, so that each child's family has a shout of its own.
 pub data Story { names: List<Text>, was: Game, now: Game, report: Report, first_shout: Size }
 
 pub fn Story.beats(self) -> List<Text> {
+  proved require runs_stop_to_stop(@was.gutter, @now.gutter, @report.passages)
+  claim not result.is_empty()
+
+  // Every stop's announcements are made, and `announcements` claims that they're true.
+  claim every stop, _ in @report.passages {
+    every beat in @announcements(stop) { result.has(beat) }
+  }
+
   var opening = @report.deeds.map(deed => @deed(deed))
   for stop, passage in @report.passages { opening.append(@trickles(stop, passage)) }
 
   var beats: List<Text> = ["\n-- The rain comes down. --\n{opening.join("\n")}".trim_end()]
-  for stop, passage in @report.passages { beats.append(@announcements(stop, passage)) }
+  for stop in 0..@report.passages.size { beats.append(@announcements(stop)) }
   for child in @report.called_in { beats.push(@calling_in(child)) }
   for trip in @report.trips { beats.push(@trip(trip)) }
   beats
@@ -67,8 +76,49 @@ fn Story.trickles(self, stop: Size, passage: Passage) -> List<Text> {
   lines
 }
 
+spec fn tells(beats: [Text], words: [u8]) -> Bool {
+  any beat in beats { beat.contains(words) }
+}
+
 // A surge's arrival is a beat of its own, so that there's a pause before the dam's fate is known.
-fn Story.announcements(self, stop: Size, passage: Passage) -> List<Text> {
+fn Story.announcements(self, stop: Size) -> List<Text> {
+  proved require runs_stop_to_stop(@was.gutter, @now.gutter, @report.passages)
+
+  spec name = stop_names[stop]
+  spec outcome = @report.passages[stop].outcome
+  spec arriving = flow_to(@report.passages, stop)
+  spec leaving = flow_to(@report.passages, stop + 1)
+
+  // A surge is announced at each stop that it reaches, with the water that left the one above.
+  claim if arriving.is_surge {
+    if outcome is :ran_through {
+      tells(result, "express through {name}.")
+    } else {
+      tells(result, "arriving at {name}: {cups(arriving.water)},")
+    }
+  }
+
+  // A burst is announced with the water and the mud that reach the next stop.
+  claim if outcome is :burst {
+    tells(result, "departing {name}, with {cups(leaving.water)} and {leaving.mud} mud.")
+  }
+
+  // Where a surge ends, the real puddle is told, and so is the mud that came from above.
+  claim if arriving.is_surge and outcome is :held {
+    (was, now) = (@was.gutter.dams[stop].water, @now.gutter.dams[stop].water)
+    tells(result, "from {was} to {cups(now)}, and {arriving.mud} mud washes up.")
+  }
+
+  // What runs on from there is told as a spill, apart from what a hole let out.
+  claim if arriving.is_surge and outcome is :held {
+    spill = leaving.water - @report.passages[stop].leaked
+    spill <= 0 or tells(result, "It spills {cups(spill)}.")
+  }
+
+  // There are no false alarms.
+  claim result.is_empty() or arriving.is_surge or leaving.is_surge or outcome is :burst
+
+  passage = @report.passages[stop]
   place = stop_names[stop]
   var beats = List<Text>()
   if passage.inflow.is_surge and passage.outcome is :ran_through {
@@ -98,9 +148,9 @@ fn Story.fate(self, stop: Size, passage: Passage) -> Text {
 }
 
 fn Story.departure(self, stop: Size, passage: Passage) -> Text {
+  (place, water, mud) = (stop_names[stop], cups(passage.outflow.water), passage.outflow.mud)
   next = if stop + 1 < @report.passages.size { stop_names[stop + 1] } else { "the Drain" }
-  load = "{cups(passage.outflow.water)} and {passage.outflow.mud} mud"
-  ">>> Now departing {stop_names[stop]}, with {load}. Next stop, {next}."
+  ">>> Now departing {place}, with {water} and {mud} mud. Next stop, {next}."
 }
 
 fn Story.calling_in(self, child: Size) -> Text {
