@@ -1,13 +1,10 @@
+import ./games { game_on }
 import ./gutter { Gutter }
 
 expect stop_names.size == game.max_children + 2
 
 test "the board shows every puddle and wall" {
-  children: List<game.Child> = [
-    game.Child { stop: 1, supper_turn: 9, overheard: 1 },
-    game.Child { stop: 3, supper_turn: 9, overheard: 0 },
-  ]
-  var shown = Game.new(Gutter.new([5, 3, 0, 1], 1), children)
+  var shown = game_on(Gutter.new([5, 3, 0, 1], 1), [1, 3], [9, 9])
   _ = shown.play([:pack, :pack], 5)
   expect draw(shown, ["Ann", "Bob"], 0).lines() == [
     "    stop     keeper            puddle wall loose",

@@ -1,19 +1,10 @@
+import ./games { game_on }
 import ./gutter { Gutter }
 
 // Ann is at Hydrant, Bob at Bakery and Cy at Oak, which is the last stop.
 fn aim(child: Size, verb: Verb, target: Str) -> Action {
-  children: List<game.Child> = [
-    game.Child { stop: 0, supper_turn: 9, overheard: 1 },
-    game.Child { stop: 1, supper_turn: 9, overheard: 2 },
-    game.Child { stop: 3, supper_turn: 9, overheard: 0 },
-  ]
-  action_for(
-    Game.new(Gutter.new([3, 3, 3, 3], 1), children),
-    ["Ann", "Bob", "Cy"],
-    child,
-    verb,
-    target,
-  )
+  dealt = game_on(Gutter.new([3, 3, 3, 3], 1), [0, 1, 3], [9, 9, 9])
+  action_for(dealt, ["Ann", "Bob", "Cy"], child, verb, target)
 }
 
 expect aim(1, :poke, each("up", "hydrant", "ann")) == :poke(0)

@@ -1,6 +1,6 @@
 // All that's left to chance in a game: who starts where, the supper times, and the weather.
 import random { Rng }
-import ./game { Child, Game }
+import ./game { Game, Secret }
 import ./gutter { Gutter }
 
 pub const first_supper_turn = 7
@@ -26,7 +26,7 @@ pub fn new_game(child_count: Size, edit rng: Rng) -> Game {
   require game.min_children <= child_count <= game.max_children
 
   stop_count = child_count + spare_stops
-  homes = rng.sample(List.filled_by(stop_count - 1, i => i + 1), child_count)
+  homes = rng.sample(List.filled_by(stop_count - 1, i => Size(i + 1)), child_count)
   walls: List<Size> = List.filled_by(stop_count, stop => {
     if homes.has(stop) { starting_wall } else { spare_wall }
   })
@@ -34,14 +34,14 @@ pub fn new_game(child_count: Size, edit rng: Rng) -> Game {
   // Each child overhears about the next in a secret ring, so every supper is known to one other.
   var ring = List.filled_by(child_count, i => i)
   rng.shuffle(edit ring)
-  var children = List<Child>()
-  for child, stop in homes {
+  var secrets = List<Secret>()
+  for child in 0..child_count {
     place = ring.find(child) else panic("everyone is in the ring")
     overheard = ring[(place + 1) % child_count]
-    children.push(Child { stop, supper_turn: supper_turn(edit rng), overheard })
+    secrets.push(Secret { supper_turn: supper_turn(edit rng), overheard })
   }
 
-  Game.new(Gutter.new(walls, starting_loose_mud), children)
+  Game.new(Gutter.new(walls, starting_loose_mud), homes, secrets)
 }
 
 // The odds of a shout rise from 1 in 4 to 1 in 2, and each child's is drawn by itself. There's no

@@ -9,10 +9,13 @@ pub const max_children = 8
 // Each case but `pack` names a stop.
 pub type Action = pack | scoop(Size) | poke(Size) | move(Size)
 
-// Children are known by their position in the game's list. `overheard` is such a position.
-pub data Child { stop: Size, supper_turn: Int, overheard: Size, score: Size? = none }
+// What anyone can see of a child. Children are known by their position in the game's list.
+data Child { stop: Size, score: Size? = none }
 
 fn Child.is_at(self, stop: Size) -> Bool { @score is none and @stop == stop }
+
+// When a child will be called in, and which child's supper they overheard about.
+pub data Secret { supper_turn: Int, overheard: Size }
 
 // That child is called in at the end of that turn.
 pub data News { child: Size, turn: Int }
@@ -31,18 +34,29 @@ pub data Report {
   trips: List<Trip>,
 }
 
-pub type Game { pub readonly gutter: Gutter, pub readonly turn: Int, children: List<Child> }
-  claim is_in_order(@children, @gutter.dams.size, @turn)
+// The secrets have a field of their own, so that a proof can tell which code never reads them.
+pub type Game {
+  pub readonly gutter: Gutter,
+  pub readonly turn: Int,
+  children: List<Child>,
+  secrets: List<Secret>,
+}
+  claim is_in_order(@children, @secrets, @gutter.dams.size, @turn)
 
-fn is_in_order(children: [Child], stop_count: Size, turn: Int) -> Bool {
-  every i, child in children {
-    child.stop < stop_count
-      // Everyone has overheard about somebody else.
-      and child.overheard < children.size
-      and child.overheard != i
-      // A child stays out until exactly their supper turn.
-      and (child.score is none) == (turn <= child.supper_turn)
-  } and nobody_shares_a_stop(children)
+  // Supper times never change, so news stays true.
+  claim every method { @secrets == old @secrets }
+
+fn is_in_order(children: [Child], secrets: [Secret], stop_count: Size, turn: Int) -> Bool {
+  secrets.size == children.size
+    and every i, child in children {
+      child.stop < stop_count
+        // Everyone has overheard about somebody else.
+        and secrets[i].overheard < children.size
+        and secrets[i].overheard != i
+        // A child stays out until exactly their supper turn.
+        and (child.score is none) == (turn <= secrets[i].supper_turn)
+    }
+    and nobody_shares_a_stop(children)
 }
 
 fn nobody_shares_a_stop(children: [Child]) -> Bool {
@@ -51,10 +65,11 @@ fn nobody_shares_a_stop(children: [Child]) -> Bool {
   }
 }
 
-pub fn Game.new(take gutter: Gutter, take children: List<Child>) -> Game {
-  require is_in_order(children, gutter.dams.size, 1)
+// `stops` and `secrets` have an item for each child.
+pub fn Game.new(take gutter: Gutter, stops: [Size], take secrets: List<Secret>) -> Game {
+  require is_in_order(stops.map(stop => Child { stop }), secrets, gutter.dams.size, 1)
 
-  Game { gutter, turn: 1, children }
+  Game { gutter, turn: 1, children: stops.map(stop => Child { stop }), secrets }
 }
 
 pub fn Game.child_count(self) -> Size { @children.size }
@@ -75,10 +90,10 @@ fn keeper_among(children: [Child], stop: Size) -> Size? {
 
 pub fn Game.news(self, listener: Size) -> News {
   claim result.child != listener
-  claim result.turn == @children[result.child].supper_turn
+  claim result.turn == @secrets[result.child].supper_turn
 
-  child = @children[listener].overheard
-  News { child, turn: @children[child].supper_turn }
+  child = @secrets[listener].overheard
+  News { child, turn: @secrets[child].supper_turn }
 }
 
 // A child can reach the stops next door, and can poke their own dam too.
@@ -104,15 +119,10 @@ pub fn Game.play(edit self, actions: [Action], rain: Size) -> Report {
   claim @gutter.rain_per_stop == old @gutter.rain_per_stop + rain
   claim @gutter.original_mud == old @gutter.original_mud
 
-  // Supper times never change, so news stays true.
-  claim every i, was in old @children {
-    @children[i].supper_turn == was.supper_turn and @children[i].overheard == was.overheard
-  }
-
   // A child scores the water behind their dam when they're called, and at no other time.
   claim every i, was in old @children {
-    @children[i].score
-      == if was.supper_turn == old @turn { some(@gutter.dams[was.stop].water) } else { was.score }
+    is_called = @secrets[i].supper_turn == old @turn
+    @children[i].score == if is_called { some(@gutter.dams[was.stop].water) } else { was.score }
   }
 
   // What leaves each stop is what reaches the next, and the report gives those amounts.
@@ -145,12 +155,13 @@ pub fn Game.play(edit self, actions: [Action], rain: Size) -> Report {
   passages = @gutter.run(rain, care_of_stops(@children, actions, @gutter.dams.size))
 
   var called_in = List<Size>()
-  for i, child in @children {
-    if child.supper_turn == @turn { called_in.push(i) }
+  for i, secret in @secrets {
+    if secret.supper_turn == @turn { called_in.push(i) }
   }
 
-  scored = @children.map(child => {
-    if child.supper_turn != @turn { return child }
+  scored = List.filled_by(@children.size, i => {
+    child = @children[i]
+    if @secrets[i].supper_turn != @turn { return child }
     Child { ..child, score: @gutter.dams[child.stop].water }
   })
 

@@ -1,11 +1,8 @@
+import ./games { game_on }
+
 // Children stand at stops 0, 1 and 3 of five, each behind a wall of 4, with 2 loose mud.
 fn game_with_suppers(turns: [Int]) -> Game {
-  stops: List<Size> = [0, 1, 3]
-  children = List.filled_by(3, i => {
-    Child { stop: stops[i], supper_turn: turns[i], overheard: (i + 1) % 3 }
-  })
-
-  Game.new(Gutter.new([4, 4, 0, 4, 0], 2), children)
+  game_on(Gutter.new([4, 4, 0, 4, 0], 2), [0, 1, 3], turns)
 }
 
 fn Game.stops(self) -> List<Size> { @children.map(child => child.stop) }

@@ -1,14 +1,11 @@
+import ./games { game_on }
 import ./gutter { Gutter }
 
 const names: List<Text> = ["Ann", "Bob", "Cy"]
 
 // Plays a game to its end. Each child scores 2 cups for each turn that they stay out.
 fn results_with_suppers(turns: [Int]) -> List<Text> {
-  children = List.filled_by(3, i => {
-    game.Child { stop: i, supper_turn: turns[i], overheard: (i + 1) % 3 }
-  })
-
-  var played = Game.new(Gutter.new([20, 20, 20], 0), children)
+  var played = game_on(Gutter.new([20, 20, 20], 0), [0, 1, 2], turns)
   while not played.is_over() { _ = played.play([:pack, :pack, :pack], 2) }
   results(played, names).trim().lines().map(line => copy line)
 }

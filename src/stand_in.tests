@@ -1,3 +1,4 @@
+import ./games { game_on }
 import ./gutter { Gutter }
 
 const bob_goes_on_7 = News { child: 1, turn: 7 }
@@ -21,8 +22,7 @@ test "about a third of stand-ins fib" {
 }
 
 test "a lie sends a stand-in running for a dam that isn't free" {
-  children = List.filled_by(3, i => game.Child { stop: i, supper_turn: 9, overheard: (i + 1) % 3 })
-  dealt = Game.new(Gutter.new([2, 2, 20], 2), children)
+  dealt = game_on(Gutter.new([2, 2, 20], 2), [0, 1, 2], [9, 9, 9])
   var mo = honest(dealt.news(0)), rng = random.new(1)
   expect mo.choose(dealt, 0, 1, edit rng) == :pack
   _ = mo.hear(1, News { child: 2, turn: 1 }, 1)
@@ -30,8 +30,7 @@ test "a lie sends a stand-in running for a dam that isn't free" {
 }
 
 test "a stand-in doesn't scoop where there's no mud" {
-  children = List.filled_by(2, i => game.Child { stop: 2 * i, supper_turn: 9, overheard: 1 - i })
-  dealt = Game.new(Gutter.new([2, 0, 2], 0), children)
+  dealt = game_on(Gutter.new([2, 0, 2], 0), [0, 2], [9, 9])
   var rng = random.new(1)
   expect honest(dealt.news(0)).choose(dealt, 0, 1, edit rng) == :pack
 }

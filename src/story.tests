@@ -1,12 +1,9 @@
+import ./games { game_on }
 import ./gutter { Gutter }
 
 // Ann is at Mailbox and goes in on turn 2, and Bob is at Oak.
 fn tell(walls: [Size], turns: [(List<game.Action>, Size)]) -> List<Text> {
-  children: List<game.Child> = [
-    game.Child { stop: 2, supper_turn: 2, overheard: 1 },
-    game.Child { stop: 3, supper_turn: 9, overheard: 0 },
-  ]
-  var now = Game.new(Gutter.new(walls, 1), children), beats = List<Text>()
+  var now = game_on(Gutter.new(walls, 1), [2, 3], [2, 9]), beats = List<Text>()
   for (actions, rain) in turns {
     was = copy now
     report = now.play(actions, rain)

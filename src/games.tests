@@ -1,0 +1,12 @@
+// Sets up small games for other tests.
+import ./game { Game, Secret }
+import ./gutter { Gutter }
+
+// There's a child at each of `stops`, and each has overheard about the next one.
+pub fn game_on(take gutter: Gutter, stops: [Size], supper_turns: [Int]) -> Game {
+  secrets = List.filled_by(stops.size, i => {
+    Secret { supper_turn: supper_turns[i], overheard: (i + 1) % stops.size }
+  })
+
+  Game.new(gutter, stops, secrets)
+}
