@@ -29,6 +29,11 @@ pub type Evening {
   first_shout: Size,
   rng: Rng,
 }
+  // A stand-in has the news of its own seat.
+  claim @seats.size == @game.child_count() and every child, seat in @seats {
+    if seat.player is :stand_in(stand_in) { stand_in.overheard == @game.news(child) }
+  }
+
   // Nothing that a player does can restart the clock, or change the game or the forecast.
   claim every method except [advance, play_turn] {
     @since == old @since
@@ -47,15 +52,14 @@ pub spec fn Evening.choices(self) -> [Action?] { @seats.map(seat => seat.choice)
 // Seats the people, and fills the other seats with stand-ins.
 pub fn Evening.new(
   people: [Text],
-  child_count: Size,
+  take dealt: Game,
   pace: Pace,
-  seed: u64,
+  take rng: Rng,
   now: MonotonicTime,
 ) -> Evening {
-  require people.size <= child_count
+  require people.size <= dealt.child_count()
 
-  var rng = random.new(seed)
-  dealt = deal.new_game(child_count, edit rng)
+  child_count = dealt.child_count()
   free_names = stand_in_names.filter(name => not people.has(name))
   var names = copy people
   names.append(rng.sample(free_names, child_count - people.size))
@@ -184,6 +188,11 @@ pub fn Evening.advance(edit self, now: MonotonicTime) -> Cue {
         }
       }
     }
+  }
+
+  // A stand-in chooses for its own seat, and is told nothing more as it does.
+  claim before StandIn.choose(stand_in, _, me, _, _) {
+    (old @seats)[me].player is :stand_in(seated) and identical(stand_in, seated)
   }
 
   // No choice is carried over to another turn.

@@ -1,6 +1,12 @@
 const pace = Pace { turn: 60s, pause: 1s }
 
-fn with_ann_and_bob() -> Evening { Evening.new(["Ann", "Bob"], 3, pace, 1, Clock.monotonic()) }
+fn evening_of(people: [Text], child_count: Size) -> Evening {
+  var rng = random.new(1)
+  dealt = deal.new_game(child_count, edit rng)
+  Evening.new(people, dealt, pace, rng, Clock.monotonic())
+}
+
+fn with_ann_and_bob() -> Evening { evening_of(["Ann", "Bob"], 3) }
 
 fn Evening.wait(self) -> Duration { @due() - @since }
 
@@ -48,6 +54,6 @@ test "a game in which nobody types anything still ends" {
 
 test "stand-ins never have a person's name" {
   people = copy stand_in_names[..each(1..=8)]
-  evening = Evening.new(people, 8, pace, 1, Clock.monotonic())
+  evening = evening_of(people, 8)
   expect Set.of(evening.names).size == 8
 }

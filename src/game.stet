@@ -65,6 +65,11 @@ fn nobody_shares_a_stop(children: [Child]) -> Bool {
   }
 }
 
+// The two games differ in nothing but their secrets.
+pub spec fn look_alike(a: Game, b: Game) -> Bool {
+  a.gutter == b.gutter and a.turn == b.turn and a.children == b.children
+}
+
 // `stops` and `secrets` have an item for each child.
 pub fn Game.new(take gutter: Gutter, stops: [Size], take secrets: List<Secret>) -> Game {
   require is_in_order(stops.map(stop => Child { stop }), secrets, gutter.dams.size, 1)

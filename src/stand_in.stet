@@ -9,7 +9,7 @@ import ./game { Action, Game, News }
 const worthwhile_cups = 4
 
 pub type StandIn {
-  overheard: News,
+  pub readonly overheard: News,
   story: News,                     // what it tells others, which is a lie for a fibber
   rumors: Map<Size, Int> = Map(),  // the supper turn that it was last told for each child
   known_liars: Set<Size> = Set(),
@@ -66,6 +66,23 @@ pub fn StandIn.choose(self, game: Game, me: Size, rain: Size, edit rng: Rng) -> 
   })
 
   :scoop(muddy.max_by(stop => dams[stop].loose + rng.below(3)) else return :pack)
+}
+
+// A stand-in makes the same choice whatever the supper times are, its own among them. So all that
+// it knows of them is what it was given: its own news, and what it has been whispered.
+pub fn StandIn.plays_blind(
+  self,
+  a: Game,
+  b: Game,
+  me: Size,
+  rain: Size,
+  rng: Rng,
+) -> ProofOnly<Bool> {
+  claim result
+
+  var rng_a = copy rng, rng_b = copy rng
+  (in_a, in_b) = (@choose(a, me, rain, edit rng_a), @choose(b, me, rain, edit rng_b))
+  proof_only(if game.look_alike(a, b) { in_a == in_b and identical(rng_a, rng_b) })
 }
 
 // Returns the best stop that should be free by the end of the turn, if it's clearly better than

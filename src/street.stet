@@ -1,7 +1,9 @@
 // Everyone who is connected, what they say to each other, and the game that they're playing.
+import random
 import shared_state { Visitor }
 import ./choice
 import ./command { Command, Refusal, Verb }
+import ./deal
 import ./evening { Evening, Pace }
 import ./game
 import ./outboxes { Outboxes, was_told }
@@ -124,7 +126,9 @@ fn Street.start(edit self, name: Str, child_count: Size, now: MonotonicTime, see
   if @evening is not none { fail Refusal { reason: "A game is on already." } }
 
   players = copy @people.first_items(game.max_children)
-  evening = Evening.new(players, max(child_count, players.size), @pace, seed, now)
+  var rng = random.new(seed)
+  dealt = deal.new_game(max(child_count, players.size), edit rng)
+  evening = Evening.new(players, dealt, @pace, rng, now)
   @people = @people[players.size..] + players
   @outboxes.tell_everyone("{name} starts a game.\n{screens.line_up(evening)}")
   @evening = evening

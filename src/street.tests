@@ -1,3 +1,6 @@
+import ./games { game_on }
+import ./gutter { Gutter }
+
 fn street_with(names: [Text]) -> Street {
   var street = Street.new(Pace { turn: 60s, pause: 1s })
   for name in names { street.join(name, Clock.monotonic()) }
@@ -9,6 +12,12 @@ fn Street.type_line(edit self, name: Str, line: Str, seed: u64 = 1) {
 }
 
 fn Street.sent_to(edit self, name: Str) -> Text { @outboxes.collect(name).text }
+
+fn Street.reply_to(edit self, name: Str, line: Str) -> Text {
+  @wake(name)
+  @type_line(name, line) catch refusal { return "! {refusal.reason}" }
+  @sent_to(name)
+}
 
 fn Street.names_in_game(self) -> List<Text> { (@evening else panic("no game")).names }
 
@@ -166,6 +175,48 @@ test "the news that each player is shown comes true, and is never about them" (s
     expect after_shout is not none
     expect before_shout.split_text("=== TURN ").last()?.starts_with("{turn} ") == true
   }
+}
+
+// Ann, Bob and two stand-ins play, and Zed watches. Each child overheard about the next one.
+fn street_with_suppers(turns: [Int], seed: u64) -> Street {
+  var street = street_with(["Ann", "Bob", "Zed"])
+  dealt = game_on(Gutter.new([5, 3, 3, 5, 3, 3], 3), [1, 4, 2, 5], turns)
+  street.evening =
+    Evening.new(["Ann", "Bob"], dealt, street.pace, random.new(seed), Clock.monotonic())
+  street
+}
+
+type SupperTurn = Int where 7 <= it <= 12
+
+// The secret is Bob's supper time, which Ann overheard, or the first stand-in's, which Bob did.
+test "until the shout, only its one hearer can tell when a child will be called in" (
+  turns: [SupperTurn; 4],
+  seed: u64,
+) {
+  (child, outsiders) = each((1, ["Bob", "Zed"]), (2, ["Ann", "Zed"]))
+  var suppers = turns.map(turn => Int(turn))
+  var sooner = street_with_suppers(suppers, seed)
+  suppers[child] += each(1, 5)
+  var later = street_with_suppers(suppers, seed)
+
+  shout = "*** {sooner.names_in_game()[child]} goes in with"
+  for step in 0..1000 {
+    for name in outsiders {
+      for line in ["look", "who", "help", ["pack", "scoop up", "poke up", "move oak"][step % 4]] {
+        expect sooner.reply_to(name, line) == later.reply_to(name, line)
+      }
+    }
+
+    time = sooner.due() else panic("the game ended before the shout")
+    expect later.due() == time
+    sooner.tick(time)
+    later.tick(time)
+    texts = outsiders.map(name => sooner.sent_to(name))
+    if texts[0].contains(shout) { return }
+    expect texts == outsiders.map(name => later.sent_to(name))
+  }
+
+  panic("there was no shout")
 }
 
 type Who = Int where 0 <= it < 4
