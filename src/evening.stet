@@ -49,6 +49,16 @@ pub type Evening {
 // What each child has chosen so far this turn.
 pub spec fn Evening.choices(self) -> [Action?] { @seats.map(seat => seat.choice) }
 
+// The two evenings differ in nothing but secrets: supper times, choices, what stand-ins know, and
+// the luck that's still to come.
+pub spec fn look_alike(a: Evening, b: Evening) -> Bool {
+  game.look_alike(a.game, b.game)
+    and a.names == b.names
+    and a.weather == b.weather
+    and a.since == b.since
+    and a.pace == b.pace
+}
+
 // Seats the people, and fills the other seats with stand-ins.
 pub fn Evening.new(
   people: [Text],

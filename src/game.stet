@@ -101,6 +101,18 @@ pub fn Game.news(self, listener: Size) -> News {
   News { child, turn: @secrets[child].supper_turn }
 }
 
+// The children who'll be called in at the end of this turn.
+fn Game.suppers_now(self) -> List<Size> {
+  claim every child, secret in @secrets { result.has(child) == (secret.supper_turn == @turn) }
+
+  var children = List<Size>()
+  for child, secret in @secrets {
+    if secret.supper_turn == @turn { children.push(child) }
+  }
+
+  children
+}
+
 // A child can reach the stops next door, and can poke their own dam too.
 pub fn Game.allows(self, child: Size, action: Action) -> Bool {
   here = @stop_of(child)
@@ -130,6 +142,9 @@ pub fn Game.play(edit self, actions: [Action], rain: Size) -> Report {
     @children[i].score == if is_called { some(@gutter.dams[was.stop].water) } else { was.score }
   }
 
+  // The shouts that are reported are the ones that are due.
+  claim every i, secret in @secrets { result.called_in.has(i) == (secret.supper_turn == old @turn) }
+
   // What leaves each stop is what reaches the next, and the report gives those amounts.
   claim runs_stop_to_stop(old @gutter, @gutter, result.passages)
   claim every stop, passage in result.passages {
@@ -156,24 +171,27 @@ pub fn Game.play(edit self, actions: [Action], rain: Size) -> Report {
       == (old @gutter).dams[stop].mud() + scooped_to(stop, result.deeds) + passage.inflow.mud
   }
 
+  called_in = @suppers_now()
   deeds = use_hands(edit @gutter, @children, actions)
   passages = @gutter.run(rain, care_of_stops(@children, actions, @gutter.dams.size))
-
-  var called_in = List<Size>()
-  for i, secret in @secrets {
-    if secret.supper_turn == @turn { called_in.push(i) }
-  }
-
-  scored = List.filled_by(@children.size, i => {
-    child = @children[i]
-    if @secrets[i].supper_turn != @turn { return child }
-    Child { ..child, score: @gutter.dams[child.stop].water }
-  })
-
+  scored = after_shouts(@children, called_in, @gutter)
   trips = plan_trips(scored, actions)
   @children = after_trips(scored, actions)
   @turn += 1
   Report { deeds, passages, called_in, trips }
+}
+
+// Apart from who's called in now, supper times make no difference to how a turn goes.
+pub fn plays_blind(a: Game, b: Game, actions: [Action], rain: Size) -> ProofOnly<Bool> {
+  claim result
+
+  var after_a = copy a, after_b = copy b
+  (report_a, report_b) = (after_a.play(actions, rain), after_b.play(actions, rain))
+  proof_only(
+    if look_alike(a, b) and a.suppers_now() == b.suppers_now() {
+      report_a == report_b and look_alike(after_a, after_b)
+    }
+  )
 }
 
 // The mud that was scooped to a stop, less what was scooped from it.
@@ -248,6 +266,13 @@ fn care_of_stops(children: [Child], actions: [Action], stop_count: Size) -> List
   }
 
   care
+}
+
+fn after_shouts(children: [Child], called_in: [Size], line: Gutter) -> List<Child> {
+  List.filled_by(children.size, i => {
+    child = children[i]
+    if called_in.has(i) { Child { ..child, score: line.dams[child.stop].water } } else { child }
+  })
 }
 
 // Returns none unless the child is still outside, and chose to move. Of those who run for the same

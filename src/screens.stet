@@ -71,6 +71,14 @@ pub fn turn(evening: Evening, reader: Size?, now: MonotonicTime) -> Text {
   lines.join("\n")
 }
 
+// The only secret that a screen depends on is its reader's own news, and a watcher's has none.
+pub proof fn turn_keeps_secrets(a: Evening, b: Evening, reader: Size?, now: MonotonicTime) {
+  require evening.look_alike(a, b)
+  require if reader is some(child) { a.game.news(child) == b.game.news(child) }
+
+  claim turn(a, reader, now) == turn(b, reader, now)
+}
+
 // The children who are indoors, each with their score, and with the best score first.
 fn by_score(game: Game) -> List<(Size, Size)> {
   claim every (child, score) in result { child < game.child_count() and game.score(child) == score }

@@ -27,6 +27,15 @@ pub fn Story.beats(self) -> List<Text> {
   beats
 }
 
+// A story tells nothing of the suppers that are still to come.
+pub proof fn keeps_secrets(a: Story, b: Story) {
+  require runs_stop_to_stop(a.was.gutter, a.now.gutter, a.report.passages)
+  require game.look_alike(a.was, b.was) and game.look_alike(a.now, b.now)
+  require a.names == b.names and a.report == b.report and a.first_shout == b.first_shout
+
+  claim a.beats() == b.beats()
+}
+
 pub fn cups(count: Int) -> Text { count.with_noun("cup", "cups") }
 
 fn Story.dam_at(self, stop: Size) -> Text {

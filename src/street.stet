@@ -27,6 +27,8 @@ pub fn Street.visit_tables(edit self, edit visitor: Visitor) {
 }
 
 fn Street.seat_of(self, name: Str) -> Size? {
+  claim if result is some(child) { @evening is some(evening) and evening.names[child] == name }
+
   (try @evening).names.find_where(each => each == name)
 }
 
@@ -166,6 +168,15 @@ fn Street.choose(edit self, name: Str, verb: Verb, target: Str) fails Refusal {
 }
 
 fn Street.look(edit self, name: Str, now: MonotonicTime) {
+  // A person is sent the screen for their own seat, and nobody else is sent it.
+  claim if @evening is some(evening) and evening.is_choosing() {
+    was_told(old @outboxes, @outboxes, name, screens.turn(evening, @seat_of(name), now))
+  }
+
+  claim every other: Text {
+    other == name or @outboxes.of(other) == (old @outboxes).of(other)
+  }
+
   screen = match @evening {
     none => copy screens.porch
     some(evening) if evening.is_choosing() => screens.turn(evening, @seat_of(name), now)
