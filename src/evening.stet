@@ -34,6 +34,13 @@ pub type Evening {
     if seat.player is :stand_in(stand_in) { stand_in.overheard == @game.news(child) }
   }
 
+  // A choice that's kept can be played.
+  claim every child, seat in @seats {
+    if seat.choice is some(action) {
+      @is_choosing() and @game.is_outside(child) and @game.allows(child, action)
+    }
+  }
+
   // Nothing that a player does can restart the clock, or change the game or the forecast.
   claim every method except [advance, play_turn] {
     @since == old @since
@@ -206,9 +213,7 @@ pub fn Evening.advance(edit self, now: MonotonicTime) -> Cue {
   }
 
   // No choice is carried over to another turn.
-  claim if (old self).is_choosing() {
-    every child, seat in @seats { seat.choice is none or not (old @game).is_outside(child) }
-  }
+  claim every seat in @seats { seat.choice is none }
 
   @since = now
   var beats = @beats else @play_turn()

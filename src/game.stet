@@ -124,12 +124,19 @@ pub fn Game.allows(self, child: Size, action: Action) -> Bool {
   }
 }
 
+// Every child has an action, and it's within reach. A turn is played by the clock's task, where a
+// failed `require` would stop the server.
+pub spec fn Game.allows_all(self, actions: [Action]) -> Bool {
+  actions.size == @children.size and every child, action in actions { @allows(child, action) }
+}
+
 // Plays everyone's choices at once: hands, then water, then shouts, then feet. Moving comes last so
 // that a child who knows that a dam is about to be left can get there before anyone else. The
 // actions of children who are indoors are ignored.
 pub fn Game.play(edit self, actions: [Action], rain: Size) -> Report {
   require actions.size == @children.size
   require every child, action in actions { @allows(child, action) }
+  proved require @allows_all(actions)
 
   claim @turn == old @turn + 1 and @children.size == old @children.size
   claim gutter.only_flowed_down(old @gutter, @gutter)
@@ -183,6 +190,7 @@ pub fn Game.play(edit self, actions: [Action], rain: Size) -> Report {
 
 // Apart from who's called in now, supper times make no difference to how a turn goes.
 pub fn plays_blind(a: Game, b: Game, actions: [Action], rain: Size) -> ProofOnly<Bool> {
+  proved require a.allows_all(actions) and b.allows_all(actions)
   claim result
 
   var after_a = copy a, after_b = copy b

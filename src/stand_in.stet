@@ -45,6 +45,9 @@ fn StandIn.expects_shout(self, child: Size, turn: Int) -> Bool {
 }
 
 pub fn StandIn.choose(self, game: Game, me: Size, rain: Size, edit rng: Rng) -> Action {
+  require game.is_outside(me)
+  claim game.allows(me, result)
+
   here = game.stop_of(me)
   mine = game.gutter.dams[here]
   room = mine.capacity() - mine.water - rain
