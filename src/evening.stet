@@ -115,7 +115,7 @@ pub fn Evening.wake(edit self, child: Size) {
 
 // Gives a disconnected player's seat to a stand-in.
 pub fn Evening.hand_over(edit self, child: Size) {
-  claim not @is_awaited(child)
+  claim @is_stand_in(child) and not @is_awaited(child)
 
   @seats[child].player = :stand_in(StandIn(@game.news(child), edit @rng))
 }
@@ -154,6 +154,13 @@ pub fn Evening.due(self) -> MonotonicTime {
   // Someone who's paying attention gets the whole turn to choose.
   claim every child in 0..@seats.size {
     if @is_choosing() and @is_awaited(child) { result == @since + @pace.turn }
+  }
+
+  // Once nobody's paying attention who could still choose, the wait is short. With no daydreamer
+  // outside either, it's just a pause.
+  claim if not any child in 0..@seats.size { @is_awaited(child) } {
+    result <= @since + max(@pace.turn / 4, @pace.pause)
+      and (result == @since + @pace.pause or @seats.any(seat => seat.player is :daydreamer))
   }
 
   if not @is_choosing() { return @since + @pace.pause }
@@ -210,6 +217,13 @@ pub fn Evening.advance(edit self, now: MonotonicTime) -> Cue {
   // A stand-in chooses for its own seat, and is told nothing more as it does.
   claim before StandIn.choose(stand_in, _, me, _, _) {
     (old @seats)[me].player is :stand_in(seated) and identical(stand_in, seated)
+  }
+
+  // A player who let a turn go by isn't waited for in the next, and one who chose still is.
+  claim every child, seat in old @seats {
+    if (old self).is_choosing() and (old @game).is_outside(child) and @game.is_outside(child) {
+      @is_awaited(child) == (seat.player is :person and seat.choice is not none)
+    }
   }
 
   // No choice is carried over to another turn.

@@ -17,6 +17,15 @@ pub type Street {
   pace: Pace,
   pub outboxes: Outboxes,
 }
+  // Only the clock moves a game along. Nobody who comes, goes or types can replace it or hold it
+  // up.
+  claim every method except [tick] {
+    if old @evening is some(was) and @evening is some(now) {
+      identical(now.game, was.game) and now.deadline() == was.deadline()
+    }
+  }
+
+  claim every method except [tick, leave] { old @evening is none or @evening is not none }
 
 pub fn Street.new(pace: Pace) -> Street {
   Street { people: [], evening: none, pace, outboxes: Outboxes.new() }
@@ -56,6 +65,15 @@ pub fn Street.join(edit self, name: Str, now: MonotonicTime) fails Refusal {
 }
 
 pub fn Street.leave(edit self, name: Str) {
+  // The game goes on while any of its players is here, with a stand-in in the empty seat.
+  claim if old @evening is some(was) and was.names.any(player => @people.has(player)) {
+    @evening is not none
+  }
+
+  claim if (old self).seat_of(name) is some(child) and @evening is some(evening) {
+    evening.is_stand_in(child)
+  }
+
   @people.retain(person => person != name)
   @outboxes.close(name)
   @outboxes.tell_everyone("{name} has gone.")
@@ -196,6 +214,10 @@ fn Street.open_turn(edit self, now: MonotonicTime) {
 pub fn Street.due(self) -> MonotonicTime? { (try @evening).due() }
 
 pub fn Street.tick(edit self, now: MonotonicTime) {
+  // The game takes one step if that's due, and none sooner.
+  claim Evening.advance.calls.size
+    == if (old self).due() is some(due) and due <= now { 1 } else { 0 }
+
   edit evening = @evening else return
   if now < evening.due() { return }
 
