@@ -140,6 +140,19 @@ test "a player who chooses a moment too late is waited for in the next turn" wit
   })
 }
 
+test "any line brings a daydreamer back, even one that's blank or refused" with scenarios {
+  line = each("", "huh", "say {"x".repeat(500)}")
+  with_server(() => {
+    come_out(["Ann", "Bob"])
+    _ = send("Ann", "start\npack\n")
+    _ = receive_until("Ann", "=== TURN 2 ===", 75)
+    _ = send("Bob", "{line}\n")
+    _ = send("Ann", "pack\n")
+    wait(50s)
+    expect not receive("Ann").contains("The rain comes down")
+  })
+}
+
 test "talking, changing a choice or half a line can't stretch a turn" with scenarios {
   with_server(() => {
     come_out(["Ann", "Bob", "Cy"])
@@ -171,6 +184,37 @@ test "a flood of talk is slowed down" with scenarios {
     come_out(["Ann", "Bob"])
     _ = send("Ann", "say hey\n".repeat(200))
     expect 20 <= receive("Bob").lines().size <= 25
+  })
+}
+
+test "a flood of lines that are too long is slowed down too" with scenarios {
+  with_server(() => {
+    come_out(["Ann"])
+    expect 19 <= send("Ann", "{"x".repeat(401)}\n".repeat(60)).lines().size <= 25
+  })
+}
+
+test "a connection with no name is closed after a minute of silence" with scenarios {
+  with_server(() => {
+    _ = receive("shy")
+    wait(55s)
+    expect receive("shy") == ""
+    wait(10s)
+    expect receive("shy") == "! You were quiet for so long that you wandered home.\n"
+  })
+}
+
+test "a person leaves after 30 minutes of silence, however much they're sent" with scenarios {
+  with_server(() => {
+    come_out(["Ann", "Bob"])
+    for _ in 0..29 {
+      expect send("Ann", "say hey\n") == "Ann says: hey\n"
+      wait(1m)
+    }
+
+    wait(2m)
+    expect receive("Ann") == "Bob has gone.\n"
+    expect receive("Bob").ends_with("! You were quiet for so long that you wandered home.\n")
   })
 }
 

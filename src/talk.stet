@@ -68,6 +68,8 @@ pub fn handle_connection(edit connection: listener.Connection) {
       () => shared_state.read(Shared, street => street.outboxes.has_text_for(visit.name)),
     ) catch :too_long {
       connection.skip_line()
+      wait_for_pace(edit connection, edit pace)
+      change_street(street => street.wake(visit.name))
       connection.send("! That line is too long.\n")
       continue
     }
