@@ -96,6 +96,12 @@ test "the scores that are shouted are the puddles on the board, and the best one
   turns = read_turns(transcript)
   var scores = Map<Text, Int>()
   for i, turn in turns {
+    seated = scores.entry_list().map(entry => "{entry.key} {entry.value}")
+    indoors = turn.lines.filter_map(line => line.strip_prefix("At the table: "))
+    expect indoors
+        .flat_map(line => line.trim_suffix(".").split_text(", ").map(item => copy item))
+        .sorted()
+      == seated.sorted()
     for line in turn.lines.filter(line => line.contains(" goes in with ")) {
       name = line.words().list()[1]
       stop = turn.rows.find_where(row => row.keeper == name) else panic("{name} wasn't outside")

@@ -3,7 +3,7 @@ import ./board
 import ./dam { cups_per_handful, handfuls_per_catch }
 import ./deal { first_supper_turn }
 import ./evening { Evening }
-import ./game { Game }
+import ./game { Game, News }
 import ./gutter { handfuls_per_pack, handfuls_per_scoop }
 import ./story { cups }
 
@@ -46,6 +46,11 @@ pub fn turn(evening: Evening, reader: Size?, now: MonotonicTime) -> Text {
   // The forecast is of the rain that `Evening.advance` will drop.
   claim result.contains(" will drop " + cups(evening.weather.cups) + " on every stop.")
 
+  // The reader's news is shown as it is, for as long as the child that it's about is outside.
+  claim if reader is some(child) and evening.game.is_outside(evening.game.news(child).child) {
+    result.contains(news_line(evening.game.news(child), evening.names, evening.game.turn))
+  }
+
   game = evening.game
   weather = "{evening.weather.phrase} will drop {cups(evening.weather.cups)} on every stop."
   var lines: List<Text> = [
@@ -58,10 +63,7 @@ pub fn turn(evening: Evening, reader: Size?, now: MonotonicTime) -> Text {
 
   child = reader else return lines.join("\n")
   news = game.news(child)
-  if game.is_outside(news.child) {
-    when = if news.turn == game.turn { "THIS turn" } else { "turn {news.turn}" }
-    lines.push("You overheard: {evening.names[news.child]} gets called in at the end of {when}.")
-  }
+  if game.is_outside(news.child) { lines.push(news_line(news, evening.names, game.turn)) }
 
   if game.is_outside(child) {
     seconds = max(evening.deadline() - now, 0s).ms().ceil_div(1000)
@@ -69,6 +71,14 @@ pub fn turn(evening: Evening, reader: Size?, now: MonotonicTime) -> Text {
   }
 
   lines.join("\n")
+}
+
+fn news_line(news: News, names: [Text], this_turn: Int) -> Text {
+  claim result.starts_with("You overheard: {names[news.child]} gets called in")
+  claim result.ends_with(if news.turn == this_turn { " THIS turn." } else { " turn {news.turn}." })
+
+  when = if news.turn == this_turn { "THIS turn" } else { "turn {news.turn}" }
+  "You overheard: {names[news.child]} gets called in at the end of {when}."
 }
 
 // The only secret that a screen depends on is its reader's own news, and a watcher's has none.

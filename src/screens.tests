@@ -1,3 +1,4 @@
+import random
 import ./games { game_on }
 import ./gutter { Gutter }
 
@@ -24,4 +25,29 @@ test "equal best scores share the win, and equal lower ones don't" {
   expect results_with_suppers([4, 1, 4]).last() == "Ann and Cy tie for the biggest puddle!"
   expect results_with_suppers([2, 2, 2]).last() == "Ann and Bob and Cy tie for the biggest puddle!"
   expect results_with_suppers([1, 1, 4]).last() == "Cy had the biggest puddle, and wins!"
+}
+
+// Returns the lines under the board on that turn, 15 seconds after it opened. Ann goes in on turn
+// 1, Bob on turn 3 and Cy on turn 4.
+fn under_the_board(turn_number: Int, reader: Size?) -> List<Text> {
+  dealt = game_on(Gutter.new([20, 20, 20], 0), [0, 1, 2], [1, 3, 4])
+  now = Clock.monotonic()
+  var shown = Evening.new(names, dealt, evening.Pace { turn: 60s, pause: 1s }, random.new(1), now)
+  while shown.game.turn < turn_number or not shown.is_choosing() { _ = shown.advance(now) }
+  screen = turn(shown, reader, now + 15s)
+  (screen.cut_text("down the drain").1 else "").trim().lines().map(line => copy line)
+}
+
+const prompt = "Choose within 45s: pack, scoop up|down, poke up|down|mine, or move STOP."
+
+test "a screen has its reader's news until it comes true, and asks only those outside to choose" {
+  expect under_the_board(1, 0)
+    == ["You overheard: Bob gets called in at the end of turn 3.", prompt]
+  expect under_the_board(1, 2)
+    == ["You overheard: Ann gets called in at the end of THIS turn.", prompt]
+  expect under_the_board(1, none) == []
+  expect under_the_board(2, 0)[1..] == ["You overheard: Bob gets called in at the end of turn 3."]
+  expect under_the_board(3, 0)[1..]
+    == ["You overheard: Bob gets called in at the end of THIS turn."]
+  expect under_the_board(2, 2)[1..] == [prompt]
 }

@@ -62,3 +62,13 @@ test "water that a hole lets out isn't told again as a surge's spill" {
     "*** Ann goes in with 8 cups.",
   ]
 }
+
+test "a poke that does nothing, and a race that's lost, are told as they were" {
+  expect tell([9, 0, 9, 9], [([:pack, :poke(2)], 1)])[2..]
+    == ["Bob pokes Ann's dam, but the hole is plugged."]
+  expect tell([9, 0, 9, 9], [([:poke(1), :pack], 1)])[2..] == ["Ann pokes about at Bakery."]
+  expect tell([9, 0, 9, 9], [([:move(1), :move(1)], 1)])[1..] == [
+    "Ann runs to Bakery, and takes over.",
+    "Bob runs to Bakery, but so does somebody else, and has to go back.",
+  ]
+}
