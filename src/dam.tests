@@ -42,3 +42,8 @@ test "a surge runs through a stop with no wall, and leaves its mud if a child is
   expect bare.pass(1, surge, Care { keeper: :nobody }).outflow == Flow { ..surge, water: 11 }
   expect bare.pass(1, surge, Care { keeper: :busy }).outflow == Flow { water: 11, is_surge: true }
 }
+
+test "a hole's half is rounded up, and is taken before the rain" {
+  passage = Dam { ..full, water: 5 }.pass(4, Flow {}, Care { keeper: :busy, is_poked: true })
+  expect (passage.leaked, passage.after.water) == (3, 6)
+}

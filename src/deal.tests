@@ -23,3 +23,17 @@ test "no turn is a certain supper time" {
     expect 10 <= share <= 60
   }
 }
+
+test "the odds of a shout are 1 in 4 on turn 7, then 1 in 3, and then 1 in 2" {
+  var rng = random.new(1)
+  turns = List.filled_by(20_000, _ => supper_turn(edit rng))
+  (turn, percent) = each((6, 0), (7, 25), (8, 33), (9, 50), (10, 50))
+  share = 100 * turns.count(each => each == turn) / turns.count(each => each >= turn)
+  expect (share - percent).abs() <= 2
+}
+
+test "a child's seat doesn't tell who they overheard about" {
+  var rng = random.new(1)
+  overheard = List.filled_by(100, _ => new_game(4, edit rng).news(0).child)
+  expect Set.of(overheard).size == 3
+}

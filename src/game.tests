@@ -60,3 +60,36 @@ test "hands only reach next door" {
   expect game.allows(2, each(:scoop(2), :scoop(4), :poke(2), :poke(3), :poke(4), :move(0)))
   expect not game.allows(2, each(:scoop(3), :scoop(1), :poke(1), :move(3), :move(5)))
 }
+
+test "two pokes make one hole" {
+  var game = game_with_suppers([9, 9, 9])
+  _ = game.play([:pack, :pack, :pack], 8)
+  _ = game.play([:poke(1), :poke(1), :pack], 0)
+  expect game.gutter.dams[1].water == 4
+}
+
+test "of two children who scoop one stop, the uphill one goes first" {
+  var game = game_with_suppers([9, 9, 9])
+  deeds = game.play([:pack, :scoop(2), :scoop(2)], 0).deeds
+  expect deeds[1..].map(deed => (deed.child, deed.handfuls)) == [(1, 2), (2, 0)]
+}
+
+test "a child who's called in while running doesn't keep anyone else from that stop" {
+  var game = game_with_suppers([9, 1, 9])
+  _ = game.play([:move(2), :move(2), :pack], 1)
+  expect game.keeper_of(2) == 0
+}
+
+test "a stop that another child is only moving away from isn't free" {
+  var game = game_with_suppers([9, 9, 9])
+  _ = game.play([:move(1), :move(2), :pack], 1)
+  expect game.stops() == [0, 2, 3]
+}
+
+test "a puddle whose wall is scooped away runs off to the next dam, and not as a surge" {
+  var game = game_on(Gutter.new([2, 9, 9], 0), [1, 2], [9, 9])
+  _ = game.play([:pack, :pack], 4)
+  passage = game.play([:scoop(0), :pack], 0).passages[0]
+  expect passage.outflow == dam.Flow { water: 4 }
+  expect game.gutter.dams[1].water == 8
+}

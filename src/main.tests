@@ -98,6 +98,20 @@ test "one player and two stand-ins play a whole game, and can start another" wit
   })
 }
 
+test "each game is dealt afresh, so one can't be learned by heart" with scenarios {
+  with_server(() => {
+    var openings = Set<Text>()
+    for _ in 0..3 {
+      come_out(["Ann"])
+      openings.add(send("Ann", "start 8\n"))
+      close("Ann")
+      wait(1s)
+    }
+
+    expect openings.size == 3
+  })
+}
+
 test "players who choose at once play exactly one turn" with scenarios {
   with_server(() => {
     names = ["Ann", "Bob", "Cy"]
