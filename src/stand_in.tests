@@ -21,6 +21,22 @@ test "about a third of stand-ins fib" {
   expect 70 <= stories.count(story => story != bob_goes_on_7) <= 130
 }
 
+test "a fib is about the same child, is off by a turn or two, and could be true" (seed: u64) {
+  var rng = random.new(seed)
+  truth = News { child: 1, turn: each(7..=10) }
+  story = StandIn.new(truth, edit rng).story
+  expect story.child == 1 and story.turn >= 7 and (story.turn - truth.turn).abs() <= 2
+}
+
+test "a stand-in that's told that it's about to go in grabs what water it can" {
+  var dealt = game_on(Gutter.new([5, 5], 0), [0, 1], [9, 9])
+  _ = dealt.play([:pack, :pack], 2)
+  var mo = honest(dealt.news(1)), rng = random.new(1)
+  expect mo.choose(dealt, 1, 1, edit rng) == :scoop(0)
+  _ = mo.hear(0, News { child: 1, turn: 2 }, 2)
+  expect mo.choose(dealt, 1, 1, edit rng) == :poke(0)
+}
+
 test "a lie sends a stand-in running for a dam that isn't free" {
   dealt = game_on(Gutter.new([2, 2, 20], 2), [0, 1, 2], [9, 9, 9])
   var mo = honest(dealt.news(0)), rng = random.new(1)

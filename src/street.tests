@@ -186,6 +186,38 @@ fn street_with_suppers(turns: [Int], seed: u64) -> Street {
   street
 }
 
+test "most stand-ins trade the news that they really overheard" {
+  var truthful = 0
+  for seed in 0..90 {
+    var street = street_with_suppers([8, 8, 8, 11], u64(seed))
+    [_, _, mo, pip] = street.names_in_game() else panic("there are four children")
+    reply = street.reply_to("Ann", "whisper {mo} bob goes on 8")
+    expect reply.contains("{mo} whispers: Thanks. Well, {pip} goes in on turn")
+    if reply.contains("turn 11.") { truthful += 1 }
+  }
+
+  expect 45 <= truthful <= 75
+}
+
+test "a stand-in holds a lie against the liar alone" {
+  var street = street_with_suppers([8, 8, 8, 11], 1)
+  [_, _, mo, pip] = street.names_in_game() else panic("there are four children")
+  expect street.reply_to("Ann", "whisper {mo} {pip} goes on 9").contains("Liar!")
+  expect street.reply_to("Ann", "whisper {mo} {pip} goes on 11")
+    .contains("I don't talk to fibbers.")
+  expect street.reply_to("Bob", "whisper {mo} {pip} goes on 11").contains("Thanks.")
+}
+
+test "what stand-ins say aloud doesn't depend on the times that they overheard" (seed: u64) {
+  [sooner, later] = [8, 12].map(turn => {
+    var street = street_with_suppers([turn, 9, 9, turn], seed)
+    for _ in 0..5 { _ = street.finish_turn() }
+    street.sent_to("Zed").lines().filter(line => line.contains(" says: ")).join("\n")
+  }) else panic("there are two games")
+
+  expect sooner.lines().size == 2 and sooner == later
+}
+
 type SupperTurn = Int where 7 <= it <= 12
 
 // The secret is Bob's supper time, which Ann overheard, or the first stand-in's, which Bob did.
