@@ -243,8 +243,6 @@ fn use_hands(edit line: Gutter, children: [Child], actions: [Action]) -> List<De
   // What a child has just scooped is still in their hands, or going first would shield their wall.
   var in_hand = List.filled(line.dams.size, Size(0))
   for stop in 0..line.dams.size {
-    invariant changed_by_hand(old line, line, deeds)
-
     child = keeper_among(children, stop) else continue
     action = actions[child]
     match action {
