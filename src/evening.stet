@@ -156,11 +156,11 @@ pub fn Evening.due(self) -> MonotonicTime {
     if @is_choosing() and @is_awaited(child) { result == @since + @pace.turn }
   }
 
-  // Once nobody's paying attention who could still choose, the wait is short. With no daydreamer
-  // outside either, it's just a pause.
+  // Once nobody is awaited, the wait is short. Unless a daydreamer is outside, it's just a pause.
   claim if not any child in 0..@seats.size { @is_awaited(child) } {
+    is_slowed = any child, seat in @seats { @game.is_outside(child) and seat.player is :daydreamer }
     result <= @since + max(@pace.turn / 4, @pace.pause)
-      and (result == @since + @pace.pause or @seats.any(seat => seat.player is :daydreamer))
+      and (is_slowed or result == @since + @pace.pause)
   }
 
   if not @is_choosing() { return @since + @pace.pause }
@@ -191,6 +191,7 @@ pub fn Evening.advance(edit self, now: MonotonicTime) -> Cue {
   }
 
   // The whole of a turn's story is told, in order.
+  claim if (old self).is_choosing() { Story.beats returned _ }
   claim every Story.beats(_) returned story {
     result is :beat(first) and @beats is some(rest) and [first] + rest == story
   }

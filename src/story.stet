@@ -36,7 +36,11 @@ pub proof fn keeps_secrets(a: Story, b: Story) {
   claim a.beats() == b.beats()
 }
 
-pub fn cups(count: Int) -> Text { count.with_noun("cup", "cups") }
+pub fn cups(count: Int) -> Text {
+  claim result.starts_with(decimal_with_commas(count) + " cup")
+
+  count.with_noun("cup", "cups")
+}
 
 fn Story.dam_at(self, stop: Size) -> Text {
   match @was.keeper_of(stop) {

@@ -109,6 +109,11 @@ pub fn Street.obey(edit self, name: Str, command: Command, now: MonotonicTime, s
       and identical(self, Street { ..old self, outboxes: @outboxes })
   }
 
+  // Others are told that there was a choice, and not what it was.
+  claim before Outboxes.tell(_, listener, line) {
+    command is not :choose(_, _) or listener == name or line == name + " has chosen."
+  }
+
   match command {
     :say(message) => @say(name, message)
     :whisper(listener, message) => @whisper(name, listener, message)
@@ -162,11 +167,6 @@ fn Street.choose(edit self, name: Str, verb: Verb, target: Str) fails Refusal {
       and @seat_of(name) is some(child)
       and evening.choices()[child] is some(action)
       and was_told(old @outboxes, @outboxes, name, "You'll " + choice.describe(action) + ".")
-  }
-
-  // Others are told that there was a choice, and not what it was.
-  claim before Outboxes.tell(_, listener, line) {
-    listener == name or line == name + " has chosen."
   }
 
   seat = @seat_of(name)
