@@ -4,6 +4,8 @@
 - **What does a child scoop?** The spec doesn't say. Here it's mud, from the stop next door, since
   nothing else would let a wall grow once its own mud is used up.
 - **Whose dam can be poked?** Here it's your own, or one next door.
+- **Is a dam that's scooped away a burst?** Here it isn't. Its puddle runs down to the next dam with
+  no surge, so only the scoop is announced.
 - **Is there one street, or many?** Here a server is one street, with one game at a time.
 
 ## Rules that must always hold
@@ -14,6 +16,10 @@
 5. My score is the water behind my dam at the moment I'm called in, and it never changes afterward.
 6. Nobody else sees my whispers, or learns my choice before the turn is played.
 7. A silent or disconnected player never stalls the street.
+8. The biggest score wins.
+9. The last choice that was confirmed to me is the one that's played.
+10. The rain that's forecast is what falls, and the announcements tell the amounts that really ran.
+11. A stand-in knows no more than a player would in its seat.
 
 ## Other rules
 - A turn goes: packing, scoops and pokes, slumping and water from the top down, shouts, and moves.
@@ -23,12 +29,12 @@
 - The weather is announced before the choices, and drops 1, 2, 3 or 6 cups on every stop.
 - Choices can be changed until the turn is played, which is as soon as everyone has chosen. Others are told that you've chosen, and afterward what you did. A choice typed while a turn is being told is refused.
 - A target can also be a stop's name or a child's.
-- A hole lasts one turn, and lets out half of what was there before the rain, rounded up. Two pokes make one hole.
+- A hole lasts one turn, and lets out half of what was there before the rain, rounded up. Two pokes make one hole. What a hole lets out is told by itself, and isn't counted in a spill.
 - Mud that was scooped in a turn can't be scooped back in it. If two children scoop one stop, the uphill one goes first.
 - A wall slumps into loose mud, but not below 1. A burst takes the wall and leaves the loose mud. Mud that isn't caught lands loose at the next stop with a wall or a child, or goes down the drain.
 - A child who moves still tends the old dam that turn, and scores it if called. A stop that another child is only moving away from isn't free. The nearest runner gets a stop, and in a tie nobody does.
 - Equal best scores share the win.
-- A player who doesn't choose packs, and isn't waited for again until they type a line. If only such players are outside, turns take a quarter of the time.
+- A player who doesn't choose packs, and isn't waited for again until they type a line, even one that's blank, refused or too long. If only such players are outside, turns take a quarter of the time.
 - A disconnected player's seat goes to a stand-in for the rest of the game, and can't be taken back. The game is off if all its players disconnect.
 - A stand-in trades its news for any whisper that names a child and then a turn that hasn't passed, and acts on what it's told. One in three fibs, by a turn or two. One that's told something it knows to be false never trades with that player again.
 - Up to 32 people can be on the street. The eight who've waited longest are dealt in, and the others watch and talk. Children who are indoors can talk too.

@@ -50,21 +50,61 @@ NOTES.md has the small print.
 
 ## How sure it is
 
-Proved, of the game's rules:
+### Proved
+The proofs are about the game's rules and the text that they queue for each person. They cover calls
+that return, so they don't rule out a panic.
+
+Water and mud:
 - All the rain that fell is in a puddle or down the drain, and all the mud that a game began with
   is at a stop or down the drain.
 - In a turn, the stops above any point gain no water but their own rain.
-- A dam that bursts loses its whole wall, and no mud washes past a dam that stands.
-- Overheard news is about another child, who is called in on exactly that turn.
+- In a turn, what leaves a stop is what reaches the next one, or the drain. A puddle changes only by
+  that and its rain, and a stop's mud only by that and by scoops.
+- A dam that bursts loses its whole wall. All the mud that it sends off reaches the next stop with a
+  wall or a child, and no mud washes past a dam that stands.
+- The rain that falls is the number of cups on the turn's screen.
+- A turn's story announces each burst, and each stop that a surge reaches, with the amounts that
+  really ran. What it says of holes, and of spills with no surge, is only tested, and so is that it
+  gives no other amounts.
+
+Suppers and scores:
+- Overheard news is about another child, who is called in on exactly that turn. A player's screen
+  shows it for as long as that child is outside.
 - A score is the water behind that child's dam when they're called, and never changes afterward.
+- The winners are exactly the children whose score nobody beat. The wording that names them, and the
+  scores that are printed, are only tested.
 - No two children who are outside have the same stop.
+
+Choices:
+- The choice that's confirmed to a player is kept until they make another, and is the one that's
+  handed to the turn's rules. It isn't carried over, and a player with no choice packs. Reading what
+  was typed, and what each action then does, are only tested.
+- Every action that's played is within reach, a stand-in's too.
+
+Secrets:
+- When someone whispers, nobody but the speaker and the listener is sent anything. A person who's
+  whispered to gets it, unless they've stopped reading, and the street keeps no record of it.
+- When someone chooses, others are told nothing but that they've chosen.
+- A turn's screen depends on no secret but its reader's own news: not on their supper time, and not
+  on anyone's choice. A turn's outcome and its story depend on no supper that's still to come.
+- Each stand-in is given its own seat's news. Its choice depends on no supper time but those that it
+  was given or told.
+- That no other line gives a secret away is only tested, by comparing games that differ in one.
+
+The clock:
 - The next step of a game is never due later than one turn's time (or one pause, if that's longer)
   after the last, whatever players do. Each step plays a turn, tells one part of its story, or
   moves on to the next turn or the results.
+- A player who let a turn go by isn't waited for as the next opens, and a stand-in takes the seat of
+  one who leaves. Nobody can end a game by typing, or by leaving while another player is connected.
 
-Only tested: that the server takes each step when it's due, that it waits less for silent and
-disconnected players, that a broken dam's mud lands at the next dam, that whispers and choices stay
-secret, that what's printed matches the game, and all that stand-ins do.
+### Only tested
+- The connections and the clock's task: that each person is sent their own text, that a dropped
+  connection is noticed, that each step is taken when it's due, and the limits on lines and silence.
+- The rest of the printed text. A referee (src/referee.tests) reads what a watcher is sent in random
+  games, and checks the forecasts, announcements, scores and winners against the boards.
+- The small print in NOTES.md, the deal and its odds, and how stand-ins trade, fib and play.
 
-Checked at run time: that each deal is a legal one, and that each action played is within reach.
-If a check fails while a turn is played, the server stops.
+### Checked at run time
+That each deal is a legal one, and that indexes and sums are in range. If such a check fails while
+a turn is played, the server stops.
