@@ -44,8 +44,10 @@ test "a watcher can't choose, or pump a stand-in" {
   expect street.type_line("Zed", each("pack", "start", "w {mo} you go on 8")) fails Refusal { .. }
 }
 
+fn kid(index: Int) -> Text { "Kid{Char(u8(65 + index / 8))}{Char(u8(97 + index % 8))}" }
+
 test "with more than eight people, those who watched play next" {
-  names = List.filled_by(max_people, i => "Kid{Char(u8(65 + i / 8))}{Char(u8(97 + i % 8))}")
+  names = List.filled_by(max_people, i => kid(i))
   var street = street_with(names)
   expect street.join("Late", Clock.monotonic()) fails Refusal { .. }
   street.type_line(names[20], "start")
@@ -53,6 +55,15 @@ test "with more than eight people, those who watched play next" {
   while street.due() is some(time) { street.tick(time) }
   street.type_line(names[0], "start")
   expect street.names_in_game() == names[8..16]
+}
+
+test "someone who comes out during a game of eight is dealt into the next" {
+  var street = street_with(List.filled_by(8, i => kid(i)))
+  street.type_line(kid(0), "start")
+  street.join("Zed", Clock.monotonic())
+  while street.due() is some(time) { street.tick(time) }
+  street.type_line("Zed", "start")
+  expect street.names_in_game().has("Zed")
 }
 
 test "a game is off once all its players have gone" {
