@@ -66,6 +66,54 @@ test "someone who comes out during a game of eight is dealt into the next" {
   expect street.names_in_game().has("Zed")
 }
 
+type Kid = Int where 0 <= it < 20
+type Happening = comes(Kid) | goes(Kid) | game_starts_or_ends
+
+// A person has been waiting since they came out, or since their last game ended.
+test "nobody is dealt in ahead of one who waited longer, or was told that they'd play next" (
+  happenings: List<Happening>,
+) {
+  var street = street_with([]), now = Clock.monotonic()
+  var waiting_since = Map<Text, MonotonicTime>(), promised = Set<Text>()
+  crowd = List.filled_by(each(9, 20), i => Happening.comes(i))
+  a_game = [Happening.game_starts_or_ends, :game_starts_or_ends]
+  for happening in crowd[..8] + a_game[..1] + crowd[8..] + happenings + a_game {
+    now += 1m
+    match happening {
+      :comes(who) => if not street.has_name(kid(who)) {
+        street.join(kid(who), now)
+        waiting_since[kid(who)] = now
+        if street.sent_to(kid(who)).contains("play next") { promised.add(kid(who)) }
+      }
+      :goes(who) => if waiting_since.swap_remove(kid(who)) is not none {
+        street.leave(kid(who))
+        promised.swap_remove(kid(who))
+      }
+      :game_starts_or_ends if street.evening is not none => {
+        for name in street.names_in_game() {
+          if waiting_since.has(name) { waiting_since[name] = now }
+        }
+
+        while street.due() is some(time) { street.tick(time) }
+      }
+      :game_starts_or_ends => {
+        street.obey(waiting_since.keys().first() else continue, :start(3), now, 1)
+        players = street.names_in_game().filter(name => waiting_since.has(name))
+        expect players.size == min(waiting_since.size, 8)
+        for name, since in waiting_since {
+          if players.has(name) { continue }
+          expect not promised.has(name)
+          expect players.all(
+            player => waiting_since.get(player) is some(theirs) and theirs <= since
+          )
+        }
+
+        promised = Set()
+      }
+    }
+  }
+}
+
 test "a game is off once all its players have gone" {
   var street = street_with(["Ann"])
   street.type_line("Ann", "start")
