@@ -58,7 +58,9 @@ pub fn Street.join(edit self, name: Str, now: MonotonicTime) fails Refusal {
   @outboxes.open(name)
   @outboxes.tell(name, "Hello, {name}. {@roll_call()}")
   if @evening is not none {
-    @outboxes.tell(name, "A game is on. You can watch, talk, and play next.")
+    is_next = @people.count(person => @seat_of(person) is none) <= game.max_children
+    prospect = if is_next { "play next" } else { "wait in line to play" }
+    @outboxes.tell(name, "A game is on. You can watch, talk, and {prospect}.")
   }
 
   @look(name, now)
@@ -154,7 +156,6 @@ fn Street.start(edit self, name: Str, child_count: Size, now: MonotonicTime, see
   var rng = random.new(seed)
   dealt = deal.new_game(max(child_count, players.size), edit rng)
   evening = Evening.new(players, dealt, @pace, rng, now)
-  @people = @people[players.size..] + players
   @outboxes.tell_everyone("{name} starts a game.\n{screens.line_up(evening)}")
   @evening = evening
   @open_turn(now)
@@ -226,6 +227,9 @@ pub fn Street.tick(edit self, now: MonotonicTime) {
     :new_turn => @open_turn(now)
     :the_end => {
       @outboxes.tell_everyone("{screens.results(evening.game, evening.names)}\n{screens.porch}")
+
+      // The players go to the back of the line, behind anyone who came out while they played.
+      @people = @people.sorted_by(person => evening.names.has(person))
       @evening = none
     }
   }
