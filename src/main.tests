@@ -208,6 +208,23 @@ test "a flood of lines that are too long is slowed down too" with scenarios {
   })
 }
 
+// Comes out, types `line_count` of the longest lines at once, and hangs up.
+fn drop_by(name: Str, line_count: Size) {
+  speech = "{"say ".pad_end(400, 'x')}\n".repeat(line_count)
+  _ = write_bytes(name, "{name}\n{speech}", 10ms)
+  close(name)
+}
+
+test "a stranger who keeps reconnecting can't flood a player out of a game" with scenarios {
+  with_server(() => {
+    come_out(["Ann"])
+    _ = send("Ann", "start\n")
+    for _ in 0..80 { drop_by("Zed", 19) }
+    expect not receive("Ann").contains("You fell too far behind")
+    expect send("Ann", "pack\n").contains("You'll pack")
+  })
+}
+
 test "a connection with no name is closed after a minute of silence" with scenarios {
   with_server(() => {
     _ = receive("shy")
