@@ -208,10 +208,9 @@ test "a flood of lines that are too long is slowed down too" with scenarios {
   })
 }
 
-// Comes out, types `line_count` of the longest lines at once, and hangs up.
-fn drop_by(name: Str, line_count: Size) {
-  speech = "{"say ".pad_end(400, 'x')}\n".repeat(line_count)
-  _ = write_bytes(name, "{name}\n{speech}", 10ms)
+// Comes out, types `lines` at once, and hangs up.
+fn drop_by(name: Str, lines: Str) {
+  _ = write_bytes(name, "{name}\n{lines}", 10ms)
   close(name)
 }
 
@@ -219,9 +218,26 @@ test "a stranger who keeps reconnecting can't flood a player out of a game" with
   with_server(() => {
     come_out(["Ann"])
     _ = send("Ann", "start\n")
-    for _ in 0..80 { drop_by("Zed", 19) }
+    for _ in 0..80 { drop_by("Zed", "{"say ".pad_end(400, 'x')}\n".repeat(19)) }
     expect not receive("Ann").contains("You fell too far behind")
     expect send("Ann", "pack\n").contains("You'll pack")
+  })
+}
+
+test "however visitors come and go, nobody is sent more than a full street could type"
+    with scenarios {
+  (at_once, lines) = (each(4, 24), each("", "say hey\n", "whisper ann hey\n").repeat(19))
+  with_server(() => {
+    come_out(["Ann"])
+    since = checkpoint().at
+    for _ in 0..20 {
+      _ = tasks.map_index(at_once, i => drop_by("Kid{Char(u8(97 + i))}", lines))
+    }
+
+    seconds = (checkpoint().at - since).ceil_div(1000)
+
+    // Each of 32 people can arrive, leave, and type a burst of 20 lines and then 4 a second.
+    expect receive("Ann").lines().size <= 32 * (2 + 20 + 4 * seconds)
   })
 }
 
