@@ -19,7 +19,8 @@ type Delay = Duration where it >= 0s
 
 fn main() {
   Options { listen: address, turn, pause } = cli.read<Options>("supper")
-  with Shared = shared_state.new(Street.new(Pace { turn, pause }), Street.visit_tables) {
+  empty_street = Street.new(Pace { turn, pause }, Clock.monotonic())
+  with Shared = shared_state.new(empty_street, Street.visit_tables) {
     has_listened = listener.serve(
       address.host,
       address.port,

@@ -13,8 +13,8 @@ const choices: List<Text> = [
 
 // Returns what a watcher is sent in a game whose players choose at random.
 fn watch_game(child_count: Size, seed: u64) -> Text {
-  var street = Street.new(Pace { turn: 60s, pause: 1s }), rng = random.new(seed)
   now = Clock.monotonic()
+  var street = Street.new(Pace { turn: 60s, pause: 1s }, now), rng = random.new(seed)
   for name in players { street.join(name, now) }
   street.obey("Ann", :start(child_count), now, seed)
   street.join("Zed", now)

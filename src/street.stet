@@ -1,5 +1,6 @@
 // Everyone who is connected, what they say to each other, and the game that they're playing.
 import random
+import rate_limit { Bucket, BucketLimit }
 import shared_state { Visitor }
 import ./choice
 import ./command { Command, Refusal, Verb }
@@ -11,10 +12,14 @@ import ./screens
 
 pub const max_people = 32
 
+// Each newcomer may type a burst of lines, so reconnecting would be a way round the typing pace.
+const arrival_pace = BucketLimit { n: 1, per: 1s, burst: max_people }
+
 pub type Street {
   people: List<Text>,  // in line for the next game, with those who've waited longest first
   evening: Evening?,
   pace: Pace,
+  arrivals: Bucket,
   pub outboxes: Outboxes,
 }
   // Only the clock moves a game along. Nobody who comes, goes or types can replace it or hold it
@@ -27,8 +32,9 @@ pub type Street {
 
   claim every method except [tick, leave] { old @evening is none or @evening is not none }
 
-pub fn Street.new(pace: Pace) -> Street {
-  Street { people: [], evening: none, pace, outboxes: Outboxes.new() }
+pub fn Street.new(pace: Pace, now: MonotonicTime) -> Street {
+  arrivals = Bucket.full(arrival_pace, now)
+  Street { people: [], evening: none, pace, arrivals, outboxes: Outboxes.new() }
 }
 
 pub fn Street.visit_tables(edit self, edit visitor: Visitor) {
@@ -51,6 +57,10 @@ pub fn Street.join(edit self, name: Str, now: MonotonicTime) fails Refusal {
 
   if @people.size >= max_people {
     fail Refusal { reason: "The street is full. Try again later." }
+  }
+
+  if @arrivals.try_take(arrival_pace, now) is :wait(_) {
+    fail Refusal { reason: "A lot of people have just come out. Try again in a second." }
   }
 
   @outboxes.tell_everyone("{name} comes out.")

@@ -2,7 +2,7 @@ import ./games { game_on }
 import ./gutter { Gutter }
 
 fn street_with(names: [Text]) -> Street {
-  var street = Street.new(Pace { turn: 60s, pause: 1s })
+  var street = Street.new(Pace { turn: 60s, pause: 1s }, Clock.monotonic())
   for name in names { street.join(name, Clock.monotonic()) }
   street
 }
@@ -64,6 +64,16 @@ test "someone who comes out during a game of eight is dealt into the next" {
   while street.due() is some(time) { street.tick(time) }
   street.type_line("Zed", "start")
   expect street.names_in_game().has("Zed")
+}
+
+test "a whole street can come out at once, and then one person a second" {
+  var street = street_with(List.filled_by(max_people, i => kid(i)))
+  for second in 0..3 {
+    now = Clock.monotonic() + 1s * second
+    street.leave(kid(0))
+    expect street.join(kid(0), now) fails Refusal { .. }
+    street.join(kid(0), now + 1s)
+  }
 }
 
 type Kid = Int where 0 <= it < 20
