@@ -141,6 +141,15 @@ test "a silent player delays one turn, and a disconnected one delays none" with 
   })
 }
 
+test "a player who forgets to type say doesn't lose their seat" with scenarios {
+  with_server(() => {
+    come_out(["Ann", "Bob"])
+    _ = send("Ann", "start\n")
+    expect send("Ann", "quit poking my dam, Bob!\n").starts_with("! ")
+    expect send("Ann", "pack\n") == "You'll pack your wall.\n"
+  })
+}
+
 test "a player who chooses a moment too late is waited for in the next turn" with scenarios {
   with_server(() => {
     come_out(["Ann", "Bob"])
