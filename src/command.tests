@@ -20,3 +20,21 @@ test "speech is always one printable line" (message: Text) {
   command = parse("say {message}") catch _ { return }
   expect command is some(:say(said)) and not said.chars.any(letter => letter.is_unsafe_to_print())
 }
+
+const chatter: List<Text> = ["over,", "not", "it", "me", "minutes", "bob", "up", "down", "5"]
+
+type Remark = List<u8> where 2 <= it.size <= 6
+
+test "talk that begins with a command's word never leaves, starts a game or makes a choice" (
+  remark: Remark,
+) {
+  first = each("quit", "start", "start 5", "pack", "scoop", "poke", "move", "look", "who", "help")
+  rest = remark.map(index => chatter[Int(index) % chatter.size]).join(" ")
+  command = parse("{first} {rest}") catch _ { return }
+  expect command is some(:look | :who | :help)
+}
+
+// A choice can still be typed in the words that the game uses for it.
+expect parse(each("pack my wall", "pack your wall")) == :choose(:pack, "wall")
+expect parse("scoop mud from Oak") == :choose(:scoop, "oak")
+expect parse(each("poke a hole at oak", "poke a hole in oak")) == :choose(:poke, "oak")
