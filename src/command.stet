@@ -3,6 +3,9 @@ import ./game { max_children, min_children }
 
 pub const max_name_size = 10
 
+// The words that can come before a choice's target, as in "poke a hole at Oak".
+const filler: List<Text> = ["a", "at", "from", "hole", "in", "mud", "my", "the", "to", "your"]
+
 pub type Verb = pack | scoop | poke | move
 
 pub type Command =
@@ -29,6 +32,7 @@ pub fn parse_name(word: Str) -> Text? {
 }
 
 // Returns none for a blank line. Speech needs a command too, or a mistyped whisper would be public.
+// A command that changes anything has to be the whole line, or "quit poking me" would be obeyed.
 pub fn parse(line: [u8]) -> Command? fails Refusal {
   text = line.utf8() else fail Refusal { reason: "That isn't UTF-8 text." }
 
@@ -41,8 +45,9 @@ pub fn parse(line: [u8]) -> Command? fails Refusal {
   words = spaced.words().list()
   verb = (try words.first()).lower_ascii()
   rest = words[1..]
-  if Verb.from_name(verb) is some(action) {
-    return :choose(action, (rest.last() else "").lower_ascii())  // "move to Oak" works too.
+  if Verb.from_name(verb) is some(action)
+      and every i in 1..rest.size { filler.has(rest[i - 1].lower_ascii()) } {
+    return :choose(action, (rest.last() else "").lower_ascii())
   }
 
   match verb {
@@ -52,13 +57,18 @@ pub fn parse(line: [u8]) -> Command? fails Refusal {
       :whisper(name, rest[1..].join(" "))
     "whisper" | "w" => fail Refusal { reason: "Whisper what, to whom? Try: whisper NAME hello" }
     "start" if rest.is_empty() => :start(min_children)
+    "start" if rest.size > 1 => fail not_a_command()
     "start" if rest[0].to_int() is some(count) and min_children <= count <= max_children =>
       :start(count)
     "start" => fail Refusal { reason: "A game has {min_children} to {max_children} children." }
     "look" | "news" => :look
     "who" => :who
     "help" | "rules" | "?" => :help
-    "quit" => :quit
-    else => fail Refusal { reason: "That isn't a command. To talk, begin with say. Or try help." }
+    "quit" if rest.is_empty() => :quit
+    else => fail not_a_command()
   }
+}
+
+fn not_a_command() -> Refusal {
+  Refusal { reason: "That isn't a command. To talk, begin with say. Or try help." }
 }
