@@ -268,6 +268,14 @@ test "most stand-ins trade the news that they really overheard" {
   expect 45 <= truthful <= 75
 }
 
+test "I can't check my supper time by whispering it back to the stand-in who told me" {
+  var street = street_with_suppers([9, 8, 8, 11], u64(each(0..10)))
+  pip = street.names_in_game()[3]
+  reply = street.reply_to("Ann", "whisper {pip} bob goes on 8")
+  when = reply.cut_text("YOU go in").1 else panic("the last stand-in overheard about Ann")
+  expect street.reply_to("Ann", "whisper {pip} I go in {when}").contains("Thanks.")
+}
+
 test "a stand-in holds a lie against the liar alone" {
   var street = street_with_suppers([8, 8, 8, 11], 1)
   [_, _, mo, pip] = street.names_in_game() else panic("there are four children")
