@@ -40,6 +40,26 @@ pub fn StandIn.hear(edit self, speaker: Size, rumor: News?, turn: Int) -> Answer
   :trades(@story)
 }
 
+// No whispers can tell a fibber from an honest child with the same story. The two give the same
+// answer, and are still alike for the next whisper.
+pub fn sticks_to_its_story(
+  a: StandIn,
+  b: StandIn,
+  speaker: Size,
+  rumor: News?,
+  turn: Int,
+) -> ProofOnly<Bool> {
+  claim result
+
+  var after_a = copy a, after_b = copy b
+  (from_a, from_b) = (after_a.hear(speaker, rumor, turn), after_b.hear(speaker, rumor, turn))
+  proof_only(if talk_alike(a, b) { from_a == from_b and talk_alike(after_a, after_b) })
+}
+
+spec fn talk_alike(a: StandIn, b: StandIn) -> Bool {
+  a.story == b.story and a.known_liars == b.known_liars
+}
+
 fn StandIn.expects_shout(self, child: Size, turn: Int) -> Bool {
   @overheard == News { child, turn } or @rumors.get(child) == turn
 }
