@@ -25,13 +25,13 @@ pub fn StandIn.new(overheard: News, edit rng: Rng) -> StandIn {
 
 pub type Answer = trades(News) | wants_news | spots_lie | sulks
 
-// A stand-in trades news for news, and believes whatever it can't see to be false. One that has
-// caught a lie never trades with that child again, or its news could be found out by guessing.
+// A stand-in trades news for news, and calls anything that contradicts its story a lie. It then
+// never trades with that child again.
 pub fn StandIn.hear(edit self, speaker: Size, rumor: News?, turn: Int) -> Answer {
   if @known_liars.has(speaker) { return :sulks }
   told = rumor else return :wants_news
   if told.turn < turn { return :wants_news }
-  if told.child == @overheard.child and told != @overheard {
+  if told.child == @story.child and told != @story {
     @known_liars.add(speaker)
     return :spots_lie
   }
@@ -60,8 +60,9 @@ spec fn talk_alike(a: StandIn, b: StandIn) -> Bool {
   a.story == b.story and a.known_liars == b.known_liars
 }
 
+// Its own news comes before any rumor, even its own fib whispered back.
 fn StandIn.expects_shout(self, child: Size, turn: Int) -> Bool {
-  @overheard == News { child, turn } or @rumors.get(child) == turn
+  if child == @overheard.child { @overheard.turn == turn } else { @rumors.get(child) == turn }
 }
 
 pub fn StandIn.choose(self, game: Game, me: Size, rain: Size, edit rng: Rng) -> Action {

@@ -15,6 +15,13 @@ test "a stand-in trades news for news, until it catches a lie" {
   expect mo.hear(1, News { child: 0, turn: 8 }, 3) == :trades(bob_goes_on_7)
 }
 
+test "a fibber doesn't fall for its own fib" {
+  fib = News { child: 1, turn: 8 }
+  var mo = StandIn { overheard: bob_goes_on_7, story: fib }
+  expect mo.hear(2, fib, 3) == :trades(fib)
+  expect mo.expects_shout(1, 7) and not mo.expects_shout(1, 8)
+}
+
 test "about a third of stand-ins fib" {
   var rng = random.new(1)
   stories = List.filled_by(300, _ => StandIn.new(bob_goes_on_7, edit rng).story)
