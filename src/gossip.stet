@@ -50,3 +50,6 @@ expect find_rumor("I go at 7, says Bob", cast, 0, 2) == News { child: 0, turn: 7
 
 expect find_rumor(each("", "when does Bob go?", "8", "bob 99999999999999999999"), cast, 0, 2)
   is none
+
+expect find_rumor("Bob will go on turn 8", ["Will", "Bob", "Mo"], 0, 2)
+  == News { child: 1, turn: 8 }
