@@ -53,3 +53,13 @@ expect find_rumor(each("", "when does Bob go?", "8", "bob 99999999999999999999")
 
 expect find_rumor("Bob will go on turn 8", ["Will", "Bob", "Mo"], 0, 2)
   == News { child: 1, turn: 8 }
+
+test "a whisper is about the child that it means, even among names that are also words" {
+  names: List<Text> = ["Ann", "Will", "May", "Can", "Mark", "Hope", "Bob", "Mo"]
+  (speaker, listener, child) = (0, 7, each(0..8))
+  subject = each(names[child], if child == speaker { "I" } else { names[child].lower_ascii() })
+  opening = each("", "Mo, ", "I heard ", "You overheard: ", "Will told me that ")
+  verb = each("goes", "gets called in", "will go", "may go", "can go", "WILL probably be called")
+  expect find_rumor("{opening}{subject} {verb} on turn 8.", names, speaker, listener)
+    == News { child, turn: 8 }
+}
