@@ -36,7 +36,7 @@
 - Equal best scores share the win.
 - A player who doesn't choose packs, and isn't waited for again until they type a line, even one that's blank, refused or too long. If only such players are outside, turns take a quarter of the time.
 - A disconnected player's seat goes to a stand-in for the rest of the game, and can't be taken back. The game is off if all its players disconnect.
-- A stand-in trades its news for any whisper that names a child and then a turn that hasn't passed, and acts on what it's told. One in three fibs, by a turn or two, and sticks to its story. One whose story is contradicted never trades with that player again. It checks a whisper against nothing else, not even who's already indoors.
+- A stand-in trades its news for any whisper that names a child and then a turn that hasn't passed, and acts on what it's told. It takes the first number, and the last child before it, counting "I" and "you". One in three fibs, by a turn or two, and sticks to its story. One whose story is contradicted never trades with that player again. It checks a whisper against nothing else, not even who's already indoors.
 - Up to 32 people can be on the street. The eight who've waited longest are dealt in, and the others watch and talk. A wait begins on coming out, or at the end of one's last game. Children who are indoors can talk too.
 - After a burst of 32, people can come out at one a second, and any more are asked to try again.
 - A name is 2 to 10 letters from A to Z, and isn't "You". A line is at most 400 bytes, and after a burst of 20, lines are read at 4 a second. Control characters and runs of spaces in talk become one space.

@@ -4,18 +4,28 @@ import ./stand_in { Answer }
 
 // Finds a supper time in free text: the first number, and the last child mentioned before it.
 pub fn find_rumor(message: Str, names: [Text], speaker: Size, listener: Size) -> News? {
-  var plain = "", subject: Size? = none
+  var plain = ""
   for byte in message.bytes {
-    plain.push(if byte.is_letter() or byte.is_digit() { byte.lower_ascii() } else { ' ' })
+    if byte.is_letter() or byte.is_digit() or byte == ' ' {
+      plain.push(byte.lower_ascii())
+    } else {
+      plain.add(" . ")
+    }
   }
 
+  var subject: Size? = none, previous: Size? = none
   for word in plain.words() {
     if word.to_int() is some(turn) { return News { child: try subject, turn } }
-    subject = match word {
+    mentioned: Size? = match word {
       "you" | "your" | "yours" => listener
       "i" | "my" => speaker
-      else => names.find_where(name => name.lower_ascii() == word) else subject
+      // These are verbs in "Bob will go", and names in "Bob, Will goes".
+      "will" | "may" | "can" if previous is not none => none
+      else => names.find_where(name => name.lower_ascii() == word)
     }
+
+    subject = mentioned else subject
+    previous = mentioned
   }
 
   none
