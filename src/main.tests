@@ -163,6 +163,18 @@ test "a player who chooses a moment too late is waited for in the next turn" wit
   })
 }
 
+test "a player who isn't being waited for is told so, and isn't promised a minute" with scenarios {
+  with_server(() => {
+    come_out(["Ann", "Bob"])
+    _ = send("Ann", "start\npack\n")
+    _ = receive_until("Bob", "The rain comes down", 61)
+    screen = receive_until("Bob", "=== TURN 2 ===", 15)
+    _ = send("Ann", "pack\n")
+    _ = receive_until("Bob", "The rain comes down", 2)
+    expect not screen.contains("Choose within") and screen.contains("nobody will wait for you")
+  })
+}
+
 test "any line brings a daydreamer back, even one that's blank or refused" with scenarios {
   line = each("", "huh", "say {"x".repeat(500)}")
   with_server(() => {
