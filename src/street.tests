@@ -358,3 +358,36 @@ test "whatever people do, and in whatever order, the game can run to its end" (
   for _ in 0..2000 { street.tick(street.due() else break) }
   expect street.evening is none
 }
+
+// A move is a line that one of three players types, or else a step of the clock.
+type Moves = List<(Who, u8)> where it.size <= 40
+
+test "until I choose, a turn is never played sooner than my screen said" (moves: Moves, seed: u64) {
+  names: List<Text> = ["Ann", "Bob", "Cy"]
+  var street = street_with(names), now = Clock.monotonic()
+  var promised = Map<Text, MonotonicTime>(), chosen = Set<Text>()
+  street.obey("Ann", :start(3), now, seed)
+  for step in 0..200 {
+    for name in names {
+      text = street.sent_to(name)
+      if text.cut_text("Choose within ").1 is some(rest) {
+        promised[name] = now + 1s * (rest.cut('s').0.to_int() else panic("no seconds"))
+      }
+
+      if text.starts_with("You'll pack") { chosen.add(name) }
+      if text.contains("The rain comes down") {
+        (deadline, has_chosen) = (promised.swap_remove(name) else now, chosen.swap_remove(name))
+        expect has_chosen or deadline <= now
+      }
+    }
+
+    if moves.get(step) is some((who, line)) and names.get(who) is some(name) {
+      typed = command.parse(["pack", "look", "say hey"][line % 3]) else panic("no line is blank")
+      street.wake(name)
+      street.obey(name, typed, now, seed) catch Refusal(_) {}
+    } else {
+      now = street.due() else break
+      street.tick(now)
+    }
+  }
+}
