@@ -34,7 +34,7 @@
 - A wall slumps into loose mud, but not below 1. A burst takes the wall and leaves the loose mud. Mud that isn't caught lands loose at the next stop with a wall or a child, or goes down the drain.
 - A child who moves still tends the old dam that turn, and scores it if called. A stop that another child is only moving away from isn't free. The nearest runner gets a stop, and in a tie nobody does.
 - Equal best scores share the win.
-- A player who doesn't choose packs, and isn't waited for again until they type a line, even one that's blank, refused or too long. If only such players are outside, turns take a quarter of the time.
+- A player who doesn't choose packs, and isn't waited for again until they type a line, even one that's blank, refused or too long. Their screen tells them so, and gives no time to choose in. If only such players are outside, turns take a quarter of the time.
 - A disconnected player's seat goes to a stand-in for the rest of the game, and can't be taken back. The game is off if all its players disconnect.
 - A stand-in trades its news for any whisper that names a child and then a turn that hasn't passed, and acts on what it's told. It takes the first number, and the last child before it, counting "I" and "you". One in three fibs, by a turn or two, and sticks to its story. One whose story is contradicted never trades with that player again. It checks a whisper against nothing else, not even who's already indoors.
 - Up to 32 people can be on the street. The eight who've waited longest are dealt in, and the others watch and talk. A wait begins on coming out, or at the end of one's last game. Children who are indoors can talk too.

@@ -97,6 +97,8 @@ pub fn Evening.is_choosing(self) -> Bool { @beats is none }
 
 pub fn Evening.is_stand_in(self, child: Size) -> Bool { @seats[child].player is :stand_in(_) }
 
+pub fn Evening.is_daydreaming(self, child: Size) -> Bool { @seats[child].player is :daydreamer }
+
 pub fn Evening.is_awaited(self, child: Size) -> Bool {
   @game.is_outside(child) and @seats[child].player is :person and @seats[child].choice is none
 }
@@ -110,7 +112,7 @@ pub fn Evening.choose(edit self, child: Size, action: Action) {
 }
 
 pub fn Evening.wake(edit self, child: Size) {
-  if @seats[child].player is :daydreamer { @seats[child].player = :person }
+  if @is_daydreaming(child) { @seats[child].player = :person }
 }
 
 // Gives a disconnected player's seat to a stand-in.

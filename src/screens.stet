@@ -65,12 +65,20 @@ pub fn turn(evening: Evening, reader: Size?, now: MonotonicTime) -> Text {
   news = game.news(child)
   if game.is_outside(news.child) { lines.push(news_line(news, evening.names, game.turn)) }
 
-  if game.is_outside(child) {
-    seconds = max(evening.deadline() - now, 0s).ms().ceil_div(1000)
-    lines.push("Choose within {seconds}s: pack, scoop up|down, poke up|down|mine, or move STOP.")
-  }
+  if game.is_outside(child) { lines.push(call_to_choose(evening, child, now)) }
 
   lines.join("\n")
+}
+
+fn call_to_choose(evening: Evening, child: Size, now: MonotonicTime) -> Text {
+  choices = "pack, scoop up|down, poke up|down|mine, or move STOP."
+  if evening.is_daydreaming(child) {
+    return "You're daydreaming, so nobody will wait for you until you type something.\n"
+      + "Choose now: {choices}"
+  }
+
+  seconds = max(evening.deadline() - now, 0s).ms().ceil_div(1000)
+  "Choose within {seconds}s: {choices}"
 }
 
 fn news_line(news: News, names: [Text], this_turn: Int) -> Text {
@@ -84,7 +92,9 @@ fn news_line(news: News, names: [Text], this_turn: Int) -> Text {
 // The only secret that a screen depends on is its reader's own news, and a watcher's has none.
 pub proof fn turn_keeps_secrets(a: Evening, b: Evening, reader: Size?, now: MonotonicTime) {
   require evening.look_alike(a, b)
-  require if reader is some(child) { a.game.news(child) == b.game.news(child) }
+  require if reader is some(child) {
+    a.game.news(child) == b.game.news(child) and a.is_daydreaming(child) == b.is_daydreaming(child)
+  }
 
   claim turn(a, reader, now) == turn(b, reader, now)
 }

@@ -34,6 +34,7 @@ fn under_the_board(turn_number: Int, reader: Size?) -> List<Text> {
   now = Clock.monotonic()
   var shown = Evening.new(names, dealt, evening.Pace { turn: 60s, pause: 1s }, random.new(1), now)
   while shown.game.turn < turn_number or not shown.is_choosing() { _ = shown.advance(now) }
+  if reader is some(child) { shown.wake(child) }  // Typing `look` does that too.
   screen = turn(shown, reader, now + 15s)
   (screen.cut_text("down the drain").1 else "").trim().lines().map(line => copy line)
 }
