@@ -63,6 +63,13 @@ test "water that a hole lets out isn't told again as a surge's spill" {
   ]
 }
 
+test "a puddle that runs off when its wall is scooped away is told" {
+  expect tell([9, 9, 2, 9], [([:pack, :pack], 8), ([:pack, :scoop(2)], 1)])[2..4] == [
+    "Bob scoops 3 mud from Mailbox, under Ann's nose.",
+    "With no wall left, Mailbox loses its puddle of 8 cups.",
+  ]
+}
+
 test "a poke that does nothing, and a race that's lost, are told as they were" {
   expect tell([9, 0, 9, 9], [([:pack, :poke(2)], 1)])[2..]
     == ["Bob pokes Ann's dam, but the hole is plugged."]
