@@ -162,7 +162,9 @@ fn Turn.check_stop(self, was: Row, now: Row, arriving: Load) -> Load {
     return Load { water, mud, is_surge: true }
   }
 
+  // A puddle never goes untold, even if it doesn't leave in a burst.
   if now.wall == 0 {
+    expect (@told("With no wall left, {was.stop}") else []).sum() == was.water
     expect arrival is none and mud == if was.keeper == "" { arriving.mud } else { 0 }
     return Load { water, mud, is_surge: arriving.is_surge }
   }
