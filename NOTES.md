@@ -4,8 +4,8 @@
 - **What does a child scoop?** The spec doesn't say. Here it's mud, from the stop next door, since
   nothing else would let a wall grow once its own mud is used up.
 - **Whose dam can be poked?** Here it's your own, or one next door.
-- **Is a dam that's scooped away a burst?** Here it isn't. Its puddle runs down to the next dam with
-  no surge, so only the scoop is announced.
+- **Is a dam that's scooped away a burst?** Here it isn't. Its puddle is announced, and runs down
+  to the next dam with no surge. The alternative is to call it stop by stop, like any burst.
 - **Is there one street, or many?** Here a server is one street, with one game at a time.
 
 ## Rules that must always hold

@@ -74,11 +74,16 @@ fn Story.is_packed(self, stop: Size) -> Bool {
 // What went over the top of a dam that held, and not through a hole.
 fn spill_of(passage: Passage) -> Int { passage.outflow.water - passage.leaked }
 
-// The water that left a dam without a surge.
+// The water that left a dam without a burst, apart from what spills where a surge ends.
 fn Story.trickles(self, stop: Size, passage: Passage) -> List<Text> {
   var lines = List<Text>()
   if passage.leaked > 0 {
     lines.push("The hole at {stop_names[stop]} lets out {cups(passage.leaked)}.")
+  }
+
+  puddle = @was.gutter.dams[stop].water
+  if passage.outcome is :ran_through and puddle > 0 {
+    lines.push("With no wall left, {stop_names[stop]} loses its puddle of {cups(puddle)}.")
   }
 
   spilled = spill_of(passage)
