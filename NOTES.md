@@ -6,13 +6,22 @@
 - **Whose dam can be poked?** Here it's your own, or one next door.
 - **Is a dam that's scooped away a burst?** Here it isn't. Its puddle is announced, and runs down
   to the next dam with no surge. The alternative is to call it stop by stop, like any burst.
+- **Does a child with no wall count as "the next dam"?** Here they do. A surge is announced as
+  running express through their stop, but leaves its mud there, and the next wall gets none. The
+  alternative is to carry the mud on to the next wall.
+- **Should a stand-in's news be this cheap?** Here it trades for a whisper as idle as "I go on 99",
+  even if its news is the asker's own supper time. Two in three are honest, so a player among
+  stand-ins can have a good guess at that on turn 1. The alternative is for it never to tell a child
+  about themselves.
+- **Can a dropped player come back?** Here they can't until the next game, since a name has no
+  password, and anyone could claim their news and their dam.
 - **Is there one street, or many?** Here a server is one street, with one game at a time.
 
 ## Rules that must always hold
 1. Water only moves downhill.
 2. Every drop is accounted for: all the rain that fell is in a puddle or down the drain.
 3. Mud is never created, and a broken dam's mud washes down to the next dam.
-4. What I overheard is true and is about another child. The game never tells me my own supper time.
+4. What I overheard is true and is about another child. The game never tells me my own supper time, though another child may, and I can't be sure that they're honest.
 5. My score is the water behind my dam at the moment I'm called in, and it never changes afterward.
 6. Nobody else sees my whispers, or learns my choice before the turn is played.
 7. A silent or disconnected player never stalls the street.

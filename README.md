@@ -51,8 +51,8 @@ NOTES.md has the small print.
 ## How sure it is
 
 ### Proved
-The proofs are about the game's rules and the text that they queue for each person. They cover calls
-that return, so they don't rule out a panic.
+The proofs are about the game's rules and the text that they write. They cover calls that return, so
+they don't rule out a panic.
 
 Water and mud:
 - All the rain that fell is in a puddle or down the drain, and all the mud that a game began with
@@ -61,11 +61,12 @@ Water and mud:
 - In a turn, what leaves a stop is what reaches the next one, or the drain. A puddle changes only by
   that and its rain, and a stop's mud only by that and by scoops.
 - A dam that bursts loses its whole wall. All the mud that it sends off reaches the next stop with a
-  wall or a child, and no mud washes past a dam that stands.
+  wall or a child, and no mud washes past a dam that stands. When a dam slumps, spills or bursts is
+  only tested.
 - The rain that falls is the number of cups on the turn's screen.
 - A turn's story announces each burst, and each stop that a surge reaches, with the amounts that
-  really ran. What it says of holes, and of spills with no surge, is only tested, and so is that it
-  gives no other amounts.
+  really ran. What it says of holes, of walls that are scooped away, and of spills with no surge is
+  only tested, and so is that it gives no other amounts.
 
 Suppers and scores:
 - Overheard news is about another child, who is called in on exactly that turn. A player's screen
@@ -78,8 +79,9 @@ Suppers and scores:
 Choices:
 - The choice that's confirmed to a player is kept until they make another, and is the one that's
   handed to the turn's rules. It isn't carried over, and a player with no choice packs. Reading what
-  was typed, and what each action then does, are only tested.
-- Every action that's played is within reach, a stand-in's too.
+  was typed, the confirmation's wording, and what each action then does are only tested.
+- Every action that's played passes the same check of reach, a stand-in's too. That reach means next
+  door is only tested.
 
 Secrets:
 - When someone whispers, nobody but the speaker and the listener is sent anything. A person who's
@@ -89,6 +91,7 @@ Secrets:
   on anyone's choice. A turn's outcome and its story depend on no supper that's still to come.
 - Each stand-in is given its own seat's news. Its choice depends on no supper time but those that it
   was given or told.
+- A stand-in that fibs answers every whisper as an honest one with the same story would.
 - That no other line gives a secret away is only tested, by comparing games that differ in one.
 
 The clock:
@@ -96,14 +99,19 @@ The clock:
   after the last, whatever players do. Each step plays a turn, tells one part of its story, or
   moves on to the next turn or the results.
 - A player who let a turn go by isn't waited for as the next opens, and a stand-in takes the seat of
-  one who leaves. Nobody can end a game by typing, or by leaving while another player is connected.
+  one who leaves. Nobody can end a game by a command, or by leaving while another player is
+  connected.
 
 ### Only tested
 - The connections and the clock's task: that each person is sent their own text, that a dropped
-  connection is noticed, that each step is taken when it's due, and the limits on lines and silence.
+  connection is noticed, that each step is taken when it's due, and the limits on lines, arrivals
+  and silence.
+- That everyone is shown each new turn, its story and the results, and that the time which a screen
+  gives for choosing is kept.
 - The rest of the printed text. A referee (src/referee.tests) reads what a watcher is sent in random
   games, and checks the forecasts, announcements, scores and winners against the boards.
-- The small print in NOTES.md, the deal and its odds, and how stand-ins trade, fib and play.
+- The small print in NOTES.md, the line for the next game, the deal and its odds, and how stand-ins
+  read whispers, trade and play.
 
 ### Checked at run time
 That each deal is a legal one, and that indexes and sums are in range. If such a check fails while
