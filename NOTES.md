@@ -1,21 +1,7 @@
 # Notes
 
 ## Open questions about the spec
-- **What does a child scoop?** The spec doesn't say. Here it's mud, from the stop next door, since
-  nothing else would let a wall grow once its own mud is used up.
-- **Whose dam can be poked?** Here it's your own, or one next door.
-- **Is a dam that's scooped away a burst?** Here it isn't. Its puddle is announced, and runs down
-  to the next dam with no surge. The alternative is to call it stop by stop, like any burst.
-- **Does a child with no wall count as "the next dam"?** Here they do. A surge is announced as
-  running express through their stop, but leaves its mud there, and the next wall gets none. The
-  alternative is to carry the mud on to the next wall.
-- **Should a stand-in's news be this cheap?** Here it trades for a whisper as idle as "I go on 99",
-  even if its news is the asker's own supper time. Two in three are honest, so a player among
-  stand-ins can have a good guess at that on turn 1. The alternative is for it never to tell a child
-  about themselves.
-- **Can a dropped player come back?** Here they can't until the next game, since a name has no
-  password, and anyone could claim their news and their dam.
-- **Is there one street, or many?** Here a server is one street, with one game at a time.
+None.
 
 ## Rules that must always hold
 1. Water only moves downhill.
@@ -29,6 +15,9 @@
 9. The last choice that was confirmed to me is the one that's played.
 10. The rain that's forecast is what falls, and the announcements tell the amounts that really ran.
 11. A stand-in knows no more than a player would in its seat.
+12. The game sends my knock to nobody but me, and nobody can take my seat without it.
+13. A seat is never played by two at once, and no coming or going makes a turn longer: its deadline never moves.
+14. The story accounts for all the mud that a surge departs with.
 
 ## Other rules
 - A turn goes: packing, scoops and pokes, slumping and water from the top down, shouts, and moves.
@@ -41,12 +30,18 @@
 - A hole lasts one turn, and lets out half of what was there before the rain, rounded up. Two pokes make one hole. What a hole lets out is told by itself, and isn't counted in a spill.
 - Mud that was scooped in a turn can't be scooped back in it. If two children scoop one stop, the uphill one goes first.
 - A wall slumps into loose mud, but not below 1. A burst takes the wall and leaves the loose mud. Mud that isn't caught lands loose at the next stop with a wall or a child, or goes down the drain.
+- When a surge carries on past a stop, the mud that it brought and that stays there loose is told, if there's any, straight after the express line or "SWEPT AWAY!". Mud that's caught on a wall which then bursts is part of the next departure.
+- A dam that's scooped away isn't a burst. Its puddle is announced, and runs down with no surge.
 - A child who moves still tends the old dam that turn, and scores it if called. A stop that another child is only moving away from isn't free. The nearest runner gets a stop, and in a tie nobody does.
 - Equal best scores share the win.
 - A player who doesn't choose packs, and isn't waited for again until they type a line, even one that's blank, refused or too long. Their screen tells them so, and gives no time to choose in. If only such players are outside, turns take a quarter of the time.
-- A disconnected player's seat goes to a stand-in for the rest of the game, and can't be taken back. The game is off if all its players disconnect.
-- A stand-in trades its news for any whisper that names a child and then a turn that hasn't passed, and acts on what it's told. It takes the first number, and the last child before it, counting "I" and "you". One in three fibs, by a turn or two, and sticks to its story. One whose story is contradicted never trades with that player again. It checks a whisper against nothing else, not even who's already indoors.
-- Up to 32 people can be on the street. The eight who've waited longest are dealt in, and the others watch and talk. A wait begins on coming out, or at the end of one's last game. Children who are indoors can talk too.
-- After a burst of 32, people can come out at one a second, and any more are asked to try again.
+- A disconnected player's seat goes to a stand-in until they come back. It's the same stand-in each time, with the same story and the same memory. The game is off if all its players disconnect.
+- Each player gets a knock of ten random letters as a game starts, which works until that game ends. Their name and knock, in either case, take the seat back however they left, and close their old connection if it's still open. Everyone else is told that they're back.
+- A player who's back is shown what `look` shows, and nothing that they missed. They're waited for until the turn's deadline, unless they've chosen already, and that choice stands.
+- A wrong knock disturbs nobody. A second word counts as a knock if it's as long as one, or if the name is taken, so "Mary Ann" is still just a bad name.
+- A knock that's typed without its name is refused, since it would be announced as a newcomer's name. A knock that a player says or whispers is passed on like any talk.
+- A stand-in trades its news for any whisper that names a child and then a turn that hasn't passed, even if its news is the asker's own supper time, and acts on what it's told. It takes the first number, and the last child before it, counting "I" and "you". One in three fibs, by a turn or two, and sticks to its story. One whose story is contradicted never trades with that player again. It checks a whisper against nothing else, not even who's already indoors.
+- Up to 32 people can be on the street, counting players who are away until their game ends. The eight who've waited longest are dealt in, and the others watch and talk. A wait begins on coming out, or at the end of one's last game. Children who are indoors can talk too.
+- After a burst of 32, people can come out at one a second, and any more are asked to try again, even with a knock.
 - A name is 2 to 10 letters from A to Z, and isn't "You". A line is at most 400 bytes, and after a burst of 20, lines are read at 4 a second. Control characters and runs of spaces in talk become one space.
 - A connection is closed after a minute of silence before it has a name, after 30 minutes of silence later, or if it stops reading what it's sent.
