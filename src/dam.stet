@@ -17,8 +17,14 @@ pub data Flow { water: Size = 0, mud: Size = 0, is_surge: Bool = false }
 
 pub type Outcome = held | burst | ran_through
 
-// `leaked` is the part of the outflow that went through a poked hole.
-pub data Passage { inflow: Flow, outflow: Flow, after: Dam, outcome: Outcome, leaked: Size = 0 }
+pub data Passage {
+  inflow: Flow,
+  outflow: Flow,
+  after: Dam,
+  outcome: Outcome,
+  leaked: Size = 0,  // the part of the outflow that went through a poked hole
+  landed: Size = 0,  // the part of the inflow's mud that stayed here loose
+}
 
 pub spec fn Dam.mud(self) -> Int { @wall + @loose }
 
@@ -41,6 +47,10 @@ pub fn Dam.pass(self, rain: Size, inflow: Flow, care: Care) -> Passage {
   claim if result.outcome is :burst { result.after.wall == 0 and result.outflow.mud >= @wall - 1 }
   claim if @wall > 0 and result.outcome is not :burst { result.outflow.mud == 0 }
 
+  // What landed is all that the loose mud gained, apart from what slumped off an abandoned wall.
+  spec slumped = if care.keeper is :nobody and @wall > 1 { 1 } else { 0 }
+  claim result.after.loose == @loose + slumped + result.landed
+
   if @wall == 0 and care.keeper is :nobody {
     outflow = Flow { ..inflow, water: @water + rain + inflow.water }
     return Passage { inflow, outflow, after: Dam { ..self, water: 0 }, outcome: :ran_through }
@@ -48,11 +58,12 @@ pub fn Dam.pass(self, rain: Size, inflow: Flow, care: Care) -> Passage {
 
   leaked = if care.is_poked and care.keeper is not :packing { @water.ceil_div(2) } else { 0 }
   water = @water - leaked + rain + inflow.water
-  dam = @after_settling(inflow.mud, care.keeper)
+  (dam, landed) = @after_settling(inflow.mud, care.keeper)
   if water <= dam.breaking_point(care.keeper) {
     kept = min(water, dam.capacity())
     outflow = Flow { water: water - kept + leaked }
-    return Passage { inflow, outflow, after: Dam { ..dam, water: kept }, outcome: :held, leaked }
+    after = Dam { ..dam, water: kept }
+    return Passage { inflow, outflow, after, outcome: :held, leaked, landed }
   }
 
   has_wall = dam.wall > 0
@@ -61,18 +72,20 @@ pub fn Dam.pass(self, rain: Size, inflow: Flow, care: Care) -> Passage {
     outflow: Flow { water: water + leaked, mud: dam.wall, is_surge: has_wall or inflow.is_surge },
     after: Dam { wall: 0, loose: dam.loose, water: 0 },
     outcome: if has_wall { :burst } else { :ran_through },
+    landed,
   }
 }
 
 // A child who's packing catches some of the arriving mud and slaps it straight on the wall. An
-// abandoned wall slumps, but keeps its last handful until the water takes it.
-fn Dam.after_settling(self, mud: Size, keeper: Keeper) -> Dam {
+// abandoned wall slumps, but keeps its last handful until the water takes it. Also returns how
+// much of the arriving mud landed loose.
+fn Dam.after_settling(self, mud: Size, keeper: Keeper) -> (Dam, Size) {
   match keeper {
     :packing => {
       caught = min(mud, handfuls_per_catch)
-      Dam { ..self, wall: @wall + caught, loose: @loose + mud - caught }
+      (Dam { ..self, wall: @wall + caught, loose: @loose + mud - caught }, mud - caught)
     }
-    :nobody if @wall > 1 => Dam { ..self, wall: @wall - 1, loose: @loose + mud + 1 }
-    :nobody | :busy => Dam { ..self, loose: @loose + mud }
+    :nobody if @wall > 1 => (Dam { ..self, wall: @wall - 1, loose: @loose + mud + 1 }, mud)
+    :nobody | :busy => (Dam { ..self, loose: @loose + mud }, mud)
   }
 }

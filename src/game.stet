@@ -1,7 +1,7 @@
 // The rules of a turn. Supper times are private to this module, and `news` is the only way to learn
 // one before its shout.
 import ./dam { Care, Passage }
-import ./gutter { Gutter, flow_to, runs_stop_to_stop, washes_down }
+import ./gutter { Gutter, flow_to, lands_or_leaves, runs_stop_to_stop, washes_down }
 
 pub const min_children = 3
 pub const max_children = 8
@@ -156,6 +156,10 @@ pub fn Game.play(edit self, actions: [Action], rain: Size) -> Report {
   claim runs_stop_to_stop(old @gutter, @gutter, result.passages)
   claim every stop, passage in result.passages {
     washes_down(passage, (old self).keeper_of(stop) is not none)
+  }
+
+  claim every stop, passage in result.passages {
+    lands_or_leaves(passage, (old self).keeper_of(stop) is not none)
   }
 
   // So a broken dam's mud all arrives, in a surge, at the next stop with a wall or a child.

@@ -71,6 +71,18 @@ pub spec fn washes_down(passage: Passage, has_child: Bool) -> Bool {
   }
 }
 
+// All the mud that a surge brings to a stop and carries on from has either landed there or left
+// with it. Only a child can catch any on a wall that then bursts.
+pub spec fn lands_or_leaves(passage: Passage, has_child: Bool) -> Bool {
+  carried_on = passage.inflow.mud - passage.landed
+  match passage.outcome {
+    :burst => 0 <= carried_on <= passage.outflow.mud
+      and carried_on <= if has_child { dam.handfuls_per_catch } else { 0 }
+    :ran_through => carried_on == passage.outflow.mud
+    :held => true
+  }
+}
+
 // A dry gutter, in which every stop has the same amount of loose mud.
 pub fn Gutter.new(walls: [Size], loose: Size) -> Gutter {
   claim result.dams.size == walls.size
@@ -113,6 +125,7 @@ pub fn Gutter.run(edit self, rain: Size, care: [Care]) -> List<Passage> {
     was = (old @dams)[stop]
     @dams[stop].mud() + passage.outflow.mud == was.mud() + passage.inflow.mud
       and washes_down(passage, care[stop].keeper is not :nobody)
+      and lands_or_leaves(passage, care[stop].keeper is not :nobody)
       // A wall stands unless it bursts.
       and (was.wall == 0 or passage.outcome is :burst or @dams[stop].wall > 0)
   }

@@ -29,3 +29,10 @@ test "a surge can take out every dam, and end in the drain" {
   expect gutter.dams.all(dam => dam.wall == 0 and dam.water == 0)
   expect (gutter.drained_water, gutter.drained_mud) == (15, 2)
 }
+
+// A gutter in mid-game. Whatever rain isn't in these dams has gone down the drain.
+pub fn with_dams(dams: [Dam]) -> Gutter {
+  (water, mud) = (dams.sum(dam => dam.water), dams.sum(dam => dam.wall + dam.loose))
+  drained_water = water * (dams.size - 1)
+  Gutter { dams, rain_per_stop: water, drained_water, drained_mud: 0, original_mud: mud }
+}

@@ -146,6 +146,13 @@ fn Turn.scooped_to(self, row: Row) -> Int {
 // What the boards before and after a turn show to have run from one stop to the next.
 data Load { water: Int = 0, mud: Int = 0, is_surge: Bool = false }
 
+// The mud that a surge should leave at a stop that it passes. A child who packs catches up to 3.
+fn Turn.mud_left_at(self, was: Row, mud: Int, has_burst: Bool) -> Int {
+  if was.keeper == "" and not has_burst { return 0 }
+  is_packing = ["packs", "stands guard"].any(verb => @told("{was.keeper} {verb}") is not none)
+  if is_packing { max(mud - 3, 0) } else { mud }
+}
+
 // Checks all that was announced of one stop, and returns what left it.
 fn Turn.check_stop(self, was: Row, now: Row, arriving: Load) -> Load {
   water = was.water + @forecast + arriving.water - now.water
@@ -157,7 +164,16 @@ fn Turn.check_stop(self, was: Row, now: Row, arriving: Load) -> Load {
   expect (arrival is not none or is_express) == arriving.is_surge
   if arrival is some(at) { expect numbers_in(@lines[at]) == [arriving.water] }
 
-  if @told(">>> Now departing {was.stop},") is some(load) {
+  // What a passing surge leaves is told once, straight after it's said to pass, unless it's none.
+  departure = @told(">>> Now departing {was.stop},")
+  left = if now.wall == 0 { @mud_left_at(was, arriving.mud, departure is not none) } else { 0 }
+  expect @lines.count(line => line.ends_with(" left behind at {was.stop}.")) == min(left, 1)
+  if left > 0 {
+    at = @lines.find("{left} mud is left behind at {was.stop}.") else panic("{left} mud is untold")
+    expect @lines[at - 1].contains(if is_express { "through {was.stop}." } else { "SWEPT AWAY!" })
+  }
+
+  if departure is some(load) {
     expect load == [water, mud] and mud > 0 and now.wall == 0
     return Load { water, mud, is_surge: true }
   }
@@ -166,6 +182,7 @@ fn Turn.check_stop(self, was: Row, now: Row, arriving: Load) -> Load {
   if now.wall == 0 {
     expect (@told("With no wall left, {was.stop}") else []).sum() == was.water
     expect arrival is none and mud == if was.keeper == "" { arriving.mud } else { 0 }
+    expect left + mud == arriving.mud
     return Load { water, mud, is_surge: arriving.is_surge }
   }
 

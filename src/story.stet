@@ -121,6 +121,12 @@ fn Story.announcements(self, stop: Size) -> List<Text> {
     tells(result, "departing {name}, with {cups(leaving.water)} and {leaving.mud} mud.")
   }
 
+  // Where a surge carries on, the mud that it brought and that landed there is told.
+  spec landed = @report.passages[stop].landed
+  claim if arriving.is_surge and outcome is not :held and landed > 0 {
+    tells(result, "\n{landed} mud is left behind at {name}.")
+  }
+
   // Where a surge ends, the real puddle is told, and so is the mud that came from above.
   claim if arriving.is_surge and outcome is :held {
     (was, now) = (@was.gutter.dams[stop].water, @now.gutter.dams[stop].water)
@@ -140,7 +146,8 @@ fn Story.announcements(self, stop: Size) -> List<Text> {
   place = stop_names[stop]
   var beats = List<Text>()
   if passage.inflow.is_surge and passage.outcome is :ran_through {
-    beats.push(">>> Running express through {place}. Stand back from the curb.")
+    express = ">>> Running express through {place}. Stand back from the curb."
+    beats.push(express + left_behind(stop, passage))
   } else if passage.inflow.is_surge {
     beats.push(">>> Now arriving at {place}: {cups(passage.inflow.water)}, for {@dam_at(stop)}...")
     beats.push(@fate(stop, passage))
@@ -155,8 +162,16 @@ fn Story.announcements(self, stop: Size) -> List<Text> {
   beats
 }
 
+// A further line for the beat in which a surge passes a stop, if any of its mud stays there.
+fn left_behind(stop: Size, passage: Passage) -> Text {
+  if passage.landed == 0 { return "" }
+  "\n{passage.landed} mud is left behind at {stop_names[stop]}."
+}
+
 fn Story.fate(self, stop: Size, passage: Passage) -> Text {
-  if passage.outcome is :burst { return "    SWEPT AWAY!\n{@departure(stop, passage)}" }
+  if passage.outcome is :burst {
+    return "    SWEPT AWAY!{left_behind(stop, passage)}\n{@departure(stop, passage)}"
+  }
 
   change = "from {@was.gutter.dams[stop].water} to {cups(passage.after.water)}"
   spilled = spill_of(passage)

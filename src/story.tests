@@ -1,3 +1,4 @@
+import ./dam { Dam }
 import ./games { game_on }
 import ./gutter { Gutter }
 
@@ -29,9 +30,11 @@ test "a surge is announced stop by stop, and brings ruin and a fortune" {
   expect tell([2, 0, 1, 1], [([:move(0), :move(2)], 6)])[4..] == [
     ">>> Now arriving at Mailbox: 12 cups, for Ann's dam...",
     "    SWEPT AWAY!",
+    "1 mud is left behind at Mailbox.",
     ">>> Now departing Mailbox, with 18 cups and 1 mud. Next stop, Oak.",
     ">>> Now arriving at Oak: 18 cups, for Bob's dam...",
     "    SWEPT AWAY!",
+    "1 mud is left behind at Oak.",
     ">>> Now departing Oak, with 24 cups and 1 mud. Next stop, the Drain.",
     ">>> This is the Drain, the end of the line. All change, please. Glug.",
     "Ann runs to Hydrant, and takes over.",
@@ -77,5 +80,54 @@ test "a poke that does nothing, and a race that's lost, are told as they were" {
   expect tell([9, 0, 9, 9], [([:move(1), :move(1)], 1)])[1..] == [
     "Ann runs to Bakery, and takes over.",
     "Bob runs to Bakery, but so does somebody else, and has to go back.",
+  ]
+}
+
+const bare = Dam { wall: 0, loose: 0, water: 0 }
+
+// In 2 cups of rain, Bakery bursts with a wall of 6 and 20 cups, and Bob packs at Oak. Ann is at
+// Mailbox, or indoors if she has no action. Returns what's told from the surge's departure on.
+fn surge_past(mailbox: Dam, ann: game.Action?) -> List<Text> {
+  (bakery, oak) = (Dam { wall: 7, loose: 0, water: 20 }, Dam { wall: 8, loose: 0, water: 4 })
+  suppers = [if ann is none { 1 } else { 9 }, 9]
+  var now = game_on(gutter.with_dams([bare, bakery, mailbox, oak]), [2, 3], suppers)
+  _ = now.play([:poke(3), :pack], 0)  // In this dry turn, Bakery slumps and Ann may be called in.
+
+  was = copy now
+  report = now.play([ann else :pack, :pack], 2)
+  beats = Story { names: ["Ann", "Bob"], was, now, report, first_shout: 0 }.beats()
+  (beats.join("\n").cut_text("gives way!\n").1 else "").lines().map(line => copy line)
+}
+
+test "the mud that a surge leaves with a child who has no wall is told" {
+  expect surge_past(Dam { ..bare, loose: each(0, 4) }, :poke(2)) == [
+    ">>> Now departing Bakery, with 24 cups and 5 mud. Next stop, Mailbox.",
+    ">>> Running express through Mailbox. Stand back from the curb.",
+    "5 mud is left behind at Mailbox.",
+    ">>> Now arriving at Oak: 26 cups, for Bob's dam...",
+    "    IT HOLDS! The puddle goes from 4 to 32 cups, and 0 mud washes up.",
+    ">>> This surge terminates here.",
+  ]
+}
+
+test "mud that's caught on a wall which then bursts isn't left behind" {
+  expect surge_past(Dam { wall: 2, loose: 0, water: 8 }, :pack)[2..5] == [
+    "    SWEPT AWAY!",
+    "2 mud is left behind at Mailbox.",
+    ">>> Now departing Mailbox, with 34 cups and 5 mud. Next stop, Oak.",
+  ]
+}
+
+test "mud that slumped or was scooped isn't said to be left behind" {
+  ann: game.Action? = each(none, some(:scoop(3)))
+  expect surge_past(Dam { wall: 3, loose: 2, water: 4 }, ann)[2..4]
+    == ["    SWEPT AWAY!", "5 mud is left behind at Mailbox."]
+}
+
+test "nothing is left behind at a stop with no wall or child" {
+  expect surge_past(bare, none)[1..4] == [
+    ">>> Running express through Mailbox. Stand back from the curb.",
+    ">>> Now arriving at Oak: 26 cups, for Bob's dam...",
+    "    IT HOLDS! The puddle goes from 4 to 32 cups, and 5 mud washes up.",
   ]
 }
