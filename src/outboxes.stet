@@ -4,12 +4,16 @@ import shared_state { Table, Visitor }
 
 pub const max_outbox_size = 256 << 10
 
-// If `has_overflowed` is set, the connection ends once the text has been sent.
-pub data Outbox { text: Text = "", has_overflowed: Bool = false }
+// One connection's use of a name. A connection can outlive its visit, so a name alone doesn't show
+// whose a line or an outbox is.
+pub type Visit { pub readonly name: Text, number: Int }
 
-pub type Outboxes { by_name: Table<Text, Outbox> }
+// If `is_last` is set, the connection ends once the text has been sent.
+pub data Outbox { visit_number: Int, text: Text = "", is_last: Bool = false }
 
-pub fn Outboxes.new() -> Outboxes { Outboxes { by_name: Table() } }
+pub type Outboxes { by_name: Table<Text, Outbox>, visit_count: Int }
+
+pub fn Outboxes.new() -> Outboxes { Outboxes { by_name: Table(), visit_count: 0 } }
 
 pub fn Outboxes.visit_tables(edit self, edit visitor: Visitor) { @by_name.visit(edit visitor) }
 
@@ -20,10 +24,19 @@ pub spec fn Outboxes.of(self, name: Str) -> Outbox? { @by_name.get(name) }
 pub spec fn was_told(was: Outboxes, now: Outboxes, name: Str, line: [u8]) -> Bool {
   was.of(name) is some(before)
     and now.of(name) is some(after)
-    and (after.has_overflowed or after.text == before.text + line + "\n")
+    and (after.is_last or after.text == before.text + line + "\n")
 }
 
-pub fn Outboxes.open(edit self, name: Str) { @by_name.put(name, Outbox {}) }
+pub fn Outboxes.is_current(self, visit: Visit) -> Bool {
+  @by_name.get(visit.name)?.visit_number == visit.number
+}
+
+// Begins a visit with an empty outbox, and ends any other under that name.
+pub fn Outboxes.open(edit self, name: Str) -> Visit {
+  @visit_count += 1
+  @by_name.put(name, Outbox { visit_number: @visit_count })
+  Visit { name, number: @visit_count }
+}
 
 pub fn Outboxes.close(edit self, name: Str) { @by_name.remove(name) }
 
@@ -32,27 +45,34 @@ pub fn Outboxes.tell(edit self, name: Str, line: Str) {
   claim every other: Text { other == name or @of(other) == (old self).of(other) }
 
   edit outbox = @by_name.at_to_edit(name)
-  if outbox.has_overflowed { return }
-  outbox.has_overflowed = outbox.text.size + line.size >= max_outbox_size
-  outbox.text.add(if outbox.has_overflowed { "! You fell too far behind.\n" } else { "{line}\n" })
+  if outbox.is_last { return }
+  outbox.is_last = outbox.text.size + line.size >= max_outbox_size
+  outbox.text.add(if outbox.is_last { "! You fell too far behind.\n" } else { "{line}\n" })
 }
 
 pub fn Outboxes.tell_everyone(edit self, line: Str) {
   for name in @by_name.keys() { @tell(name, line) }
 }
 
-pub fn Outboxes.has_text_for(self, name: Str) -> Bool { not @by_name.at(name).text.is_empty() }
+pub fn Outboxes.has_text_for(self, visit: Visit) -> Bool {
+  not @is_current(visit) or not @by_name.at(visit.name).text.is_empty()
+}
 
-pub fn Outboxes.collect(edit self, name: Str) -> Outbox {
-  replace(edit @by_name.at_to_edit(name), Outbox {})
+pub fn Outboxes.collect(edit self, visit: Visit) -> Outbox {
+  empty = Outbox { visit_number: visit.number }
+  if not @is_current(visit) {
+    return Outbox { ..empty, text: "You've come out somewhere else.\n", is_last: true }
+  }
+
+  replace(edit @by_name.at_to_edit(visit.name), empty)
 }
 
 test "an outbox that nobody empties stops growing" {
   var outboxes = Outboxes.new()
-  outboxes.open("Ann")
+  visit = outboxes.open("Ann")
   for _ in 0..1000 { outboxes.tell("Ann", "x".repeat(1000)) }
-  outbox = outboxes.collect("Ann")
-  expect outbox.has_overflowed
+  outbox = outboxes.collect(visit)
+  expect outbox.is_last
   expect outbox.text.size < max_outbox_size + 100
   expect outbox.text.ends_with("x\n! You fell too far behind.\n")
 }

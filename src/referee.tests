@@ -15,19 +15,19 @@ const choices: List<Text> = [
 fn watch_game(child_count: Size, seed: u64) -> Text {
   now = Clock.monotonic()
   var street = Street.new(Pace { turn: 60s, pause: 1s }, now), rng = random.new(seed)
-  for name in players { street.join(name, now) }
-  street.obey("Ann", :start(child_count), now, seed)
-  street.join("Zed", now)
+  visits = players.map(name => street.join(name, now))
+  street.obey(visits[0], :start(child_count), now, seed)
+  watcher = street.join("Zed", now)
   while street.due() is some(time) {
-    for name in players {
+    for visit in visits {
       typed = command.parse(choices[rng.below(choices.size)]) else panic("no choice is blank")
-      street.obey(name, typed, now, seed) catch command.Refusal(_) {}
+      street.obey(visit, typed, now, seed) catch command.Refusal(_) {}
     }
 
     street.tick(time)
   }
 
-  street.outboxes.collect("Zed").text
+  street.outboxes.collect(watcher).text
 }
 
 // One stop, as the board shows it.

@@ -7,7 +7,7 @@ import ./command { Command, Refusal, Verb }
 import ./deal
 import ./evening { Evening, Pace }
 import ./game
-import ./outboxes { Outboxes, was_told }
+import ./outboxes { Outboxes, Visit, was_told }
 import ./screens
 
 pub const max_people = 32
@@ -50,7 +50,7 @@ fn Street.seat_of(self, name: Str) -> Size? {
 // A seat's name stays taken until its game ends, or anyone could claim its news and its dam.
 fn Street.has_name(self, name: Str) -> Bool { @people.has(name) or @seat_of(name) is not none }
 
-pub fn Street.join(edit self, name: Str, now: MonotonicTime) fails Refusal {
+pub fn Street.join(edit self, name: Str, now: MonotonicTime) -> Visit fails Refusal {
   if @has_name(name) {
     fail Refusal { reason: "{name} is taken. Try another name." }
   }
@@ -65,7 +65,7 @@ pub fn Street.join(edit self, name: Str, now: MonotonicTime) fails Refusal {
 
   @outboxes.tell_everyone("{name} comes out.")
   @people.push(name)
-  @outboxes.open(name)
+  visit = @outboxes.open(name)
   @outboxes.tell(name, "Hello, {name}. {@roll_call()}")
   if @evening is not none {
     is_next = @people.count(person => @seat_of(person) is none) <= game.max_children
@@ -74,18 +74,23 @@ pub fn Street.join(edit self, name: Str, now: MonotonicTime) fails Refusal {
   }
 
   @look(name, now)
+  visit
 }
 
-pub fn Street.leave(edit self, name: Str) {
+pub fn Street.leave(edit self, visit: Visit) {
+  claim if not (old @outboxes).is_current(visit) { identical(self, old self) }
+
   // The game goes on while any of its players is here, with a stand-in in the empty seat.
   claim if old @evening is some(was) and was.names.any(player => @people.has(player)) {
     @evening is not none
   }
 
-  claim if (old self).seat_of(name) is some(child) and @evening is some(evening) {
-    evening.is_stand_in(child)
+  claim if (old @outboxes).is_current(visit) and (old self).seat_of(visit.name) is some(child) {
+    if @evening is some(evening) { evening.is_stand_in(child) }
   }
 
+  if not @outboxes.is_current(visit) { return }
+  name = visit.name
   @people.retain(person => person != name)
   @outboxes.close(name)
   @outboxes.tell_everyone("{name} has gone.")
@@ -101,31 +106,42 @@ pub fn Street.leave(edit self, name: Str) {
 }
 
 // Any line at all shows that a player is back, even one that's then refused.
-pub fn Street.wake(edit self, name: Str) {
-  if @seat_of(name) is some(child) and edit @evening is some(evening) { evening.wake(child) }
+pub fn Street.wake(edit self, visit: Visit) {
+  claim if not (old @outboxes).is_current(visit) { identical(self, old self) }
+
+  if not @outboxes.is_current(visit) { return }
+  if @seat_of(visit.name) is some(child) and edit @evening is some(evening) { evening.wake(child) }
 }
 
 // `seed` decides everything in a game that this command starts.
-pub fn Street.obey(edit self, name: Str, command: Command, now: MonotonicTime, seed: u64) {
+pub fn Street.obey(edit self, visit: Visit, command: Command, now: MonotonicTime, seed: u64) {
+  // Lines can still arrive from a connection whose visit is over, and they do nothing.
+  spec is_current = (old @outboxes).is_current(visit)
+  claim if not is_current { identical(self, old self) }
+
   // Only the two ends of a whisper are sent anything, whether or not it's refused.
   claim if command is :whisper(listener, _) {
     every other: Text {
-      other == name or other == listener or @outboxes.of(other) == (old @outboxes).of(other)
+      other == visit.name or other == listener or @outboxes.of(other) == (old @outboxes).of(other)
     }
   }
 
   // A whisper to another person reaches them, and the street keeps no record of it.
-  claim if command is :whisper(listener, message) and listener != name and @people.has(listener) {
-    succeeds
-      and was_told(old @outboxes, @outboxes, listener, name + " whispers: " + message)
-      and identical(self, Street { ..old self, outboxes: @outboxes })
+  claim if is_current and command is :whisper(listener, message) {
+    if listener != visit.name and @people.has(listener) {
+      succeeds
+        and was_told(old @outboxes, @outboxes, listener, visit.name + " whispers: " + message)
+        and identical(self, Street { ..old self, outboxes: @outboxes })
+    }
   }
 
   // Others are told that there was a choice, and not what it was.
   claim before Outboxes.tell(_, listener, line) {
-    command is not :choose(_, _) or listener == name or line == name + " has chosen."
+    command is not :choose(_, _) or listener == visit.name or line == visit.name + " has chosen."
   }
 
+  if not @outboxes.is_current(visit) { return }
+  name = visit.name
   match command {
     :say(message) => @say(name, message)
     :whisper(listener, message) => @whisper(name, listener, message)

@@ -3,18 +3,20 @@ import ./gutter { Gutter }
 
 fn street_with(names: [Text]) -> Street {
   var street = Street.new(Pace { turn: 60s, pause: 1s }, Clock.monotonic())
-  for name in names { street.join(name, Clock.monotonic()) }
+  for name in names { _ = street.join(name, Clock.monotonic()) }
   street
 }
 
+fn Street.visit_of(self, name: Str) -> Visit { outboxes.current_visit(@outboxes, name) }
+
 fn Street.type_line(edit self, name: Str, line: Str, seed: u64 = 1) {
-  @obey(name, command.parse(line) else return, Clock.monotonic(), seed)
+  @obey(@visit_of(name), command.parse(line) else return, Clock.monotonic(), seed)
 }
 
-fn Street.sent_to(edit self, name: Str) -> Text { @outboxes.collect(name).text }
+fn Street.sent_to(edit self, name: Str) -> Text { @outboxes.collect(@visit_of(name)).text }
 
 fn Street.reply_to(edit self, name: Str, line: Str) -> Text {
-  @wake(name)
+  @wake(@visit_of(name))
   @type_line(name, line) catch refusal { return "! {refusal.reason}" }
   @sent_to(name)
 }
@@ -38,7 +40,7 @@ test "a stand-in offers its news, and swaps it in private" {
 test "a watcher can't choose, or pump a stand-in" {
   var street = street_with(["Ann"])
   street.type_line("Ann", "start")
-  street.join("Zed", Clock.monotonic())
+  _ = street.join("Zed", Clock.monotonic())
   expect not street.sent_to("Zed").contains("overheard")
   mo = street.names_in_game()[1]
   expect street.type_line("Zed", each("pack", "start", "w {mo} you go on 8")) fails Refusal { .. }
@@ -60,7 +62,7 @@ test "with more than eight people, those who watched play next" {
 test "someone who comes out during a game of eight is dealt into the next" {
   var street = street_with(List.filled_by(8, i => kid(i)))
   street.type_line(kid(0), "start")
-  street.join("Zed", Clock.monotonic())
+  _ = street.join("Zed", Clock.monotonic())
   while street.due() is some(time) { street.tick(time) }
   street.type_line("Zed", "start")
   expect street.names_in_game().has("Zed")
@@ -70,9 +72,9 @@ test "a whole street can come out at once, and then one person a second" {
   var street = street_with(List.filled_by(max_people, i => kid(i)))
   for second in 0..3 {
     now = Clock.monotonic() + 1s * second
-    street.leave(kid(0))
+    street.leave(street.visit_of(kid(0)))
     expect street.join(kid(0), now) fails Refusal { .. }
-    street.join(kid(0), now + 1s)
+    _ = street.join(kid(0), now + 1s)
   }
 }
 
@@ -91,12 +93,12 @@ test "nobody is dealt in ahead of one who waited longer, or was told that they'd
     now += 1m
     match happening {
       :comes(who) => if not street.has_name(kid(who)) {
-        street.join(kid(who), now)
+        _ = street.join(kid(who), now)
         waiting_since[kid(who)] = now
         if street.sent_to(kid(who)).contains("play next") { promised.add(kid(who)) }
       }
       :goes(who) => if waiting_since.swap_remove(kid(who)) is not none {
-        street.leave(kid(who))
+        street.leave(street.visit_of(kid(who)))
         promised.swap_remove(kid(who))
       }
       :game_starts_or_ends if street.evening is not none => {
@@ -107,7 +109,7 @@ test "nobody is dealt in ahead of one who waited longer, or was told that they'd
         while street.due() is some(time) { street.tick(time) }
       }
       :game_starts_or_ends => {
-        street.obey(waiting_since.keys().first() else continue, :start(3), now, 1)
+        street.obey(street.visit_of(waiting_since.keys().first() else continue), :start(3), now, 1)
         players = street.names_in_game().filter(name => waiting_since.has(name))
         expect players.size == min(waiting_since.size, 8)
         for name, since in waiting_since {
@@ -127,17 +129,31 @@ test "nobody is dealt in ahead of one who waited longer, or was told that they'd
 test "a game is off once all its players have gone" {
   var street = street_with(["Ann"])
   street.type_line("Ann", "start")
-  street.join("Zed", Clock.monotonic())
-  street.leave("Ann")
+  _ = street.join("Zed", Clock.monotonic())
+  street.leave(street.visit_of("Ann"))
   expect street.due() is none
   street.type_line("Zed", "start")
+}
+
+test "a visit that's over can't read, speak or leave as the next person with its name" {
+  var street = street_with(["Ann", "Bob"])
+  former = street.visit_of("Bob")
+  street.leave(former)
+  _ = street.join("Bob", Clock.monotonic())
+  _ = street.sent_to("Ann")
+
+  street.obey(former, :say("boo"), Clock.monotonic(), 1)
+  street.leave(former)
+  expect street.sent_to("Ann") == ""
+  expect street.outboxes.collect(former).text == "You've come out somewhere else.\n"
+  expect street.sent_to("Bob").starts_with("Hello, Bob.")
 }
 
 // Starts a game of Ann, Bob, Cy and a stand-in, with Zed watching. Then Ann types `lines`.
 fn street_after_ann_types(lines: [Text]) -> Street {
   var street = street_with(["Ann", "Bob", "Cy"])
   street.type_line("Ann", "start 4")
-  street.join("Zed", Clock.monotonic())
+  _ = street.join("Zed", Clock.monotonic())
   for line in lines {
     street.type_line("Ann", line.replace("STAND_IN", street.names_in_game()[3]))
   }
@@ -223,7 +239,7 @@ test "a choice is played even if its player then disconnects" {
   var street = street_with(["Ann", "Bob", "Cy"])
   street.type_line("Ann", "start")
   street.type_line("Bob", "poke mine")
-  street.leave("Bob")
+  street.leave(street.visit_of("Bob"))
   expect street.finish_turn().contains("Bob pokes a hole at home")
 }
 
@@ -345,10 +361,10 @@ test "whatever people do, and in whatever order, the game can run to its end" (
   street.type_line("Ann", "start 8", seed)
   for step in steps {
     match step {
-      :come(who) => street.join(names[who], Clock.monotonic()) catch _ {}
-      :go(who) => if street.people.has(names[who]) { street.leave(names[who]) }
+      :come(who) => _ = street.join(names[who], Clock.monotonic()) catch _ {}
+      :go(who) => if street.people.has(names[who]) { street.leave(street.visit_of(names[who])) }
       :types(who, line) => if street.people.has(names[who]) {
-        street.wake(names[who])
+        street.wake(street.visit_of(names[who]))
         street.type_line(names[who], sample_lines[Int(line) % sample_lines.size], seed) catch _ {}
       }
       :ticks(count) => for _ in 0..count % 16 { street.tick(street.due() else break) }
@@ -366,7 +382,7 @@ test "until I choose, a turn is never played sooner than my screen said" (moves:
   names: List<Text> = ["Ann", "Bob", "Cy"]
   var street = street_with(names), now = Clock.monotonic()
   var promised = Map<Text, MonotonicTime>(), chosen = Set<Text>()
-  street.obey("Ann", :start(3), now, seed)
+  street.obey(street.visit_of("Ann"), :start(3), now, seed)
   for step in 0..200 {
     for name in names {
       text = street.sent_to(name)
@@ -383,8 +399,8 @@ test "until I choose, a turn is never played sooner than my screen said" (moves:
 
     if moves.get(step) is some((who, line)) and names.get(who) is some(name) {
       typed = command.parse(["pack", "look", "say hey"][line % 3]) else panic("no line is blank")
-      street.wake(name)
-      street.obey(name, typed, now, seed) catch Refusal(_) {}
+      street.wake(street.visit_of(name))
+      street.obey(street.visit_of(name), typed, now, seed) catch Refusal(_) {}
     } else {
       now = street.due() else break
       street.tick(now)

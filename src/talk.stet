@@ -5,6 +5,7 @@ import shared_state { SharedState }
 import tasks
 import server/listener
 import ./command { Refusal }
+import ./outboxes { Visit }
 import ./street { Street }
 
 const max_line_size = 400
@@ -23,15 +24,15 @@ pub const options: listener.Options = listener.Options {
   limits: tasks.Limits { cpu: :per_slice(10s), memory: 32 << 20 },
 }
 
-// However a connection ends, its Visit is dropped, and that takes the person off the street.
-unique type Visit { name: Text } cleanup leave(name)
+// However a connection ends, its Guest is dropped, and that ends its visit.
+unique type Guest { visit: Visit } cleanup leave(visit)
 
-fn leave(name: Str) { change_street(street => street.leave(name)) }
+fn leave(visit: Visit) { change_street(street => street.leave(visit)) }
 
-fn change_street<E>(change: pure fn(edit Street) fails E) {
+fn change_street<R: Owned, E>(change: pure fn(edit Street) -> R fails E) -> R {
   shared_state.change(Shared, (street, tx) => {
-    change(edit street)
     tx.wake_all(street_changed)
+    change(edit street)
   })
 }
 
@@ -52,31 +53,31 @@ pub fn keep_time() {
 pub fn handle_connection(edit connection: listener.Connection) {
   connection.send("CALLED IN FOR SUPPER\nIt's raining, and the gutter is starting to run.\n")
   var pace = Bucket.full(typing_pace, Clock.monotonic())
-  visit = greet(edit connection, edit pace)
+  guest = Guest { visit: greet(edit connection, edit pace) }
   connection.idle_timeout = max_silence
 
   var is_staying = true
   loop {
-    outbox = shared_state.change(Shared, (street, _) => street.outboxes.collect(visit.name))
+    outbox = shared_state.change(Shared, (street, _) => street.outboxes.collect(guest.visit))
     connection.send(outbox.text)
-    if outbox.has_overflowed or not is_staying { return }
+    if outbox.is_last or not is_staying { return }
 
     connection.mark_idle()
     line = connection.read_line_or(
       max_line_size,
       street_changed,
-      () => shared_state.read(Shared, street => street.outboxes.has_text_for(visit.name)),
+      () => shared_state.read(Shared, street => street.outboxes.has_text_for(guest.visit)),
     ) catch :too_long {
       connection.skip_line()
       wait_for_pace(edit connection, edit pace)
-      change_street(street => street.wake(visit.name))
+      change_street(street => street.wake(guest.visit))
       connection.send("! That line is too long.\n")
       continue
     }
 
     typed = line else continue
     wait_for_pace(edit connection, edit pace)
-    is_staying = obey(visit.name, typed) catch refusal {
+    is_staying = obey(guest.visit, typed) catch refusal {
       connection.send("! {refusal.reason}\n")
       true
     }
@@ -96,12 +97,10 @@ fn greet(edit connection: listener.Connection, edit pace: Bucket) -> Visit {
     }
 
     now = Clock.monotonic()
-    change_street(street => street.join(name, now)) catch refusal {
+    return change_street(street => street.join(name, now)) catch refusal {
       connection.send("! {refusal.reason}\n")
       continue
     }
-
-    return Visit { name }
   }
 }
 
@@ -113,12 +112,12 @@ fn wait_for_pace(edit connection: listener.Connection, edit pace: Bucket) {
 }
 
 // Returns false if the line asks to leave.
-fn obey(name: Str, line: [u8]) -> Bool fails Refusal {
-  change_street(street => street.wake(name))
+fn obey(visit: Visit, line: [u8]) -> Bool fails Refusal {
+  change_street(street => street.wake(visit))
   typed = command.parse(line) else return true
   now = Clock.monotonic()
   seed = Random.bytes(8).load_le64(0)
-  change_street(street => street.obey(name, typed, now, seed))
+  change_street(street => street.obey(visit, typed, now, seed))
   typed is not :quit
 }
 
