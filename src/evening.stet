@@ -3,6 +3,7 @@ import random { Rng }
 import ./deal { Weather }
 import ./game { Action, Game }
 import ./gossip
+import ./knock { Knock }
 import ./stand_in { StandIn }
 import ./story { Story }
 
@@ -21,6 +22,8 @@ data Seat { player: Player, choice: Action? = none }
 pub type Evening {
   pub readonly game: Game,
   pub readonly names: List<Text>,
+  // one for each seat that was dealt to a person, which come first
+  pub readonly knocks: List<Knock>,
   pub readonly weather: Weather,
   seats: List<Seat>,
   beats: List<Text>?,  // what's left to tell of the last turn, or none while children are choosing
@@ -33,6 +36,9 @@ pub type Evening {
   claim @seats.size == @game.child_count() and every child, seat in @seats {
     if seat.player is :stand_in(stand_in) { stand_in.overheard == @game.news(child) }
   }
+
+  // A seat keeps its name and its knock for the whole game.
+  claim every method { @names == old @names and identical(@knocks, old @knocks) }
 
   // A choice that's kept can be played.
   claim every child, seat in @seats {
@@ -56,8 +62,8 @@ pub type Evening {
 // What each child has chosen so far this turn.
 pub spec fn Evening.choices(self) -> [Action?] { @seats.map(seat => seat.choice) }
 
-// The two evenings differ in nothing but secrets: supper times, choices, what stand-ins know, and
-// the luck that's still to come.
+// The two evenings differ in nothing but secrets: supper times, choices, knocks, what stand-ins
+// know, and the luck that's still to come.
 pub spec fn look_alike(a: Evening, b: Evening) -> Bool {
   game.look_alike(a.game, b.game)
     and a.names == b.names
@@ -69,12 +75,13 @@ pub spec fn look_alike(a: Evening, b: Evening) -> Bool {
 // Seats the people, and fills the other seats with stand-ins.
 pub fn Evening.new(
   people: [Text],
+  knocks: [Knock],
   take dealt: Game,
   pace: Pace,
   take rng: Rng,
   now: MonotonicTime,
 ) -> Evening {
-  require people.size <= dealt.child_count()
+  require knocks.size == people.size <= dealt.child_count()
 
   child_count = dealt.child_count()
   free_names = stand_in_names.filter(name => not people.has(name))
@@ -90,7 +97,18 @@ pub fn Evening.new(
 
   weather = deal.weather(edit rng)
   first_shout = rng.below(game.max_children)
-  Evening { game: dealt, names, weather, seats, beats: none, since: now, pace, first_shout, rng }
+  Evening {
+    game: dealt,
+    names,
+    knocks,
+    weather,
+    seats,
+    beats: none,
+    since: now,
+    pace,
+    first_shout,
+    rng,
+  }
 }
 
 pub fn Evening.is_choosing(self) -> Bool { @beats is none }

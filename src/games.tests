@@ -1,6 +1,13 @@
 // Sets up small games for other tests.
 import ./game { Game, Secret }
 import ./gutter { Gutter }
+import ./knock { Knock }
+import ./street { Luck }
+
+// These are BAAAAAAAAA, CAAAAAAAAA and so on.
+pub fn knocks_for(count: Size) -> List<Knock> { List.filled_by(count, child => Knock(child + 1)) }
+
+pub fn luck_of(seed: u64) -> Luck { Luck { seed, knocks: knocks_for(game.max_children) } }
 
 // There's a child at each of `stops`, and each has overheard about the next one.
 pub fn game_on(take gutter: Gutter, stops: [Size], supper_turns: [Int]) -> Game {

@@ -103,12 +103,42 @@ test "each game is dealt afresh, so one can't be learned by heart" with scenario
     var openings = Set<Text>()
     for _ in 0..3 {
       come_out(["Ann"])
-      openings.add(send("Ann", "start 8\n"))
+      lines = send("Ann", "start 8\n").lines().map(line => copy line)
+      openings.add(lines.filter(line => not line.starts_with("Your knock")).join("\n"))
       close("Ann")
       wait(1s)
     }
 
     expect openings.size == 3
+  })
+}
+
+// The knock that a player was given in this text.
+fn knock_in(text: Str) -> Text {
+  copy (text.cut_text("Your knock is ").1 else panic("there's no knock")).cut('.').0
+}
+
+test "each player is given a knock of their own, which is new for each game" with scenarios {
+  with_server(() => {
+    names = ["Ann", "Bob", "Cy"]
+    var knocks = Set<Text>()
+    for _ in 0..2 {
+      come_out(names)
+      opening = send("Ann", "start 4\n")
+      for name in names {
+        text = if name == "Ann" { copy opening } else { receive(name) }
+        knock = knock_in(text)
+        expect knock.size == 10 and knock.bytes.all(letter => letter is 'A'..='Z')
+        expect text.lines().filter(line => line.contains("knock"))
+          == ["Your knock is {knock}. If you're cut off, connect again and type: {name} {knock}"]
+        knocks.add(knock)
+      }
+
+      for name in names { close(name) }
+      wait(1s)
+    }
+
+    expect knocks.size == 6
   })
 }
 

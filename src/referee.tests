@@ -3,6 +3,7 @@
 import random
 import ./command
 import ./evening { Pace }
+import ./games { luck_of }
 import ./street { Street }
 
 const players: List<Text> = ["Ann", "Bob", "Cy"]
@@ -16,12 +17,12 @@ fn watch_game(child_count: Size, seed: u64) -> Text {
   now = Clock.monotonic()
   var street = Street.new(Pace { turn: 60s, pause: 1s }, now), rng = random.new(seed)
   visits = players.map(name => street.join(name, now))
-  street.obey(visits[0], :start(child_count), now, seed)
+  street.obey(visits[0], :start(child_count), now, luck_of(seed))
   watcher = street.join("Zed", now)
   while street.due() is some(time) {
     for visit in visits {
       typed = command.parse(choices[rng.below(choices.size)]) else panic("no choice is blank")
-      street.obey(visit, typed, now, seed) catch command.Refusal(_) {}
+      street.obey(visit, typed, now, luck_of(seed)) catch command.Refusal(_) {}
     }
 
     street.tick(time)

@@ -7,6 +7,7 @@ import ./command { Command, Refusal, Verb }
 import ./deal
 import ./evening { Evening, Pace }
 import ./game
+import ./knock { Knock }
 import ./outboxes { Outboxes, Visit, was_told }
 import ./screens
 
@@ -113,8 +114,11 @@ pub fn Street.wake(edit self, visit: Visit) {
   if @seat_of(visit.name) is some(child) and edit @evening is some(evening) { evening.wake(child) }
 }
 
-// `seed` decides everything in a game that this command starts.
-pub fn Street.obey(edit self, visit: Visit, command: Command, now: MonotonicTime, seed: u64) {
+// The random numbers for a game. `seed` decides how it goes, and there's a knock for every seat.
+pub data Luck { seed: u64, knocks: List<Knock> }
+
+// `luck` is for a game that this command starts.
+pub fn Street.obey(edit self, visit: Visit, command: Command, now: MonotonicTime, luck: Luck) {
   // Lines can still arrive from a connection whose visit is over, and they do nothing.
   spec is_current = (old @outboxes).is_current(visit)
   claim if not is_current { identical(self, old self) }
@@ -145,7 +149,7 @@ pub fn Street.obey(edit self, visit: Visit, command: Command, now: MonotonicTime
   match command {
     :say(message) => @say(name, message)
     :whisper(listener, message) => @whisper(name, listener, message)
-    :start(child_count) => @start(name, child_count, now, seed)
+    :start(child_count) => @start(name, child_count, now, luck)
     :choose(verb, target) => @choose(name, verb, target)
     :look => @look(name, now)
     :who => @outboxes.tell(name, @roll_call())
@@ -175,16 +179,28 @@ fn Street.whisper(edit self, name: Str, listener: Str, message: Str) fails Refus
 
 fn Street.roll_call(self) -> Text { "On the street: {@people.join(", ")}." }
 
-fn Street.start(edit self, name: Str, child_count: Size, now: MonotonicTime, seed: u64) {
+fn Street.start(edit self, name: Str, child_count: Size, now: MonotonicTime, luck: Luck) {
   if @evening is not none { fail Refusal { reason: "A game is on already." } }
 
   players = copy @people.first_items(game.max_children)
-  var rng = random.new(seed)
+  var rng = random.new(luck.seed)
   dealt = deal.new_game(max(child_count, players.size), edit rng)
-  evening = Evening.new(players, dealt, @pace, rng, now)
+  evening = Evening.new(players, luck.knocks[..players.size], dealt, @pace, rng, now)
   @outboxes.tell_everyone("{name} starts a game.\n{screens.line_up(evening)}")
   @evening = evening
+  for child in 0..players.size { @give_knock(child) }
   @open_turn(now)
+}
+
+fn Street.give_knock(edit self, child: Size) {
+  // Nobody is sent anything but the player whose knock it is.
+  claim @evening is some(evening) and every other: Text {
+    other == evening.names[child] or @outboxes.of(other) == (old @outboxes).of(other)
+  }
+
+  evening = @evening else panic("a knock is for a game")
+  name = evening.names[child]
+  @outboxes.tell(name, evening.knocks[child].reminder(name))
 }
 
 fn Street.choose(edit self, name: Str, verb: Verb, target: Str) fails Refusal {

@@ -1,4 +1,4 @@
-import ./games { game_on }
+import ./games { game_on, knocks_for, luck_of }
 import ./gutter { Gutter }
 
 fn street_with(names: [Text]) -> Street {
@@ -10,7 +10,7 @@ fn street_with(names: [Text]) -> Street {
 fn Street.visit_of(self, name: Str) -> Visit { outboxes.current_visit(@outboxes, name) }
 
 fn Street.type_line(edit self, name: Str, line: Str, seed: u64 = 1) {
-  @obey(@visit_of(name), command.parse(line) else return, Clock.monotonic(), seed)
+  @obey(@visit_of(name), command.parse(line) else return, Clock.monotonic(), luck_of(seed))
 }
 
 fn Street.sent_to(edit self, name: Str) -> Text { @outboxes.collect(@visit_of(name)).text }
@@ -109,7 +109,12 @@ test "nobody is dealt in ahead of one who waited longer, or was told that they'd
         while street.due() is some(time) { street.tick(time) }
       }
       :game_starts_or_ends => {
-        street.obey(street.visit_of(waiting_since.keys().first() else continue), :start(3), now, 1)
+        street.obey(
+          street.visit_of(waiting_since.keys().first() else continue),
+          :start(3),
+          now,
+          luck_of(1),
+        )
         players = street.names_in_game().filter(name => waiting_since.has(name))
         expect players.size == min(waiting_since.size, 8)
         for name, since in waiting_since {
@@ -142,7 +147,7 @@ test "a visit that's over can't read, speak or leave as the next person with its
   _ = street.join("Bob", Clock.monotonic())
   _ = street.sent_to("Ann")
 
-  street.obey(former, :say("boo"), Clock.monotonic(), 1)
+  street.obey(former, :say("boo"), Clock.monotonic(), luck_of(1))
   street.leave(former)
   expect street.sent_to("Ann") == ""
   expect street.outboxes.collect(former).text == "You've come out somewhere else.\n"
@@ -266,8 +271,8 @@ test "the news that each player is shown comes true, and is never about them" (s
 fn street_with_suppers(turns: [Int], seed: u64) -> Street {
   var street = street_with(["Ann", "Bob", "Zed"])
   dealt = game_on(Gutter.new([5, 3, 3, 5, 3, 3], 3), [1, 4, 2, 5], turns)
-  street.evening =
-    Evening.new(["Ann", "Bob"], dealt, street.pace, random.new(seed), Clock.monotonic())
+  (rng, now) = (random.new(seed), Clock.monotonic())
+  street.evening = Evening.new(["Ann", "Bob"], knocks_for(2), dealt, street.pace, rng, now)
   street
 }
 
@@ -382,7 +387,7 @@ test "until I choose, a turn is never played sooner than my screen said" (moves:
   names: List<Text> = ["Ann", "Bob", "Cy"]
   var street = street_with(names), now = Clock.monotonic()
   var promised = Map<Text, MonotonicTime>(), chosen = Set<Text>()
-  street.obey(street.visit_of("Ann"), :start(3), now, seed)
+  street.obey(street.visit_of("Ann"), :start(3), now, luck_of(seed))
   for step in 0..200 {
     for name in names {
       text = street.sent_to(name)
@@ -400,7 +405,7 @@ test "until I choose, a turn is never played sooner than my screen said" (moves:
     if moves.get(step) is some((who, line)) and names.get(who) is some(name) {
       typed = command.parse(["pack", "look", "say hey"][line % 3]) else panic("no line is blank")
       street.wake(street.visit_of(name))
-      street.obey(street.visit_of(name), typed, now, seed) catch Refusal(_) {}
+      street.obey(street.visit_of(name), typed, now, luck_of(seed)) catch Refusal(_) {}
     } else {
       now = street.due() else break
       street.tick(now)

@@ -1,12 +1,15 @@
 // Joins the street to the outside world: a task for each connection, and one for the clock.
+import clock { random_id }
 import net
 import rate_limit { Bucket, BucketLimit }
 import shared_state { SharedState }
 import tasks
 import server/listener
 import ./command { Refusal }
+import ./game { max_children }
+import ./knock { Knock, possible_knocks }
 import ./outboxes { Visit }
-import ./street { Street }
+import ./street { Luck, Street }
 
 const max_line_size = 400
 const max_silence = 30m
@@ -116,8 +119,10 @@ fn obey(visit: Visit, line: [u8]) -> Bool fails Refusal {
   change_street(street => street.wake(visit))
   typed = command.parse(line) else return true
   now = Clock.monotonic()
-  seed = Random.bytes(8).load_le64(0)
-  change_street(street => street.obey(visit, typed, now, seed))
+  knock_count = if typed is :start(_) { max_children } else { 0 }
+  knocks = List.filled_by(knock_count, _ => Knock(random_id(possible_knocks)))
+  luck = Luck { seed: Random.bytes(8).load_le64(0), knocks }
+  change_street(street => street.obey(visit, typed, now, luck))
   typed is not :quit
 }
 
