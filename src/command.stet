@@ -1,7 +1,7 @@
 // Turns the lines that players type into names and commands.
 import ./game { max_children, min_children }
 
-pub const max_name_size = 10
+const max_name_size = 10
 
 // The words that can come before a choice's target, as in "poke a hole at Oak".
 const filler: List<Text> = ["a", "at", "from", "hole", "in", "mud", "my", "the", "to", "your"]
@@ -29,6 +29,19 @@ pub fn parse_name(word: Str) -> Text? {
 
   name = word[..1].upper_ascii() + word[1..].lower_ascii()
   if name == "You" { none } else { name }  // The game calls the reader "you".
+}
+
+// The answer to "What's your name?"
+pub data Greeting { name: Text, knock: Text? = none }
+
+pub fn parse_greeting(line: Str) -> Greeting fails Refusal {
+  words = line.words().list()
+  if not (1 <= words.size <= 2) { fail not_a_name() }
+  Greeting { name: parse_name(words[0]) else fail not_a_name(), knock: words.get(1) }
+}
+
+pub fn not_a_name() -> Refusal {
+  Refusal { reason: "Pick a name of 2 to {max_name_size} letters, A to Z." }
 }
 
 // Returns none for a blank line. Speech needs a command too, or a mistyped whisper would be public.

@@ -4,6 +4,10 @@ expect parse_name("Bartholomew") is none
 expect parse_name("ann says") is none
 expect parse_name("you") is none
 
+expect parse_greeting(" ann ") == Greeting { name: "Ann" }
+expect parse_greeting("BOB \t knock ") == Greeting { name: "Bob", knock: "knock" }
+expect parse_greeting(each("", "4nn", "4nn knock", "bob knock knock")) fails Refusal { .. }
+
 expect parse("  ") is none
 expect parse("SAY nice   dam") == :say("nice dam")
 expect parse("say a\rb\u{1b}[2J") == :say("a b [2J")

@@ -140,6 +140,14 @@ pub fn Evening.hand_over(edit self, child: Size) {
   @seats[child].player = :stand_in(StandIn(@game.news(child), edit @rng))
 }
 
+// Gives a seat back to its player.
+pub fn Evening.hand_back(edit self, child: Size) {
+  claim not @is_stand_in(child)
+  claim @is_awaited(child) == (@game.is_outside(child) and @choices()[child] is none)
+
+  @seats[child].player = :person
+}
+
 // Whispers to a stand-in, and returns what it whispers back.
 pub fn Evening.confide(edit self, speaker: Size, listener: Size, message: Str) -> Text {
   rumor = gossip.find_rumor(message, @names, speaker, listener)

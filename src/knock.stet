@@ -1,4 +1,5 @@
 // The secret word with which a player takes their seat back.
+import sha256
 
 pub const knock_size = 10
 pub const possible_knocks = 26.pow(knock_size)
@@ -16,6 +17,12 @@ pub fn Knock.new(number: Int) -> Knock {
   Knock { letters }
 }
 
+pub fn Knock.matches(self, typed: Str) -> Bool {
+  claim result == (typed.upper_ascii() == @letters)
+
+  sha256.constant_time_eq(@letters, typed.upper_ascii())
+}
+
 pub fn Knock.reminder(self, name: Str) -> Text {
   "Your knock is {@letters}. If you're cut off, connect again and type: {name} {@letters}"
 }
@@ -23,3 +30,5 @@ pub fn Knock.reminder(self, name: Str) -> Text {
 expect Knock(0).letters == "AAAAAAAAAA"
 expect Knock(1 + 2 * 26).letters == "BCAAAAAAAA"
 expect Knock(possible_knocks - 1).letters == "ZZZZZZZZZZ"
+expect Knock(1).matches(each("BAAAAAAAAA", "baaaaaaaaa", "bAaAaAaAaA"))
+expect not Knock(1).matches(each("", "B", "BAAAAAAAA", "BAAAAAAAAB", "BAAAAAAAAAA"))

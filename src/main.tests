@@ -325,3 +325,108 @@ test "a shutdown says goodbye, and doesn't wait for anyone" with scenarios {
     expect since.exit_codes() == [0]
   })
 }
+
+// Ann, Bob and Cy come out and start a game. Returns that player's knock.
+fn start_game(knocker: Str) -> Text {
+  come_out(["Ann", "Bob", "Cy"])
+  sent = [send("Ann", "start\n"), receive("Bob"), receive("Cy")]
+  knock_in(sent.first_where(text => text.contains("{knocker} (you)")) else panic("who's that?"))
+}
+
+// Those players pack, and Ann reads on until that turn opens.
+fn pack_until_turn(names: [Str], turn: Int) {
+  for name in names { _ = send(name, "pack\n") }
+  _ = receive_until("Ann", "=== TURN {turn} ===", 30)
+}
+
+test "a player who drops comes back to their stop, their news and their choice" with scenarios {
+  with_server(() => {
+    knock = start_game("Bob")
+    pack_until_turn(["Bob", "Cy", "Ann"], 2)
+    before = receive("Bob")
+      .lines()
+      .filter(line => line.contains("(you)") or line.contains("overh"))
+      .map(line => copy line)
+    expect send("Bob", "poke mine\n").starts_with("You'll poke")
+    close("Bob")
+    expect receive("Ann").ends_with("Bob has gone.\nA stand-in takes over as Bob.\n")
+
+    screen = send("Bob", "bob {knock.lower_ascii()}\n")
+    expect receive("Ann") == "Bob is back.\n"
+    expect screen.contains("What's your name?\n\n=== TURN 2 ===")
+    expect before.size == 2 and before.all(line => screen.contains(line))
+    for name in ["Ann", "Cy"] { _ = send(name, "pack\n") }
+    expect receive_until("Bob", "The rain comes down", 2).contains("Bob pokes a hole at home")
+  })
+}
+
+test "a player who's back isn't shown what they missed, and gets their whispers" with scenarios {
+  with_server(() => {
+    knock = start_game("Bob")
+    for turn in 2..=3 { pack_until_turn(["Bob", "Cy", "Ann"], turn) }
+    close("Bob")
+    expect send("Ann", "say psst\nwhisper bob Cy goes on 9\n").contains("Bob whispers:")
+    for turn in 4..=5 { pack_until_turn(["Cy", "Ann"], turn) }
+
+    screen = send("Bob", "Bob {knock}\n")
+    expect screen.contains("=== TURN 5 ===")
+    expect not screen.contains("goes on 9") and not screen.contains("Ann says")
+    expect send("Ann", "whisper bob hello\n") == "Bob is back.\nYou whisper to Bob: hello\n"
+    expect receive("Bob") == "Ann whispers: hello\n"
+  })
+}
+
+test "a knock closes a connection that looks open, and doesn't move the deadline" with scenarios {
+  with_server(() => {
+    knock = start_game("Bob")
+    opened = checkpoint().at - 300  // Each of start_game's last three reads takes 100 ms.
+    for name in ["Cy", "Ann"] { _ = send(name, "pack\n") }
+    _ = receive("Bob")
+    wait(Duration.from_ms(opened + 40_000 - checkpoint().at))
+    expect send("Bob again", "Bob {knock}\n").contains("Choose within 20s")
+    last = write_bytes("Bob", "", 1s)
+    expect last.is_closed() and last.bytes() == "You've come out somewhere else.\n"
+    close("Bob")
+
+    wait(Duration.from_ms(opened + 59_500 - checkpoint().at))
+    expect receive("Ann") == "Bob is back.\n"
+    expect receive("Ann").contains("The rain comes down")
+    expect 60_000 <= checkpoint().at - opened <= 60_200
+    rest = receive_until("Ann", "=== TURN 2 ===", 15)
+    expect not rest.contains("has gone") and not rest.contains("stand-in")
+  })
+}
+
+test "a seat can't be taken without its own knock from this game" with scenarios {
+  with_server(() => {
+    stale = start_game("Bob")
+    for name in ["Ann", "Bob", "Cy"] { close(name) }
+    wait(1s)
+    wrong = "! That knock doesn't work.\nWhat's your name?\n"
+    expect send("stranger", "Bob {stale}\n").ends_with(wrong)
+
+    anns = start_game("Ann")
+    close("Bob")
+    for name in ["Ann", "Cy"] { _ = receive(name) }
+    expect send("stranger", "Bob\n")
+      == "! Bob is taken. Try another name, or type it with your knock.\nWhat's your name?\n"
+    for line in ["Bob {anns}", "Bob {stale}", "Bob x", "Cy {anns}", "Zed {anns}"] {
+      expect send("stranger", "{line}\n") == wrong
+    }
+
+    expect send("stranger", "Mary Ann\n").starts_with("! Pick a name")
+    expect receive("Ann") == "" and receive("Cy") == ""
+  })
+}
+
+test "a player can come back again and again, even after quitting" with scenarios {
+  with_server(() => {
+    knock = start_game("Bob")
+    for _ in 0..3 {
+      expect write_bytes("Bob", "quit\n", 1s).is_closed()
+      close("Bob")
+      expect send("Bob", "Bob {knock}\n").contains("Bob (you)")
+      expect receive("Cy") == "Bob has gone.\nA stand-in takes over as Bob.\nBob is back.\n"
+    }
+  })
+}

@@ -1,7 +1,7 @@
 // Plays whole games, and checks what a watcher was sent against the spec. The referee reads only
 // that text, and shares none of the game's arithmetic.
 import random
-import ./command
+import ./command { Greeting }
 import ./evening { Pace }
 import ./games { luck_of }
 import ./street { Street }
@@ -16,9 +16,9 @@ const choices: List<Text> = [
 fn watch_game(child_count: Size, seed: u64) -> Text {
   now = Clock.monotonic()
   var street = Street.new(Pace { turn: 60s, pause: 1s }, now), rng = random.new(seed)
-  visits = players.map(name => street.join(name, now))
+  visits = players.map(name => street.admit(Greeting { name }, now))
   street.obey(visits[0], :start(child_count), now, luck_of(seed))
-  watcher = street.join("Zed", now)
+  watcher = street.admit(Greeting { name: "Zed" }, now)
   while street.due() is some(time) {
     for visit in visits {
       typed = command.parse(choices[rng.below(choices.size)]) else panic("no choice is blank")

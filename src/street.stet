@@ -3,11 +3,11 @@ import random
 import rate_limit { Bucket, BucketLimit }
 import shared_state { Visitor }
 import ./choice
-import ./command { Command, Refusal, Verb }
+import ./command { Command, Greeting, Refusal, Verb }
 import ./deal
 import ./evening { Evening, Pace }
 import ./game
-import ./knock { Knock }
+import ./knock { Knock, knock_size }
 import ./outboxes { Outboxes, Visit, was_told }
 import ./screens
 
@@ -51,19 +51,30 @@ fn Street.seat_of(self, name: Str) -> Size? {
 // A seat's name stays taken until its game ends, or anyone could claim its news and its dam.
 fn Street.has_name(self, name: Str) -> Bool { @people.has(name) or @seat_of(name) is not none }
 
-pub fn Street.join(edit self, name: Str, now: MonotonicTime) -> Visit fails Refusal {
+// Lets in a newcomer, or a player who's coming back.
+pub fn Street.admit(edit self, greeting: Greeting, now: MonotonicTime) -> Visit fails Refusal {
+  match greeting.knock {
+    some(typed) => @come_back(greeting.name, typed, now)
+    none => @join(greeting.name, now)
+  }
+}
+
+fn Street.pace_arrival(edit self, now: MonotonicTime) fails Refusal {
+  if @arrivals.try_take(arrival_pace, now) is :wait(_) {
+    fail Refusal { reason: "A lot of people have just come out. Try again in a second." }
+  }
+}
+
+fn Street.join(edit self, name: Str, now: MonotonicTime) -> Visit fails Refusal {
   if @has_name(name) {
-    fail Refusal { reason: "{name} is taken. Try another name." }
+    fail Refusal { reason: "{name} is taken. Try another name, or type it with your knock." }
   }
 
   if @people.size >= max_people {
     fail Refusal { reason: "The street is full. Try again later." }
   }
 
-  if @arrivals.try_take(arrival_pace, now) is :wait(_) {
-    fail Refusal { reason: "A lot of people have just come out. Try again in a second." }
-  }
-
+  @pace_arrival(now)
   @outboxes.tell_everyone("{name} comes out.")
   @people.push(name)
   visit = @outboxes.open(name)
@@ -74,6 +85,31 @@ pub fn Street.join(edit self, name: Str, now: MonotonicTime) -> Visit fails Refu
     @outboxes.tell(name, "A game is on. You can watch, talk, and {prospect}.")
   }
 
+  @look(name, now)
+  visit
+}
+
+// The seat that has that name and that knock. One that was dealt to a stand-in has no knock.
+fn Street.seat_for_knock(self, name: Str, typed: Str) -> Size? {
+  child = try @seat_of(name)
+  if (try (try @evening).knocks.get(child)).matches(typed) { child } else { none }
+}
+
+// If the player's old connection is still open, its visit ends here, and they never leave.
+fn Street.come_back(edit self, name: Str, typed: Str, now: MonotonicTime) -> Visit fails Refusal {
+  child = @seat_for_knock(name, typed) else {
+    // Someone who types "Mary Ann" isn't knocking.
+    if typed.size != knock_size and not @has_name(name) { fail command.not_a_name() }
+    fail Refusal { reason: "That knock doesn't work." }
+  }
+
+  @pace_arrival(now)
+  edit evening = @evening else panic("a seat is in a game")
+  evening.hand_back(child)
+  @outboxes.close(name)
+  @outboxes.tell_everyone("{name} is back.")
+  @people.push_unique(name)
+  visit = @outboxes.open(name)
   @look(name, now)
   visit
 }

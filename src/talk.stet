@@ -87,20 +87,15 @@ pub fn handle_connection(edit connection: listener.Connection) {
   }
 }
 
-// Asks for a name until the street accepts one.
+// Asks for a name, or a name and its knock, until the street accepts one.
 fn greet(edit connection: listener.Connection, edit pace: Bucket) -> Visit {
   loop {
     connection.send("What's your name?\n")
     connection.mark_idle()
     line = connection.read_line(max_line_size).utf8_lossy()
     wait_for_pace(edit connection, edit pace)
-    name = command.parse_name(line.trim()) else {
-      connection.send("! Pick a name of 2 to {command.max_name_size} letters, A to Z.\n")
-      continue
-    }
-
     now = Clock.monotonic()
-    return change_street(street => street.join(name, now)) catch refusal {
+    return change_street(street => street.admit(command.parse_greeting(line), now)) catch refusal {
       connection.send("! {refusal.reason}\n")
       continue
     }
