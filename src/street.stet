@@ -51,6 +51,12 @@ fn Street.seat_of(self, name: Str) -> Size? {
 // A seat's name stays taken until its game ends, or anyone could claim its news and its dam.
 fn Street.has_name(self, name: Str) -> Bool { @people.has(name) or @seat_of(name) is not none }
 
+// A player who has gone keeps their place on the street until the game ends.
+fn Street.places_kept(self) -> Int {
+  evening = @evening else return 0
+  evening.names[..evening.knocks.size].count(player => not @people.has(player))
+}
+
 // Lets in a newcomer, or a player who's coming back.
 pub fn Street.admit(edit self, greeting: Greeting, now: MonotonicTime) -> Visit fails Refusal {
   match greeting.knock {
@@ -70,7 +76,7 @@ fn Street.join(edit self, name: Str, now: MonotonicTime) -> Visit fails Refusal 
     fail Refusal { reason: "{name} is taken. Try another name, or type it with your knock." }
   }
 
-  if @people.size >= max_people {
+  if @people.size + @places_kept() >= max_people {
     fail Refusal { reason: "The street is full. Try again later." }
   }
 

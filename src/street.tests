@@ -78,6 +78,59 @@ test "a whole street can come out at once, and then one person a second" {
   }
 }
 
+// Comes back with the knock that `luck_of` gives that player.
+fn Street.knock_as(edit self, name: Str, now: MonotonicTime) -> Visit {
+  child = @seat_of(name) else panic("{name} has no seat")
+  @admit(Greeting { name, knock: "{Char(u8(66 + child))}AAAAAAAAA" }, now)
+}
+
+test "a player's place on a full street is kept until the game ends" {
+  var street = street_with(List.filled_by(max_people, i => kid(i)))
+  later = Clock.monotonic() + 1m
+  street.type_line(kid(0), "start")
+  street.leave(street.visit_of(kid(1)))
+  expect street.join("Zed", later) fails Refusal { reason: "The street is full. Try again later." }
+  _ = street.knock_as(kid(1), later)
+  visit = street.knock_as(kid(1), later)
+  expect street.people.size == max_people
+
+  street.leave(visit)
+  while street.due() is some(time) {
+    expect street.join("Zed", later) fails Refusal {
+      reason: "The street is full. Try again later.",
+    }
+
+    street.tick(time)
+  }
+
+  _ = street.join("Zed", later)
+}
+
+test "no place is kept for a watcher, and a stand-in that was dealt in has no place or knock" {
+  var street = street_with(["Ann"])
+  street.type_line("Ann", "start 8")
+  for i in 1..max_people { _ = street.join(kid(i), Clock.monotonic()) }
+  street.leave(street.visit_of(kid(1)))
+  later = Clock.monotonic() + 1m
+  _ = street.join("Zed", later)
+  expect street.knock_as(street.names_in_game()[1], later) fails Refusal {
+    reason: "That knock doesn't work.",
+  }
+}
+
+test "a knock waits its turn like any arrival, and a wrong one doesn't use a turn up" {
+  var street = street_with(List.filled_by(max_people, i => kid(i)))
+  now = Clock.monotonic()
+  street.type_line(kid(0), "start")
+  expect street.knock_as(kid(1), now) fails Refusal {
+    reason: "A lot of people have just come out. Try again in a second.",
+  }
+
+  expect street.admit(Greeting { name: kid(1), knock: "wrong" }, now + 1s) fails Refusal { .. }
+  _ = street.knock_as(kid(1), now + 1s)
+  expect street.knock_as(kid(1), now + 1s) fails Refusal { .. }
+}
+
 type Kid = Int where 0 <= it < 20
 type Happening = comes(Kid) | goes(Kid) | game_starts_or_ends
 
