@@ -17,7 +17,8 @@ pub data Pace { turn: Duration, pause: Duration } where turn >= 0s and pause >= 
 // A person who let the last turn go by, and has typed nothing since, is daydreaming.
 type Player = person | daydreamer | stand_in(StandIn)
 
-data Seat { player: Player, choice: Action? = none }
+// `resting` is the stand-in that had the seat until its player came back.
+data Seat { player: Player, choice: Action? = none, resting: StandIn? = none }
 
 pub type Evening {
   pub readonly game: Game,
@@ -35,6 +36,10 @@ pub type Evening {
   // A stand-in has the news of its own seat.
   claim @seats.size == @game.child_count() and every child, seat in @seats {
     if seat.player is :stand_in(stand_in) { stand_in.overheard == @game.news(child) }
+  }
+
+  claim every child, seat in @seats {
+    if seat.resting is some(stand_in) { stand_in.overheard == @game.news(child) }
   }
 
   // A seat keeps its name and its knock for the whole game.
@@ -133,11 +138,13 @@ pub fn Evening.wake(edit self, child: Size) {
   if @is_daydreaming(child) { @seats[child].player = :person }
 }
 
-// Gives a disconnected player's seat to a stand-in.
+// Gives a disconnected player's seat to a stand-in. It's the same one each time, or a fibber would
+// be caught out by its changing story.
 pub fn Evening.hand_over(edit self, child: Size) {
   claim @is_stand_in(child) and not @is_awaited(child)
 
-  @seats[child].player = :stand_in(StandIn(@game.news(child), edit @rng))
+  stand_in = @seats[child].resting.take() else StandIn(@game.news(child), edit @rng)
+  @seats[child].player = :stand_in(stand_in)
 }
 
 // Gives a seat back to its player.
@@ -145,6 +152,7 @@ pub fn Evening.hand_back(edit self, child: Size) {
   claim not @is_stand_in(child)
   claim @is_awaited(child) == (@game.is_outside(child) and @choices()[child] is none)
 
+  if @seats[child].player is :stand_in(stand_in) { @seats[child].resting = stand_in }
   @seats[child].player = :person
 }
 

@@ -359,6 +359,26 @@ test "a stand-in holds a lie against the liar alone" {
   expect street.reply_to("Bob", "whisper {mo} {pip} goes on 11").contains("Thanks.")
 }
 
+test "however often its player comes back, a stand-in keeps its story and its grudge" (seed: u64) {
+  var street = street_with_suppers([8, 8, 11, 8], seed), answers = Set<Text>()
+  mo = street.names_in_game()[2]
+  street.leave(street.visit_of("Bob"))
+  for round in 0..8 {
+    _ = street.sent_to("Ann")
+    if round == 6 {
+      expect street.reply_to("Ann", "w bob {mo} goes on 20").contains("Liar!")
+    }
+
+    answer = street.reply_to("Ann", "w bob i go on 8")
+    expect answer.contains(if round < 6 { "Thanks." } else { "I don't talk to fibbers." })
+    answers.add(answer)
+    _ = street.knock_as("Bob", Clock.monotonic())
+    street.leave(street.knock_as("Bob", Clock.monotonic()))
+  }
+
+  expect answers.size == 2
+}
+
 test "what stand-ins say aloud doesn't depend on the times that they overheard" (seed: u64) {
   [sooner, later] = [8, 12].map(turn => {
     var street = street_with_suppers([turn, 9, 9, turn], seed)
