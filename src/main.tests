@@ -430,3 +430,18 @@ test "a player can come back again and again, even after quitting" with scenario
     }
   })
 }
+
+test "a knock that's typed without its name, or before it, isn't announced" with scenarios {
+  with_server(() => {
+    knock = start_game("Bob")
+    close("Bob")
+    _ = receive("Ann")
+    expect send("Bob", "{knock}\n").contains("! Type your name first, and then your knock.\n")
+    for line in [knock.lower_ascii(), "{knock} Bob", "Bob{knock}", "Bob {knock} {knock}"] {
+      expect send("Bob", "{line}\n").starts_with("! ")
+    }
+
+    expect receive("Ann") == ""
+    expect send("Bob", "Bob {knock}\n").contains("Bob (you)")
+  })
+}

@@ -76,6 +76,11 @@ fn Street.join(edit self, name: Str, now: MonotonicTime) -> Visit fails Refusal 
     fail Refusal { reason: "{name} is taken. Try another name, or type it with your knock." }
   }
 
+  // A knock passes for a name, and a newcomer's name is announced to everyone.
+  if @evening is some(evening) and evening.knocks.any(knock => knock.matches(name)) {
+    fail Refusal { reason: "Type your name first, and then your knock." }
+  }
+
   if @people.size + @places_kept() >= max_people {
     fail Refusal { reason: "The street is full. Try again later." }
   }
