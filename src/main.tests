@@ -445,3 +445,56 @@ test "a knock that's typed without its name, or before it, isn't announced" with
     expect send("Bob", "Bob {knock}\n").contains("Bob (you)")
   })
 }
+
+test "an old connection is closed, and changes nothing, whatever it was doing" with scenarios {
+  typing = each("pa", "x".repeat(1000), "who\n".repeat(30) + "poke mine\nsay boo\nquit\n")
+  with_server(() => {
+    knock = start_game("Bob")
+    _ = send("Bob", typing)
+    expect send("Bob again", "Bob {knock}\n").contains("Bob (you)")
+    wait(1s)
+    last = write_bytes("Bob", "", 1s)
+    expect last.is_closed() and last.bytes().ends_with("You've come out somewhere else.\n")
+
+    wait(10s)
+    expect receive("Ann") == "Bob is back.\n"
+    expect send("Bob again", "pack\n") == "You'll pack your wall.\n"
+  })
+}
+
+test "an old connection that had stopped reading doesn't take its player with it" with scenarios {
+  with_server(() => {
+    knock = start_game("Bob")
+    _ = send("Bob", "help\n".repeat(1000))
+    wait(30s)
+    expect send("Bob again", "Bob {knock}\n").contains("Bob (you)")
+    wait(2m)
+    expect not receive("Ann").contains("Bob has gone.")
+    expect send("Bob again", "who\n").contains("On the street: Ann, Bob, Cy.")
+  })
+}
+
+test "of those who give one knock at once, just one ends up in the seat" with scenarios {
+  with_server(() => {
+    knock = start_game("Bob")
+    greetings = simulate(only: [], () => tasks.map_index(3, i => send("bob-{i}", "Bob {knock}\n")))
+    ousted = greetings.map(text => text.ends_with("You've come out somewhere else.\n"))
+    expect ousted.count(is_out => not is_out) == 1
+    for i, is_out in ousted {
+      if not is_out {
+        expect send("bob-{i}", "pack\n") == "You'll pack your wall.\n"
+      }
+    }
+
+    expect receive("Ann") == "Bob is back.\n".repeat(3) + "Bob has chosen.\n"
+  })
+}
+
+test "a line that's too long is dropped whole, however it's split" with scenarios {
+  ending = each("", " say boo", "x".repeat(100_000))
+  with_server(() => {
+    come_out(["Ann"])
+    expect send("Ann", "x".repeat(500)) == ""
+    expect send("Ann", "{ending}\nwho\n") == "! That line is too long.\nOn the street: Ann.\n"
+  })
+}

@@ -71,7 +71,7 @@ pub fn handle_connection(edit connection: listener.Connection) {
       street_changed,
       () => shared_state.read(Shared, street => street.outboxes.has_text_for(guest.visit)),
     ) catch :too_long {
-      connection.skip_line()
+      if not skip_line(edit connection, guest.visit) { continue }
       wait_for_pace(edit connection, edit pace)
       change_street(street => street.wake(guest.visit))
       connection.send("! That line is too long.\n")
@@ -84,6 +84,22 @@ pub fn handle_connection(edit connection: listener.Connection) {
       connection.send("! {refusal.reason}\n")
       true
     }
+  }
+}
+
+// Drops the rest of a line, which may never come. Returns false if the visit ends first.
+fn skip_line(edit connection: listener.Connection, visit: Visit) -> Bool {
+  loop {
+    connection.skip(connection.buffered().find_or_end('\n'))
+    ending = connection.read_line_or(
+      max_line_size,
+      street_changed,
+      () => shared_state.read(Shared, street => not street.outboxes.is_current(visit)),
+    ) catch :too_long {
+      continue
+    }
+
+    return ending is not none
   }
 }
 
