@@ -423,7 +423,7 @@ test "until the shout, only its one hearer can tell when a child will be called 
 }
 
 type Who = Int where 0 <= it < 4
-type Step = come(Who) | go(Who) | types(Who, line: u8) | ticks(u8)
+type Step = come(Who) | go(Who) | knocks(Who) | types(Who, line: u8) | ticks(u8)
 
 const sample_lines: List<Text> = [
   "start", "start 8", "pack", "scoop up", "scoop down", "poke up", "poke mine", "poke mo", "look",
@@ -441,6 +441,9 @@ test "whatever people do, and in whatever order, the game can run to its end" (
     match step {
       :come(who) => _ = street.join(names[who], Clock.monotonic()) catch _ {}
       :go(who) => if street.people.has(names[who]) { street.leave(street.visit_of(names[who])) }
+      :knocks(who) => if street.seat_of(names[who]) is not none {
+        _ = street.knock_as(names[who], Clock.monotonic()) catch _ { continue }
+      }
       :types(who, line) => if street.people.has(names[who]) {
         street.wake(street.visit_of(names[who]))
         street.type_line(names[who], sample_lines[Int(line) % sample_lines.size], seed) catch _ {}
@@ -482,6 +485,61 @@ test "until I choose, a turn is never played sooner than my screen said" (moves:
     } else {
       now = street.due() else break
       street.tick(now)
+    }
+  }
+}
+
+// Any connection that there has ever been can act, even if its visit is over.
+type Act = knocks(Who) | hangs_up(u8) | types(u8, line: u8) | ticks
+
+test "however players come and go, each seat has one player, and no turn passes its deadline" (
+  acts: List<Act>,
+  seed: u64,
+) {
+  names: List<Text> = ["Ann", "Bob", "Cy", "Di"]
+  var street = street_with(names), now = Clock.monotonic()
+  var visits = names.map(name => street.visit_of(name))
+  var latest = Map.of_pairs([("Ann", 0), ("Bob", 1), ("Cy", 2), ("Di", 3)])
+  street.type_line("Ann", "start 5", seed)
+  for name in names { _ = street.sent_to(name) }
+  var opened = now
+  for act in acts {
+    match act {
+      :knocks(who) => {
+        visits.push(street.knock_as(names[who], now) catch Refusal(_) { continue })
+        latest[names[who]] = visits.size - 1
+      }
+      :hangs_up(which) => {
+        at = Int(which) % visits.size
+        street.leave(visits[at])
+        latest.retain((_, index) => index != at)
+      }
+      :types(which, line) => {
+        at = Int(which) % visits.size
+        typed = command.parse(sample_lines[Int(line) % sample_lines.size]) else panic("it's blank")
+        street.obey(visits[at], typed, now, luck_of(seed)) catch Refusal(_) {}
+        if not latest.values().has(at) {
+          expect names.all(name => not latest.has(name) or street.sent_to(name) == "")
+        }
+      }
+      :ticks => {
+        now = max(now, street.due() else panic("the game is on"))
+        street.tick(now)
+        opened = now
+      }
+    }
+
+    evening = street.evening else {
+      expect latest.is_empty() or act is :ticks
+      return
+    }
+
+    expect evening.due() <= opened + 60s
+    for child, name in names { expect evening.is_stand_in(child) == not latest.has(name) }
+    for at, visit in visits {
+      outbox = street.outboxes.collect(visit)
+      expect outbox.is_last == (latest.get(visit.name) != at)
+      expect not outbox.text.contains("AAAAAAAAA")  // Every knock ends so, and none is sent again.
     }
   }
 }

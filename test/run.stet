@@ -1,8 +1,10 @@
 // Tries the built server over real sockets, at its largest: a full street, the longest names and
-// lines, and a whole game of eight. The program's path is in PROGRAM, and a free port in PORT.
+// lines, a whole game of eight, and a player who comes back. The program's path is in PROGRAM, and
+// a free port in PORT.
 import exec
 import net
 import settings
+import tasks
 
 const max_people = 32
 const max_line_size = 400
@@ -21,23 +23,37 @@ fn name_of(index: Int) -> Text {
   "Children{Char(u8(97 + index / 8))}{Char(u8(97 + index % 8))}"
 }
 
-fn main() {
+// Runs a server with those flags while `visit` talks to it.
+fn with_server<E>(flags: [Text], visit: fn(net.Port) fails E) {
   program = Env.get("PROGRAM") else panic("PROGRAM isn't set")
   port = settings.port("PORT") else panic("PORT isn't set")
-  command =
-    exec.any_program(program, ["--listen", "127.0.0.1:{port}", "--turn", "200ms", "--pause", "5ms"])
+  arguments: List<Text> = ["--listen", "127.0.0.1:{port}"]
+  command = exec.any_program(program, arguments + flags)
   :started(server) = exec.start(command, exec.Start { output: :pipe, error: :inherit })
     else panic("the server didn't start")
   if Exec.stream(server, :output)?.next() is none { panic("the server didn't start") }
 
-  var clients = List<net.Conn>()
-  for index in 0..=max_people {
-    client = net.connect("127.0.0.1", port)
-    client.add("{name_of(index)}\n".bytes)
-    _ = read_until(client, if index < max_people { "Hello" } else { "The street is full" })
-    if index < max_people { clients.push(client) }
-  }
+  visit(port)
+  if exec.stop(server, :term, 10s) is not :exited(0) { panic("the server didn't stop cleanly") }
+}
 
+// Connects, answers "What's your name?", and reads until `wanted`.
+fn come_out(port: net.Port, greeting: Str, wanted: Str) -> net.Conn {
+  client = net.connect("127.0.0.1", port)
+  client.add("{greeting}\n".bytes)
+  _ = read_until(client, wanted)
+  client
+}
+
+fn fill_street(port: net.Port) -> List<net.Conn> {
+  var clients = List<net.Conn>()
+  for index in 0..max_people { clients.push(come_out(port, name_of(index), "Hello")) }
+  _ = come_out(port, name_of(max_people), "The street is full")
+  clients
+}
+
+fn play_a_game(port: net.Port) {
+  var clients = fill_street(port)
   speech = "say ".pad_end(max_line_size, 'x')
   for client in clients { client.add("{speech}\n{speech}\n".bytes) }
 
@@ -51,6 +67,31 @@ fn main() {
     if text.count(" says: xxx") != 2 * max_people { panic("some talk went missing") }
     if text.count(" goes in with ") != 8 { panic("not every child was called in") }
   }
+}
 
-  if exec.stop(server, :term, 10s) is not :exited(0) { panic("the server didn't stop cleanly") }
+// A player drops out of a full street and comes back, and then does so again while still connected.
+fn come_back(port: net.Port) {
+  var clients = fill_street(port)
+  clients[0].add("start\n".bytes)
+  opening = read_until(clients[0], "=== TURN 1 ===")
+  greeting = (opening.cut_text("and type: ").1 else panic("there was no knock")).cut('\n').0
+  _ = clients.remove(0)
+  _ = read_until(clients[0], "A stand-in takes over")
+  _ = tasks.sleep(2s)  // Filling the street used up the arrivals.
+
+  _ = come_out(port, name_of(max_people), "The street is full")
+  first = come_out(port, greeting, "(you)")
+  second = come_out(port, greeting.lower_ascii(), "(you)")
+  _ = read_until(first, "You've come out somewhere else.\n")
+  if first.next() is not none { panic("the old connection wasn't closed") }
+
+  second.add("pack\n".bytes)
+  for client in clients {
+    if read_until(client, " has chosen.").count(" is back.") != 2 { panic("a return wasn't told") }
+  }
+}
+
+fn main() {
+  with_server(["--turn", "200ms", "--pause", "5ms"], play_a_game)
+  with_server([], come_back)
 }
