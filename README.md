@@ -13,7 +13,7 @@ TCP client. It saves nothing.
 Each player connects with something like `nc 127.0.0.1 7777`, and types a name. Then anyone types
 `start`, or `start 6` for a game of six. Stand-in children fill the empty places, so you can play
 alone. `--turn 60s` sets the time to choose, and `--pause 1s` the time between announcements.
-There are no passwords and no encryption, so only listen where your friends are.
+Anyone can come out, and there's no encryption, so only listen where your friends are.
 
 ## Playing
 
@@ -47,6 +47,17 @@ Each mud in a wall holds 4 cups. A dam with a child at it spills up to half as m
 bursts past that. An abandoned dam slumps by 1 each turn, and bursts at its first overflow. Moves
 come after the parents' shouts, so good news gets you a dam in the very turn that it's left.
 NOTES.md has the small print.
+
+## Coming back
+
+As a game starts, you're privately given a knock of ten letters:
+
+    Your knock is QWZKDMEHTA. If you're cut off, connect again and type: Bob QWZKDMEHTA
+
+While you're gone, a stand-in plays your dam. Type that name and knock at "What's your name?", in
+either case, and the seat is yours again as it now stands. It works as often as you like until the
+game ends, even after `quit`, or while your old connection still looks open. Anyone who has your
+knock can take your seat, so don't say it. If all the players are gone at once, the game is off.
 
 ## How sure it is
 

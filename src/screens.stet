@@ -31,6 +31,8 @@ pub const help: Text = """
 
   Any time: say TEXT, whisper NAME TEXT, look, who, help, quit.
   Stand-ins swap news: whisper one "Bob goes on turn 8". Some of them fib.
+  If you're cut off, connect again and type your name and then your knock, the
+  ten letters that you were given as the game started. Keep them to yourself.
   """
 
 pub fn line_up(evening: Evening) -> Text {

@@ -37,6 +37,35 @@ test "a stand-in offers its news, and swaps it in private" {
   expect street.sent_to("Bob") == ""
 }
 
+test "help says how to come back" {
+  var street = street_with(["Ann"])
+  expect street.reply_to("Ann", "help")
+    .contains("connect again and type your name and then your knock")
+}
+
+test "a player who's indoors comes back to their score" {
+  var street = street_with_suppers([9, 1, 9, 9], 1)
+  _ = street.finish_turn()
+  score = street.evening?.game.score(1) else panic("Bob goes in on turn 1")
+  street.leave(street.visit_of("Bob"))
+  _ = street.knock_as("Bob", Clock.monotonic())
+  screen = street.sent_to("Bob")
+  expect screen.contains("At the table: Bob {score}.") and not screen.contains("Choose")
+  expect street.sent_to("Ann") == "Bob has gone.\nBob is back.\n"
+}
+
+test "a player who's back while a turn is told is waited for in the next" {
+  var street = street_with(["Ann", "Bob"])
+  street.type_line("Ann", "start")
+  street.leave(street.visit_of("Bob"))
+  street.tick(street.due() else panic("the game is on"))
+  _ = street.knock_as("Bob", Clock.monotonic())
+  expect street.sent_to("Bob").starts_with("The water's still running.")
+  _ = street.finish_turn()
+  expect street.sent_to("Bob").contains("Choose within 60s")
+  expect street.due() == street.evening?.deadline()
+}
+
 test "a watcher can't choose, or pump a stand-in" {
   var street = street_with(["Ann"])
   street.type_line("Ann", "start")
