@@ -24,6 +24,7 @@ pub fn weather(edit rng: Rng) -> Weather {
 // The top stop always starts with an abandoned dam, so that every child has something uphill.
 pub fn new_game(child_count: Size, edit rng: Rng) -> Game {
   require game.min_children <= child_count <= game.max_children
+  claim result.child_count() == child_count
 
   stop_count = child_count + spare_stops
   homes = rng.sample(List.filled_by(stop_count - 1, i => Size(i + 1)), child_count)

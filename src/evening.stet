@@ -33,6 +33,9 @@ pub type Evening {
   first_shout: Size,
   rng: Rng,
 }
+  // Every name has a seat.
+  claim @names.size <= @seats.size
+
   // A stand-in has the news of its own seat.
   claim @seats.size == @game.child_count() and every child, seat in @seats {
     if seat.player is :stand_in(stand_in) { stand_in.overheard == @game.news(child) }
@@ -44,6 +47,11 @@ pub type Evening {
 
   // A seat keeps its name and its knock for the whole game.
   claim every method { @names == old @names and identical(@knocks, old @knocks) }
+
+  // A seat passes between a player and a stand-in only when that player goes or comes back.
+  claim every method except [hand_over, hand_back] {
+    every child in 0..@seats.size { @is_stand_in(child) == (old self).is_stand_in(child) }
+  }
 
   // A choice that's kept can be played.
   claim every child, seat in @seats {
@@ -87,6 +95,10 @@ pub fn Evening.new(
   now: MonotonicTime,
 ) -> Evening {
   require knocks.size == people.size <= dealt.child_count()
+  claim people.size <= result.names.size <= dealt.child_count()
+  claim every child, name in people {
+    result.names[child] == name and not result.is_stand_in(child)
+  }
 
   child_count = dealt.child_count()
   free_names = stand_in_names.filter(name => not people.has(name))
@@ -115,6 +127,8 @@ pub fn Evening.new(
     rng,
   }
 }
+
+pub fn Evening.seat_of(self, name: Str) -> Size? { @names.find_where(each => each == name) }
 
 pub fn Evening.is_choosing(self) -> Bool { @beats is none }
 

@@ -6,6 +6,7 @@ import shared_state
 import tasks
 import server/listener
 import ./evening { Pace }
+import ./knock
 import ./street { Street }
 import ./talk { Shared }
 
@@ -16,6 +17,9 @@ data Options is cli.Cli {
 }
 
 type Delay = Duration where it >= 0s
+
+// The only place where a knock is put into words is where it's sent to its own player.
+claim never uses knock.Knock.reminder except [Street.give_knock]
 
 fn main() {
   Options { listen: address, turn, pause } = cli.read<Options>("supper")

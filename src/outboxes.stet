@@ -12,6 +12,14 @@ pub type Visit { pub readonly name: Text, number: Int }
 pub data Outbox { visit_number: Int, text: Text = "", is_last: Bool = false }
 
 pub type Outboxes { by_name: Table<Text, Outbox>, visit_count: Int }
+  // A visit that's over never becomes current again.
+  claim every method {
+    @visit_count >= old @visit_count and every visit: Visit {
+      if @is_current(visit) {
+        (old self).is_current(visit) or visit.number > old @visit_count
+      }
+    }
+  }
 
 pub fn Outboxes.new() -> Outboxes { Outboxes { by_name: Table(), visit_count: 0 } }
 
@@ -33,6 +41,11 @@ pub fn Outboxes.is_current(self, visit: Visit) -> Bool {
 
 // Begins a visit with an empty outbox, and ends any other under that name.
 pub fn Outboxes.open(edit self, name: Str) -> Visit {
+  claim result.name == name and result.number == @visit_count == old @visit_count + 1
+  claim every visit: Visit {
+    if visit.name == name { @is_current(visit) == (visit == result) }
+  }
+
   @visit_count += 1
   @by_name.put(name, Outbox { visit_number: @visit_count })
   Visit { name, number: @visit_count }
@@ -59,6 +72,15 @@ pub fn Outboxes.has_text_for(self, visit: Visit) -> Bool {
 }
 
 pub fn Outboxes.collect(edit self, visit: Visit) -> Outbox {
+  // A visit is given what was sent to its own name, and once it's over, nothing more of that.
+  claim if (old self).is_current(visit) {
+    (old self).of(visit.name) == result
+  } else {
+    result.text == "You've come out somewhere else.\n"
+      and result.is_last
+      and identical(self, old self)
+  }
+
   empty = Outbox { visit_number: visit.number }
   if not @is_current(visit) {
     return Outbox { ..empty, text: "You've come out somewhere else.\n", is_last: true }

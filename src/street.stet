@@ -33,6 +33,13 @@ pub type Street {
 
   claim every method except [tick, leave] { old @evening is none or @evening is not none }
 
+  // A stand-in never plays the seat of a person who's here.
+  claim if @evening is some(evening) {
+    every name in @people {
+      if evening.seat_of(name) is some(child) { not evening.is_stand_in(child) }
+    }
+  }
+
 pub fn Street.new(pace: Pace, now: MonotonicTime) -> Street {
   arrivals = Bucket.full(arrival_pace, now)
   Street { people: [], evening: none, pace, arrivals, outboxes: Outboxes.new() }
@@ -45,7 +52,7 @@ pub fn Street.visit_tables(edit self, edit visitor: Visitor) {
 fn Street.seat_of(self, name: Str) -> Size? {
   claim if result is some(child) { @evening is some(evening) and evening.names[child] == name }
 
-  (try @evening).names.find_where(each => each == name)
+  (try @evening).seat_of(name)
 }
 
 // A seat's name stays taken until its game ends, or anyone could claim its news and its dam.
@@ -59,6 +66,33 @@ fn Street.places_kept(self) -> Int {
 
 // Lets in a newcomer, or a player who's coming back.
 pub fn Street.admit(edit self, greeting: Greeting, now: MonotonicTime) -> Visit fails Refusal {
+  claim if succeeds {
+    result.name == greeting.name and @outboxes.is_current(result)
+  }
+
+  // Nobody gets a name that's in use without the knock for its seat.
+  spec seat = (old self).seat_of(greeting.name)
+  spec has_knock = old @evening is some(evening)
+    and seat is some(child)
+    and child < evening.knocks.size
+    and greeting.knock is some(typed)
+    and evening.knocks[child].matches(typed)
+  claim if succeeds and (old self).has_name(greeting.name) { has_knock }
+
+  // With it, only the limit on arrivals can keep a player out.
+  claim if has_knock and fails { Street.pace_arrival failed _ }
+
+  // They're then waited for, unless they're indoors or their earlier choice still stands.
+  claim if succeeds and seat is some(child) and old @evening is some(was) {
+    @evening is some(evening)
+      and evening.choices() == was.choices()
+      and not evening.is_stand_in(child)
+      and evening.is_awaited(child) == (was.game.is_outside(child) and was.choices()[child] is none)
+  }
+
+  // Someone who's refused disturbs nobody.
+  claim if fails { identical(self, Street { ..old self, arrivals: @arrivals }) }
+
   match greeting.knock {
     some(typed) => @come_back(greeting.name, typed, now)
     none => @join(greeting.name, now)
