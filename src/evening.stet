@@ -156,6 +156,7 @@ pub fn Evening.wake(edit self, child: Size) {
 // be caught out by its changing story.
 pub fn Evening.hand_over(edit self, child: Size) {
   claim @is_stand_in(child) and not @is_awaited(child)
+  claim @due() <= (old self).due()
 
   stand_in = @seats[child].resting.take() else StandIn(@game.news(child), edit @rng)
   @seats[child].player = :stand_in(stand_in)
@@ -201,16 +202,20 @@ pub fn Evening.due(self) -> MonotonicTime {
   // Whatever the players do or don't do, the street waits no longer than this.
   claim result <= @since + max(@pace.turn, @pace.pause)
 
+  claim if @is_choosing() { result <= @deadline() } else { result == @since + @pace.pause }
+
   // Someone who's paying attention gets the whole turn to choose.
   claim every child in 0..@seats.size {
     if @is_choosing() and @is_awaited(child) { result == @since + @pace.turn }
   }
 
-  // Once nobody is awaited, the wait is short. Unless a daydreamer is outside, it's just a pause.
-  claim if not any child in 0..@seats.size { @is_awaited(child) } {
-    is_slowed = any child, seat in @seats { @game.is_outside(child) and seat.player is :daydreamer }
-    result <= @since + max(@pace.turn / 4, @pace.pause)
-      and (is_slowed or result == @since + @pace.pause)
+  // Once nobody is awaited, the wait is short. Unless a daydreamer is outside and nobody has
+  // chosen, it's just a pause.
+  claim if @is_choosing() and not any child in 0..@seats.size { @is_awaited(child) } {
+    is_slowed = @seats.all(seat => seat.choice is none)
+      and any child, seat in @seats { @game.is_outside(child) and seat.player is :daydreamer }
+    wait = if is_slowed { max(@pace.turn / 4, @pace.pause) } else { @pace.pause }
+    result == min(@since + wait, @deadline())
   }
 
   if not @is_choosing() { return @since + @pace.pause }
@@ -221,11 +226,9 @@ pub fn Evening.due(self) -> MonotonicTime {
     @game.is_outside(child) and seat.player is :daydreamer
   }
 
-  if has_daydreamer and @seats.all(seat => seat.choice is none) {
-    return @since + max(@pace.turn / 4, @pace.pause)
-  }
-
-  @since + @pace.pause
+  is_slow = has_daydreamer and @seats.all(seat => seat.choice is none)
+  delay = if is_slow { max(@pace.turn / 4, @pace.pause) } else { @pace.pause }
+  min(@since + delay, @deadline())
 }
 
 // What the street should be shown next.

@@ -46,6 +46,14 @@ test "a disconnected player isn't waited for at all" {
   expect evening.wait() == 1s
 }
 
+test "leaving doesn't make a turn longer, even if a pause is longer than a turn" {
+  var evening = with_ann_and_bob()
+  evening.pace = Pace { turn: 1s, pause: 5s }
+  evening.choose(0, :pack)
+  evening.hand_over(1)
+  expect evening.wait() == 1s
+}
+
 test "a game in which nobody types anything still ends" {
   var evening = with_ann_and_bob()
   _ = evening.finish_turn()

@@ -171,6 +171,9 @@ pub fn Street.leave(edit self, visit: Visit) {
     if @evening is some(evening) { evening.is_stand_in(child) }
   }
 
+  // Nobody is kept waiting any longer because someone has gone.
+  claim if (old self).due() is some(was) and @due() is some(due) { due <= was }
+
   if not @outboxes.is_current(visit) { return }
   name = visit.name
   @people.retain(person => person != name)
