@@ -1,7 +1,9 @@
 # Notes
 
 ## Open questions about the spec
-None.
+- **Does waiting for a player who's back make a turn longer?** Here "longer" means past the turn's
+  deadline. A turn that nobody was being waited for in can run on to its deadline if a player comes
+  back before it's played, just as it can when a daydreamer types.
 
 ## Rules that must always hold
 1. Water only moves downhill.
@@ -25,7 +27,7 @@ None.
 - Each child's supper time is overheard by exactly one other. The results show who knew what.
 - The gutter has two more stops than children. They start with abandoned dams, and Hydrant is one.
 - The weather is announced before the choices, and drops 1, 2, 3 or 6 cups on every stop.
-- Choices can be changed until the turn is played, which is as soon as everyone has chosen. Others are told that you've chosen, and afterward what you did. A choice typed while a turn is being told is refused.
+- Choices can be changed until the turn is played, which is as soon as everyone has chosen, and never after its deadline. Others are told that you've chosen, and afterward what you did. A choice typed while a turn is being told is refused.
 - A target can also be a stop's name or a child's, and a few small words can come before it, as in "poke a hole at Oak". A choice, `start` or `quit` with any other words is refused, since it may be talk.
 - A hole lasts one turn, and lets out half of what was there before the rain, rounded up. Two pokes make one hole. What a hole lets out is told by itself, and isn't counted in a spill.
 - Mud that was scooped in a turn can't be scooped back in it. If two children scoop one stop, the uphill one goes first.

@@ -78,6 +78,9 @@ Water and mud:
 - A turn's story announces each burst, and each stop that a surge reaches, with the amounts that
   really ran. What it says of holes, of walls that are scooped away, and of spills with no surge is
   only tested, and so is that it gives no other amounts.
+- The mud that a surge brings to a stop and carries on past either lands there loose or leaves with
+  the surge, and the story tells any that lands. Where that line comes, and that there's no line for
+  none, are only tested.
 
 Suppers and scores:
 - Overheard news is about another child, who is called in on exactly that turn. A player's screen
@@ -105,22 +108,36 @@ Secrets:
 - A stand-in that fibs answers every whisper as an honest one with the same story would.
 - That no other line gives a secret away is only tested, by comparing games that differ in one.
 
+Coming back:
+- Nobody is let in under a name that's in use without the knock for that seat, and with it only the
+  limit on arrivals can keep them out. Someone who's refused changes nothing but that limit.
+- A player who's back is waited for, unless they're indoors or have chosen, and no choice is lost.
+- A stand-in never plays the seat of a person who's here. Once a connection has been replaced, its
+  commands and its leaving change nothing, and it gets no more of its player's text.
+- A knock is put into words in just one place, which sends it to that seat's player alone. That
+  knocks are random and new for each game, and that one isn't announced when it's typed as a name,
+  are only tested.
+
 The clock:
 - The next step of a game is never due later than one turn's time (or one pause, if that's longer)
   after the last, whatever players do. Each step plays a turn, tells one part of its story, or
   moves on to the next turn or the results.
+- Coming and going never move a turn's deadline, and a turn is never due after it. Leaving never
+  makes the next step due later.
 - A player who let a turn go by isn't waited for as the next opens, and a stand-in takes the seat of
   one who leaves. Nobody can end a game by a command, or by leaving while another player is
   connected.
 
 ### Only tested
 - The connections and the clock's task: that each person is sent their own text, that a dropped
-  connection is noticed, that each step is taken when it's due, and the limits on lines, arrivals
-  and silence.
+  connection is noticed and a replaced one is closed, that each step is taken when it's due, and the
+  limits on lines, arrivals and silence.
 - That everyone is shown each new turn, its story and the results, and that the time which a screen
   gives for choosing is kept.
 - The rest of the printed text. A referee (src/referee.tests) reads what a watcher is sent in random
   games, and checks the forecasts, announcements, scores and winners against the boards.
+- What a returning player and the others are shown, the place that's kept for them, and that their
+  seat gets the same stand-in each time.
 - The small print in NOTES.md, the line for the next game, the deal and its odds, and how stand-ins
   read whispers, trade and play.
 

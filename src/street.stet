@@ -277,7 +277,11 @@ fn Street.start(edit self, name: Str, child_count: Size, now: MonotonicTime, luc
 }
 
 fn Street.give_knock(edit self, child: Size) {
-  // Nobody is sent anything but the player whose knock it is.
+  // That seat's player is sent that seat's knock, and nobody else is sent anything.
+  claim @evening is some(evening)
+    and evening.names.get(child) is some(name)
+    and was_told(old @outboxes, @outboxes, name, evening.knocks[child].reminder(name))
+
   claim @evening is some(evening) and every other: Text {
     other == evening.names[child] or @outboxes.of(other) == (old @outboxes).of(other)
   }
