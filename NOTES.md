@@ -1,9 +1,8 @@
 # Notes
 
 ## Open questions about the spec
-- **Does waiting for a player who's back make a turn longer?** Here "longer" means past the turn's
-  deadline. A turn that nobody was being waited for in can run on to its deadline if a player comes
-  back before it's played, just as it can when a daydreamer types.
+- **Does a week have a winner if no player is connected as Friday ends?** Here it does. A week is
+  only off when its next evening is due, or when someone starts another, and Friday has no next.
 
 ## Rules that must always hold
 1. Water only moves downhill.
@@ -18,8 +17,11 @@
 10. The rain that's forecast is what falls, and the announcements tell the amounts that really ran.
 11. A stand-in knows no more than a player would in its seat.
 12. The game sends my knock to nobody but me, and nobody can take my seat without it.
-13. A seat is never played by two at once, and no coming or going makes a turn longer: its deadline never moves.
+13. A seat is never played by two at once, and no coming or going makes a turn run past its deadline, which never moves.
 14. The story accounts for all the mud that a surge departs with.
+15. My week's total is exactly the sum of my seat's scores in its finished evenings, and the biggest total wins the week.
+16. A grudge carries overnight only against someone who told that stand-in something false. Nobody else is told of it, and it gives away no supper time before the results do.
+17. Nothing that anyone does or doesn't do delays the next evening.
 
 ## Other rules
 - A turn goes: packing, scoops and pokes, slumping and water from the top down, shouts, and moves.
@@ -28,7 +30,7 @@
 - The gutter has two more stops than children. They start with abandoned dams, and Hydrant is one.
 - The weather is announced before the choices, and drops 1, 2, 3 or 6 cups on every stop.
 - Choices can be changed until the turn is played, which is as soon as everyone has chosen, and never after its deadline. Others are told that you've chosen, and afterward what you did. A choice typed while a turn is being told is refused.
-- A target can also be a stop's name or a child's, and a few small words can come before it, as in "poke a hole at Oak". A choice, `start` or `quit` with any other words is refused, since it may be talk.
+- A target can also be a stop's name or a child's, and a few small words can come before it, as in "poke a hole at Oak". A choice, `start`, `week` or `quit` with any other words is refused, since it may be talk.
 - A hole lasts one turn, and lets out half of what was there before the rain, rounded up. Two pokes make one hole. What a hole lets out is told by itself, and isn't counted in a spill.
 - Mud that was scooped in a turn can't be scooped back in it. If two children scoop one stop, the uphill one goes first.
 - A wall slumps into loose mud, but not below 1. A burst takes the wall and leaves the loose mud. Mud that isn't caught lands loose at the next stop with a wall or a child, or goes down the drain.
@@ -37,12 +39,19 @@
 - A child who moves still tends the old dam that turn, and scores it if called. A stop that another child is only moving away from isn't free. The nearest runner gets a stop, and in a tie nobody does.
 - Equal best scores share the win.
 - A player who doesn't choose packs, and isn't waited for again until they type a line, even one that's blank, refused or too long. Their screen tells them so, and gives no time to choose in. If only such players are outside, turns take a quarter of the time.
-- A disconnected player's seat goes to a stand-in until they come back. It's the same stand-in each time, with the same story and the same memory. The game is off if all its players disconnect.
+- A disconnected player's seat goes to a stand-in until they come back. Within an evening it's the same stand-in each time, with the same story and the same memory. A single game is off if all its players disconnect.
 - Each player gets a knock of ten random letters as a game starts, which works until that game ends. Their name and knock, in either case, take the seat back however they left, and close their old connection if it's still open. Everyone else is told that they're back.
 - A player who's back is shown what `look` shows, and nothing that they missed. They're waited for until the turn's deadline, unless they've chosen already, and that choice stands.
 - A wrong knock disturbs nobody. A second word counts as a knock if it's as long as one, or if the name is taken, so "Mary Ann" is still just a bad name.
 - A knock that's typed without its name is refused, since it would be announced as a newcomer's name. A knock that a player says or whispers is passed on like any talk.
-- A stand-in trades its news for any whisper that names a child and then a turn that hasn't passed, even if its news is the asker's own supper time, and acts on what it's told. It takes the first number, and the last child before it, counting "I" and "you". One in three fibs, by a turn or two, and sticks to its story. One whose story is contradicted never trades with that player again. It checks a whisper against nothing else, not even who's already indoors.
+- A stand-in trades its news for any whisper that names a child and then a turn that hasn't passed, even if its news is the asker's own supper time, and acts on what it's told. It takes the first number, and the last child before it, counting "I" and "you". One in three fibs, by a turn or two, and sticks to its story. One whose story is contradicted doesn't trade with that player again that evening. Until the results it checks a whisper against nothing else, not even who's already indoors.
+- A week is five evenings for the same children, each dealt afresh, including which stand-ins fib. It counts as one game for knocks, taken names, kept places and the line to play. A daydreamer stays one overnight, unless they type.
+- A week's totals are listed best first, with ties in line-up order, after each evening's results and, from Tuesday, under the Drain on every screen. A stand-in's cups count for its absent player. Equal best totals share the week.
+- The next evening opens a quarter of a turn's time after the results, or one pause if that's longer. Until then `look` gives the totals and the seconds left, rounded up, a player's choice is refused, and a stand-in answers a player "Ask me tomorrow." and ignores the whisper.
+- At the results, a stand-in checks every supper time that it traded for or called a lie that evening, as it read them, so "Bob has 12 cups" counts. If any was false, it won't talk to that player for the next evening only. Everyone else starts clean.
+- Each such stand-in tells the fibber so, once, in line-up order, except on Friday. A fibber who's away isn't told later. A stand-in whose player has come back says nothing, but has its grudges if it's needed the next evening.
+- Stand-ins play on when a week's last player goes. It's off, with no winner, if no player is connected when the next evening is due, or if anyone types `start` or `week` while none is. In that last case the new game begins at once, with no invitation to start.
+- "A stand-in takes over" is only announced for a child who's outside, so not between evenings.
 - Up to 32 people can be on the street, counting players who are away until their game ends. The eight who've waited longest are dealt in, and the others watch and talk. A wait begins on coming out, or at the end of one's last game. Children who are indoors can talk too.
 - After a burst of 32, people can come out at one a second, and any more are asked to try again, even with a knock.
 - A name is 2 to 10 letters from A to Z, and isn't "You". A line is at most 400 bytes, and after a burst of 20, lines are read at 4 a second. Control characters and runs of spaces in talk become one space.
