@@ -20,6 +20,10 @@ type Player = person | daydreamer | stand_in(StandIn)
 // `resting` is the stand-in that had the seat until its player came back.
 data Seat { player: Player, choice: Action? = none, resting: StandIn? = none }
 
+// `telling` has what's left to tell of the last turn. An evening is over once that's all been told
+// and everyone is indoors.
+type Phase = choosing | telling(beats: List<Text>) | over
+
 pub type Evening {
   pub readonly game: Game,
   pub readonly names: List<Text>,
@@ -27,8 +31,8 @@ pub type Evening {
   pub readonly knocks: List<Knock>,
   pub readonly weather: Weather,
   seats: List<Seat>,
-  beats: List<Text>?,  // what's left to tell of the last turn, or none while children are choosing
-  since: MonotonicTime,  // when the turn opened, or the last beat was told
+  phase: Phase,
+  since: MonotonicTime,  // when the turn opened, the last beat was told, or the evening ended
   pace: Pace,
   first_shout: Size,
   rng: Rng,
@@ -64,7 +68,7 @@ pub type Evening {
   claim every method except [advance, play_turn] {
     @since == old @since
       and @pace == old @pace
-      and @beats == old @beats
+      and @phase == old @phase
       and @weather == old @weather
       and identical(@game, old @game)
   }
@@ -120,7 +124,7 @@ pub fn Evening.new(
     knocks,
     weather,
     seats,
-    beats: none,
+    phase: :choosing,
     since: now,
     pace,
     first_shout,
@@ -130,7 +134,9 @@ pub fn Evening.new(
 
 pub fn Evening.seat_of(self, name: Str) -> Size? { @names.find_where(each => each == name) }
 
-pub fn Evening.is_choosing(self) -> Bool { @beats is none }
+pub fn Evening.is_choosing(self) -> Bool { @phase is :choosing }
+
+pub fn Evening.is_over(self) -> Bool { @phase is :over }
 
 pub fn Evening.is_stand_in(self, child: Size) -> Bool { @seats[child].player is :stand_in(_) }
 
@@ -236,20 +242,25 @@ pub type Cue = beat(Text) | new_turn | the_end
 
 // Plays the turn if children were choosing, and then tells its story a beat at a time.
 pub fn Evening.advance(edit self, now: MonotonicTime) -> Cue {
+  require not @is_over()
   claim @since == now and @pace == old @pace
   claim if (old self).is_choosing() { @game.turn == old @game.turn + 1 }
-  claim if old @beats is some(was) {
-    identical(@game, old @game)
-      and if was.is_empty() { @is_choosing() } else { @beats is some(left) and left == was[1..] }
+  claim if old @phase is :telling(was) {
+    identical(@game, old @game) and match @phase {
+      :telling(left) => not was.is_empty() and left == was[1..]
+      :choosing => was.is_empty() and not @game.is_over()
+      :over => was.is_empty() and @game.is_over()
+    }
   }
 
   // The whole of a turn's story is told, in order.
   claim if (old self).is_choosing() { Story.beats returned _ }
   claim every Story.beats(_) returned story {
-    result is :beat(first) and @beats is some(rest) and [first] + rest == story
+    result is :beat(first) and @phase is :telling(rest) and [first] + rest == story
   }
 
-  claim if old @beats is some(was) and not was.is_empty() { result == :beat(was[0]) }
+  claim if old @phase is :telling(was) and not was.is_empty() { result == :beat(was[0]) }
+  claim (result is :the_end) == @is_over()
 
   // The rain that falls is the rain that was forecast while the children were choosing.
   claim if (old self).is_choosing() {
@@ -284,15 +295,15 @@ pub fn Evening.advance(edit self, now: MonotonicTime) -> Cue {
   claim every seat in @seats { seat.choice is none }
 
   @since = now
-  var beats = @beats else @play_turn()
+  var beats = if @phase is :telling(left) { left } else { @play_turn() }
   if beats.is_empty() {
-    @beats = none
+    @phase = if @game.is_over() { :over } else { :choosing }
     @weather = deal.weather(edit @rng)
-    return if @game.is_over() { :the_end } else { :new_turn }
+    return if @is_over() { :the_end } else { :new_turn }
   }
 
   beat = beats.remove(0)
-  @beats = beats
+  @phase = :telling(beats)
   :beat(beat)
 }
 
