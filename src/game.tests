@@ -5,6 +5,13 @@ fn game_with_suppers(turns: [Int]) -> Game {
   game_on(Gutter.new([4, 4, 0, 4, 0], 2), [0, 1, 3], turns)
 }
 
+// That game, as if everyone had gone in with those scores.
+pub fn ended_with(game: Game, scores: [Size]) -> Game {
+  children = List.filled_by(scores.size, i => Child { ..game.children[i], score: scores[i] })
+  last_supper = game.secrets.map(secret => secret.supper_turn).max() else panic("nobody played")
+  Game { ..game, children, turn: last_supper + 1 }
+}
+
 fn Game.stops(self) -> List<Size> { @children.map(child => child.stop) }
 
 test "a child is called in when the news said, and keeps that score" {

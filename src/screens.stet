@@ -6,6 +6,7 @@ import ./evening { Evening }
 import ./game { Game, News }
 import ./gutter { handfuls_per_pack, handfuls_per_scoop }
 import ./story { cups }
+import ./week { Week }
 
 pub const porch: Text = """
   When your friends are here, type start. Stand-ins make up the numbers, and
@@ -152,4 +153,23 @@ pub fn results(game: Game, names: [Text]) -> Text {
   }
 
   "{lines.join("\n")}\n{verdict(winners(game), names)}"
+}
+
+fn totals(week: Week, names: [Text]) -> Text {
+  heading = if week.is_over() { "The week" } else { "Week so far" }
+  entries = week.ranking().map(child => "{names[child]} {week.totals[child]}")
+  "{heading}: {entries.join(", ")}."
+}
+
+fn week_verdict(winners: [Size], names: [Text]) -> Text {
+  match winners.map(child => names[child]) {
+    [winner] => "{winner} wins the week!"
+    tied => "{tied.join(" and ")} share the week!"
+  }
+}
+
+pub fn week_results(week: Week, names: [Text]) -> Text {
+  claim result.ends_with(week_verdict(week.winners(), names))
+
+  "{totals(week, names)}\n{week_verdict(week.winners(), names)}"
 }

@@ -53,3 +53,28 @@ test "a screen has its reader's news until it comes true, and asks only those ou
     == ["You overheard: Bob gets called in at the end of THIS turn."]
   expect under_the_board(2, 2)[1..] == [prompt]
 }
+
+fn week_of(evenings: [[Size; 3]]) -> Week {
+  dealt = game_on(Gutter.new([20, 20, 20], 0), [0, 1, 2], [7, 7, 7])
+  var played = Week.new(3)
+  for scores in evenings { played.add_evening(game.ended_with(dealt, scores)) }
+  played
+}
+
+test "totals add up, and are listed best first, with ties in line-up order" {
+  expect totals(week_of([[20, 36, 20]]), names) == "Week so far: Bob 36, Ann 20, Cy 20."
+  expect totals(week_of([[20, 36, 20], [16, 0, 17]]), names)
+    == "Week so far: Cy 37, Ann 36, Bob 36."
+}
+
+test "the biggest total wins the week, however many evenings the others won" {
+  played = week_of([[2, 1, 0], [2, 1, 0], [2, 1, 0], [0, 1, 9], [2, 1, 0]])
+  expect week_results(played, names) == "The week: Cy 9, Ann 8, Bob 5.\nCy wins the week!"
+}
+
+test "equal best totals share the week, even if they're nothing" {
+  expect week_results(week_of([[1, 0, 1]; 5]), names)
+    == "The week: Ann 5, Cy 5, Bob 0.\nAnn and Cy share the week!"
+  expect week_results(week_of([[0, 0, 0]; 5]), names)
+    == "The week: Ann 0, Bob 0, Cy 0.\nAnn and Bob and Cy share the week!"
+}
