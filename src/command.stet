@@ -12,6 +12,7 @@ pub type Command =
   | say(message: Text)
   | whisper(listener: Text, message: Text)
   | start(child_count: Size)
+  | week(child_count: Size)
   | choose(verb: Verb, target: Text)
   | look
   | who
@@ -69,15 +70,21 @@ pub fn parse(line: [u8]) -> Command? fails Refusal {
     "whisper" | "w" if rest.size >= 2 and parse_name(rest[0]) is some(name) =>
       :whisper(name, rest[1..].join(" "))
     "whisper" | "w" => fail Refusal { reason: "Whisper what, to whom? Try: whisper NAME hello" }
-    "start" if rest.is_empty() => :start(min_children)
-    "start" if rest.size > 1 => fail not_a_command()
-    "start" if rest[0].to_int() is some(count) and min_children <= count <= max_children =>
-      :start(count)
-    "start" => fail Refusal { reason: "A game has {min_children} to {max_children} children." }
+    "start" => :start(parse_child_count(rest))
+    "week" => :week(parse_child_count(rest))
     "look" | "news" => :look
     "who" => :who
     "help" | "rules" | "?" => :help
     "quit" if rest.is_empty() => :quit
+    else => fail not_a_command()
+  }
+}
+
+fn parse_child_count(words: [Str]) -> Size fails Refusal {
+  match words {
+    [] => min_children
+    [word] if word.to_int() is some(count) and min_children <= count <= max_children => count
+    [_] => fail Refusal { reason: "A game has {min_children} to {max_children} children." }
     else => fail not_a_command()
   }
 }

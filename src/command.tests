@@ -18,6 +18,13 @@ expect parse("Move to OAK") == :choose(:move, "oak")
 expect parse("start") == :start(3)
 expect parse("start 8") == :start(8)
 expect parse(each("start 2", "start 9", "start now")) fails Refusal { .. }
+expect parse("week") == :week(3)
+expect parse("WEEK 6") == :week(6)
+
+expect parse(each("week 2", "week 9", "week now")) fails Refusal {
+  reason: "A game has 3 to 8 children.",
+}
+
 expect parse([0xff]) fails Refusal { .. }
 
 test "speech is always one printable line" (message: Text) {
@@ -32,7 +39,20 @@ type Remark = List<u8> where 2 <= it.size <= 6
 test "talk that begins with a command's word never leaves, starts a game or makes a choice" (
   remark: Remark,
 ) {
-  first = each("quit", "start", "start 5", "pack", "scoop", "poke", "move", "look", "who", "help")
+  first = each(
+    "quit",
+    "start",
+    "start 5",
+    "week",
+    "week 5",
+    "pack",
+    "scoop",
+    "poke",
+    "move",
+    "look",
+    "who",
+    "help",
+  )
   rest = remark.map(index => chatter[Int(index) % chatter.size]).join(" ")
   command = parse("{first} {rest}") catch _ { return }
   expect command is some(:look | :who | :help)

@@ -6,6 +6,7 @@ import ./gossip
 import ./knock { Knock }
 import ./stand_in { StandIn }
 import ./story { Story }
+import ./week { Week }
 
 const stand_in_names: List<Text> = [
   "Mo", "Pip", "Dot", "Gus", "Wren", "Otis", "Bea", "Ike", "Nell", "Rufus",
@@ -13,6 +14,9 @@ const stand_in_names: List<Text> = [
 
 // `turn` is the longest that a turn waits for choices, and `pause` is the time between beats.
 pub data Pace { turn: Duration, pause: Duration } where turn >= 0s and pause >= 0s
+
+// What was started: a single game, or a week of them.
+pub type Span = game | week
 
 // A person who let the last turn go by, and has typed nothing since, is daydreaming.
 type Player = person | daydreamer | stand_in(StandIn)
@@ -30,6 +34,8 @@ pub type Evening {
   // one for each seat that was dealt to a person, which come first
   pub readonly knocks: List<Knock>,
   pub readonly weather: Weather,
+  // the week that this evening is part of, which counts it once it's over
+  pub readonly week: Week?,
   seats: List<Seat>,
   phase: Phase,
   since: MonotonicTime,  // when the turn opened, the last beat was told, or the evening ended
@@ -73,6 +79,9 @@ pub type Evening {
       and identical(@game, old @game)
   }
 
+  // Only the clock adds to a week's totals.
+  claim every method except [advance] { @week == old @week }
+
   // A choice stands until it's changed or played, even if its player disconnects.
   claim every method except [choose, advance, play_turn] { @choices() == (old self).choices() }
 
@@ -97,12 +106,15 @@ pub fn Evening.new(
   pace: Pace,
   take rng: Rng,
   now: MonotonicTime,
+  span: Span = :game,
 ) -> Evening {
   require knocks.size == people.size <= dealt.child_count()
   claim people.size <= result.names.size <= dealt.child_count()
   claim every child, name in people {
     result.names[child] == name and not result.is_stand_in(child)
   }
+
+  claim result.week == if span is :week { some(Week.new(dealt.child_count())) } else { none }
 
   child_count = dealt.child_count()
   free_names = stand_in_names.filter(name => not people.has(name))
@@ -123,6 +135,7 @@ pub fn Evening.new(
     names,
     knocks,
     weather,
+    week: if span is :week { Week.new(child_count) } else { none },
     seats,
     phase: :choosing,
     since: now,
@@ -130,6 +143,28 @@ pub fn Evening.new(
     first_shout,
     rng,
   }
+}
+
+// The week's next evening, which is dealt afresh for the same children.
+pub fn Evening.tomorrow(self, now: MonotonicTime) -> Evening {
+  require @is_over()
+  claim result.week == @week and result.names == @names and identical(result.knocks, @knocks)
+  claim result.is_choosing() and result.game.turn == 1 and result.deadline() == now + @pace.turn
+  claim result.seats.size == @seats.size and every child in 0..@seats.size {
+    result.is_stand_in(child) == @is_stand_in(child)
+      and result.is_daydreaming(child) == @is_daydreaming(child)
+  }
+
+  var rng = copy @rng
+  dealt = deal.new_game(@seats.size, edit rng)
+  seats = List.filled_by(@seats.size, child => match @seats[child].player {
+    :stand_in(_) => Seat { player: :stand_in(StandIn(dealt.news(child), edit rng)) }
+    player => Seat { player }
+  })
+
+  weather = deal.weather(edit rng)
+  first_shout = rng.below(game.max_children)
+  Evening { ..self, game: dealt, weather, seats, phase: :choosing, since: now, first_shout, rng }
 }
 
 pub fn Evening.seat_of(self, name: Str) -> Size? { @names.find_where(each => each == name) }
@@ -203,12 +238,16 @@ pub fn Evening.small_talk(self) -> List<(Text, Text)> {
 // When the time for choosing runs out.
 pub fn Evening.deadline(self) -> MonotonicTime { @since + @pace.turn }
 
-// When `advance` should next be called.
+// When `advance` should next be called or, once the evening is over, when the next one opens.
 pub fn Evening.due(self) -> MonotonicTime {
   // Whatever the players do or don't do, the street waits no longer than this.
   claim result <= @since + max(@pace.turn, @pace.pause)
 
-  claim if @is_choosing() { result <= @deadline() } else { result == @since + @pace.pause }
+  claim match @phase {
+    :choosing => result <= @deadline()
+    :telling(_) => result == @since + @pace.pause
+    :over => result == @since + max(@pace.turn / 4, @pace.pause)
+  }
 
   // Someone who's paying attention gets the whole turn to choose.
   claim every child in 0..@seats.size {
@@ -224,6 +263,7 @@ pub fn Evening.due(self) -> MonotonicTime {
     result == min(@since + wait, @deadline())
   }
 
+  if @is_over() { return @since + max(@pace.turn / 4, @pace.pause) }
   if not @is_choosing() { return @since + @pace.pause }
   if any child in 0..@seats.size { @is_awaited(child) } { return @deadline() }
 
@@ -294,12 +334,24 @@ pub fn Evening.advance(edit self, now: MonotonicTime) -> Cue {
   // No choice is carried over to another turn.
   claim every seat in @seats { seat.choice is none }
 
+  // An evening's scores are added to the week once, as it ends.
+  claim match old @week {
+    some(was) if @is_over() => @week is some(counted) and week.adds_scores(was, counted, @game)
+    else => @week == old @week
+  }
+
   @since = now
   var beats = if @phase is :telling(left) { left } else { @play_turn() }
+  if beats.is_empty() and @game.is_over() {
+    @phase = :over
+    if edit @week is some(this_week) { this_week.add_evening(@game) }
+    return :the_end
+  }
+
   if beats.is_empty() {
-    @phase = if @game.is_over() { :over } else { :choosing }
+    @phase = :choosing
     @weather = deal.weather(edit @rng)
-    return if @is_over() { :the_end } else { :new_turn }
+    return :new_turn
   }
 
   beat = beats.remove(0)

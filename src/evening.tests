@@ -67,3 +67,8 @@ test "stand-ins never have a person's name" {
   evening = evening_of(people, 8)
   expect Set.of(evening.names).size == 8
 }
+
+// Changes what everyone went in with, once they're all indoors.
+pub fn set_scores(edit evening: Evening, scores: [Size]) {
+  evening.game = game.ended_with(evening.game, scores)
+}

@@ -498,3 +498,43 @@ test "a line that's too long is dropped whole, however it's split" with scenario
     expect send("Ann", "{ending}\nwho\n") == "! That line is too long.\nOn the street: Ann.\n"
   })
 }
+
+test "a week is five evenings for the same children, and a start after it is one game"
+    with scenarios {
+  with_server(() => {
+    come_out(["Ann", "Bob"])
+    expect send("Ann", "week 2\n") == "! A game has 3 to 8 children.\n"
+    expect send("Ann", "week is long\n").starts_with("! That isn't a command.")
+    var anns = send("Ann", "week 4\n"), bobs = ""
+    expect anns.starts_with("Ann starts a week.\nOut in the rain: Ann, Bob, ")
+    stand_ins = anns.lines()[1]
+      .split_text(", ")
+      .filter_map(entry => { copy try entry.trim_suffix(".").strip_suffix(" (stand-in)") })
+
+    while not anns.contains("the week!") {
+      wait(3m)
+      anns.add(send("Ann", "\n"))
+      bobs.add(send("Bob", "\n"))
+    }
+
+    for text in [anns, bobs] {
+      expect text.count("Your knock is") == 1 and text.count("type start") == 1
+      expect text.count(" 0 cups of rain") == 5 and text.count("=== SUPPER ===") == 5
+      for i, day in ["MONDAY", "TUESDAY", "WEDNESDAY", "THURSDAY", "FRIDAY"] {
+        expect text.contains("\n=== {day} === Evening {i + 1} of 5.\n\n=== TURN 1 ===")
+      }
+
+      results = text.lines().filter(line => line.contains(" knew that "))
+      expect stand_ins.map(name => results.count(line => line.starts_with("  {name} "))) == [5, 5]
+    }
+
+    var single = send("Ann", "start\n")
+    while not single.contains("type start") {
+      wait(1m)
+      single.add(receive("Ann"))
+    }
+
+    expect single.count("=== SUPPER ===") == 1
+    expect not single.contains("Evening") and not single.contains("Week so far")
+  })
+}

@@ -6,7 +6,7 @@ import ./evening { Evening }
 import ./game { Game, News }
 import ./gutter { handfuls_per_pack, handfuls_per_scoop }
 import ./story { cups }
-import ./week { Week }
+import ./week { Week, days }
 
 pub const porch: Text = """
   When your friends are here, type start. Stand-ins make up the numbers, and
@@ -61,6 +61,8 @@ pub fn turn(evening: Evening, reader: Size?, now: MonotonicTime) -> Text {
     board.draw(game, evening.names, reader),
   ]
 
+  if evening.week is some(week) and week.finished > 0 { lines.push(totals(week, evening.names)) }
+
   indoors = by_score(game).map(((child, score)) => "{evening.names[child]} {score}")
   if not indoors.is_empty() { lines.push("At the table: {indoors.join(", ")}.") }
 
@@ -80,8 +82,11 @@ fn call_to_choose(evening: Evening, child: Size, now: MonotonicTime) -> Text {
       + "Choose now: {choices}"
   }
 
-  seconds = max(evening.deadline() - now, 0s).ms().ceil_div(1000)
-  "Choose within {seconds}s: {choices}"
+  "Choose within {seconds_until(evening.deadline(), now)}s: {choices}"
+}
+
+fn seconds_until(time: MonotonicTime, now: MonotonicTime) -> Int {
+  max(time - now, 0s).ms().ceil_div(1000)
 }
 
 fn news_line(news: News, names: [Text], this_turn: Int) -> Text {
@@ -153,6 +158,15 @@ pub fn results(game: Game, names: [Text]) -> Text {
   }
 
   "{lines.join("\n")}\n{verdict(winners(game), names)}"
+}
+
+pub fn day_heading(week: Week) -> Text {
+  "\n=== {week.day().upper_ascii()} === Evening {week.finished + 1} of {days.size}."
+}
+
+pub fn between_evenings(evening: Evening, now: MonotonicTime) -> Text {
+  week = evening.week else panic("only a week has a next evening")
+  "{totals(week, evening.names)}\n{week.day()} starts in {seconds_until(evening.due(), now)}s."
 }
 
 fn totals(week: Week, names: [Text]) -> Text {

@@ -5,7 +5,7 @@ import shared_state { Visitor }
 import ./choice
 import ./command { Command, Greeting, Refusal, Verb }
 import ./deal
-import ./evening { Evening, Pace }
+import ./evening { Evening, Pace, Span }
 import ./game
 import ./knock { Knock, knock_size }
 import ./outboxes { Outboxes, Visit, was_told }
@@ -18,7 +18,7 @@ const arrival_pace = BucketLimit { n: 1, per: 1s, burst: max_people }
 
 pub type Street {
   people: List<Text>,  // in line for the next game, with those who've waited longest first
-  evening: Evening?,
+  evening: Evening?,   // between a week's evenings, the one that's just over
   pace: Pace,
   arrivals: Bucket,
   pub outboxes: Outboxes,
@@ -233,7 +233,8 @@ pub fn Street.obey(edit self, visit: Visit, command: Command, now: MonotonicTime
   match command {
     :say(message) => @say(name, message)
     :whisper(listener, message) => @whisper(name, listener, message)
-    :start(child_count) => @start(name, child_count, now, luck)
+    :start(child_count) => @start(name, :game, child_count, now, luck)
+    :week(child_count) => @start(name, :week, child_count, now, luck)
     :choose(verb, target) => @choose(name, verb, target)
     :look => @look(name, now)
     :who => @outboxes.tell(name, @roll_call())
@@ -263,17 +264,24 @@ fn Street.whisper(edit self, name: Str, listener: Str, message: Str) fails Refus
 
 fn Street.roll_call(self) -> Text { "On the street: {@people.join(", ")}." }
 
-fn Street.start(edit self, name: Str, child_count: Size, now: MonotonicTime, luck: Luck) {
+fn Street.start(
+  edit self,
+  name: Str,
+  span: Span,
+  child_count: Size,
+  now: MonotonicTime,
+  luck: Luck,
+) {
   if @evening is not none { fail Refusal { reason: "A game is on already." } }
 
   players = copy @people.first_items(game.max_children)
   var rng = random.new(luck.seed)
   dealt = deal.new_game(max(child_count, players.size), edit rng)
-  evening = Evening.new(players, luck.knocks[..players.size], dealt, @pace, rng, now)
-  @outboxes.tell_everyone("{name} starts a game.\n{screens.line_up(evening)}")
+  evening = Evening.new(players, luck.knocks[..players.size], dealt, @pace, rng, now, span)
+  @outboxes.tell_everyone("{name} starts a {span.name}.\n{screens.line_up(evening)}")
   @evening = evening
   for child in 0..players.size { @give_knock(child) }
-  @open_turn(now)
+  @open_evening(now)
 }
 
 fn Street.give_knock(edit self, child: Size) {
@@ -329,10 +337,16 @@ fn Street.look(edit self, name: Str, now: MonotonicTime) {
   screen = match @evening {
     none => copy screens.porch
     some(evening) if evening.is_choosing() => screens.turn(evening, @seat_of(name), now)
+    some(evening) if evening.is_over() => screens.between_evenings(evening, now)
     some(_) => "The water's still running. You'll see the street when it settles."
   }
 
   @outboxes.tell(name, screen)
+}
+
+fn Street.open_evening(edit self, now: MonotonicTime) {
+  if @evening?.week is some(week) { @outboxes.tell_everyone(screens.day_heading(week)) }
+  @open_turn(now)
 }
 
 fn Street.open_turn(edit self, now: MonotonicTime) {
@@ -346,21 +360,39 @@ pub fn Street.due(self) -> MonotonicTime? { (try @evening).due() }
 
 pub fn Street.tick(edit self, now: MonotonicTime) {
   // The game takes one step if that's due, and none sooner.
-  claim Evening.advance.calls.size
+  claim Evening.advance.calls.size + Street.open_tomorrow.calls.size
     == if (old self).due() is some(due) and due <= now { 1 } else { 0 }
 
   edit evening = @evening else return
   if now < evening.due() { return }
+  if evening.is_over() { return @open_tomorrow(now) }
 
   match evening.advance(now) {
     :beat(text) => @outboxes.tell_everyone(text)
     :new_turn => @open_turn(now)
-    :the_end => {
-      @outboxes.tell_everyone("{screens.results(evening.game, evening.names)}\n{screens.porch}")
-
-      // The players go to the back of the line, behind anyone who came out while they played.
-      @people = @people.sorted_by(person => evening.names.has(person))
-      @evening = none
-    }
+    :the_end => @end_evening(now)
   }
+}
+
+fn Street.end_evening(edit self, now: MonotonicTime) {
+  evening = @evening else panic("an evening has just ended")
+  @outboxes.tell_everyone(screens.results(evening.game, evening.names))
+  if evening.week is some(week) {
+    if not week.is_over() {
+      return @outboxes.tell_everyone(screens.between_evenings(evening, now))
+    }
+
+    @outboxes.tell_everyone(screens.week_results(week, evening.names))
+  }
+
+  @outboxes.tell_everyone(screens.porch)
+
+  // The players go to the back of the line, behind anyone who came out while they played.
+  @people = @people.sorted_by(person => evening.names.has(person))
+  @evening = none
+}
+
+fn Street.open_tomorrow(edit self, now: MonotonicTime) {
+  @evening = (@evening else panic("an evening is over")).tomorrow(now)
+  @open_evening(now)
 }

@@ -572,3 +572,57 @@ test "however players come and go, each seat has one player, and no turn passes 
     }
   }
 }
+
+// Takes the clock's next step, and returns when that was.
+fn Street.step(edit self) -> MonotonicTime {
+  time = @due() else panic("no game is on")
+  @tick(time)
+  time
+}
+
+// Plays on to an evening's results, and returns when they were given.
+fn Street.finish_evening(edit self) -> MonotonicTime {
+  loop {
+    time = @step()
+    if @evening?.is_over() else true { return time }
+  }
+}
+
+// Plays on to an evening's results, which have those scores. Returns all that Ann was sent.
+fn Street.score_evening(edit self, scores: [Size]) -> Text {
+  _ = @step()
+  while @evening?.game.is_over() == false { _ = @step() }
+  edit tonight = @evening else panic("the results are still to come")
+  evening.set_scores(edit tonight, scores)
+  _ = @finish_evening()
+  @sent_to("Ann")
+}
+
+test "cups add up over a week, and the totals are on every screen from Tuesday" {
+  var street = street_with(["Ann", "Bob"])
+  street.type_line("Ann", "week")
+  _ = street.join("Zed", Clock.monotonic())
+  mo = street.names_in_game()[2]
+  so_far = "Week so far: Bob 36, Ann 20, {mo} 20."
+  monday = street.score_evening([20, 36, 20])
+  expect monday.ends_with("and wins!\n{so_far}\nTuesday starts in 15s.\n")
+  expect monday.count("Week so far") == 1
+  _ = street.sent_to("Zed")
+
+  for tuesday in [street.score_evening([31, 0, 12]), street.sent_to("Zed")] {
+    expect tuesday.starts_with("\n=== TUESDAY === Evening 2 of 5.\n\n=== TURN 1 ===")
+    expect tuesday.count(" down the drain\n{so_far}\n") == tuesday.count("=== TURN")
+    expect tuesday.contains("{so_far}\nAt the table:")
+  }
+
+  _ = street.score_evening([0, 24, 40])
+  expect street.score_evening([28, 16, 8])
+    .ends_with("Week so far: {mo} 80, Ann 79, Bob 76.\nFriday starts in 15s.\n")
+
+  (bobs, ending) = each(
+    (24, "The week: Ann 100, Bob 100, {mo} 92.\nAnn and Bob share the week!"),
+    (25, "The week: Bob 101, Ann 100, {mo} 92.\nBob wins the week!"),
+  )
+  expect street.score_evening([21, bobs, 12])
+    .ends_with("Bob had the biggest puddle, and wins!\n{ending}\n{screens.porch}\n")
+}

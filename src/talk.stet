@@ -130,7 +130,7 @@ fn obey(visit: Visit, line: [u8]) -> Bool fails Refusal {
   change_street(street => street.wake(visit))
   typed = command.parse(line) else return true
   now = Clock.monotonic()
-  knock_count = if typed is :start(_) { max_children } else { 0 }
+  knock_count = if typed is :start(_) | :week(_) { max_children } else { 0 }
   knocks = List.filled_by(knock_count, _ => Knock(random_id(possible_knocks)))
   luck = Luck { seed: Random.bytes(8).load_le64(0), knocks }
   change_street(street => street.obey(visit, typed, now, luck))
