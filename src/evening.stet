@@ -214,6 +214,9 @@ pub fn Evening.hand_back(edit self, child: Size) {
 
 // Whispers to a stand-in, and returns what it whispers back.
 pub fn Evening.confide(edit self, speaker: Size, listener: Size, message: Str) -> Text {
+  claim if (old self).is_over() { identical(self, old self) }
+
+  if @is_over() { return "Ask me tomorrow." }
   rumor = gossip.find_rumor(message, @names, speaker, listener)
   edit player = @seats[listener].player
   if edit player is :stand_in(stand_in) {

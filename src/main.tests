@@ -538,3 +538,40 @@ test "a week is five evenings for the same children, and a start after it is one
     expect not single.contains("Evening") and not single.contains("Week so far")
   })
 }
+
+// The first stand-in in the line-up that's in this text.
+fn stand_in_in(text: Str) -> Text {
+  copy (text.cut_text(" (stand-in)").0.cut_last(' ').1 else panic("there's no line-up"))
+}
+
+test "between evenings people can look, talk and come back, and the next opens on time"
+    with scenarios {
+  with_server(() => {
+    come_out(["Ann", "Bob", "Cy"])
+    mo = stand_in_in(send("Ann", "week 4\n"))
+    knock = knock_in(receive("Bob"))
+    monday = receive_until("Ann", "Tuesday starts in 15s.", 900)
+    ended = checkpoint().at - 100  // A read ends 100 ms after its text arrives.
+    totals = monday.lines().last_items(2)[0]
+
+    wait(Duration.from_ms(ended + 5000 - checkpoint().at))
+    expect send("Ann", "look\n") == "{totals}\nTuesday starts in 10s.\n"
+    expect send("Ann", "pack\n") == "! Wait for tomorrow.\n"
+    expect send("Ann", "start\n") == "! A game is on already.\n"
+    expect send("Ann", "whisper {mo} you go on 99\n").ends_with("{mo} whispers: Ask me tomorrow.\n")
+    expect send("Ann", "say hi\nw bob psst\n") == "Ann says: hi\nYou whisper to Bob: psst\n"
+    expect receive("Bob").ends_with("Ann says: hi\nAnn whispers: psst\n")
+
+    close("Bob")
+    wait(Duration.from_ms(ended + 8500 - checkpoint().at))
+    expect send("Bob", "Bob {knock}\n").ends_with("name?\n{totals}\nTuesday starts in 7s.\n")
+    wait(Duration.from_ms(ended + 14_500 - checkpoint().at))
+    expect receive("Ann") == "Bob has gone.\nBob is back.\n"
+    expect receive("Ann").starts_with("\n=== TUESDAY ===")
+    expect 15_000 <= checkpoint().at - ended <= 15_200
+
+    expect send("Ann", "whisper {mo} you go on 99\n").contains("{mo} whispers: Thanks.")
+    for name in ["Bob", "Ann"] { _ = send(name, "pack\n") }
+    _ = receive_until("Bob", "The rain comes down", 2)
+  })
+}

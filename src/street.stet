@@ -311,6 +311,7 @@ fn Street.choose(edit self, name: Str, verb: Verb, target: Str) fails Refusal {
   seat = @seat_of(name)
   edit evening = @evening else fail Refusal { reason: "There's no game yet. Type start." }
   child = seat else fail Refusal { reason: "You're only watching this game." }
+  if evening.is_over() { fail Refusal { reason: "Wait for tomorrow." } }
   if not evening.is_choosing() { fail Refusal { reason: "Wait for the water to settle." } }
   if not evening.game.is_outside(child) { fail Refusal { reason: "You're indoors. Eat up." } }
 

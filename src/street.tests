@@ -626,3 +626,39 @@ test "cups add up over a week, and the totals are on every screen from Tuesday" 
   expect street.score_evening([21, bobs, 12])
     .ends_with("Bob had the biggest puddle, and wins!\n{ending}\n{screens.porch}\n")
 }
+
+test "the next evening is a quarter of a turn or one pause away, which is told rounded up" {
+  (turn, pause, gap, told) =
+    each((10s, 1s, 2.5s, "3s"), (8s, 5s, 5s, "5s"), (1s, 5s, 5s, "5s"), (0s, 0s, 0s, "0s"))
+  var street = street_with(["Ann"])
+  street.pace = Pace { turn, pause }
+  street.type_line("Ann", "week")
+  ended = street.finish_evening()
+  expect street.sent_to("Ann").ends_with("Tuesday starts in {told}.\n")
+  expect street.due() == ended + gap
+}
+
+test "a newcomer between evenings is shown the totals, and is still only watching" {
+  var street = street_with(["Ann"])
+  street.type_line("Ann", "week")
+  _ = street.join("Zed", street.finish_evening() + 1s)
+  [_, welcome, totals, countdown] = street.sent_to("Zed").lines() else panic("that's four lines")
+  expect welcome == "A game is on. You can watch, talk, and play next."
+  expect totals.starts_with("Week so far: ") and countdown == "Tuesday starts in 14s."
+
+  mo = street.names_in_game()[1]
+  expect street.reply_to("Zed", "pack") == "! You're only watching this game."
+  expect street.reply_to("Zed", "week") == "! A game is on already."
+  expect street.reply_to("Zed", "w {mo} you go on 8") == "! {mo} only whispers with players."
+}
+
+test "a daydreamer who types between evenings is waited for in the next" {
+  var street = street_with(["Ann", "Bob"])
+  street.type_line("Ann", "week")
+  _ = street.finish_evening()
+  _ = street.reply_to("Ann", "say I'm here")
+  _ = street.sent_to("Bob")
+  opened = street.step()
+  expect street.sent_to("Ann").contains("Choose within 60s") and street.due() == opened + 60s
+  expect street.sent_to("Bob").contains("You're daydreaming")
+}
