@@ -575,3 +575,23 @@ test "between evenings people can look, talk and come back, and the next opens o
     _ = receive_until("Bob", "The rain comes down", 2)
   })
 }
+
+test "if a knock races two starts for a deserted week, just one of them wins" with scenarios {
+  with_server(() => {
+    come_out(["Ann"])
+    knock = knock_in(send("Ann", "week\n"))
+    close("Ann")
+    come_out(["Di", "Ed"])
+    lines = [("Ann", "Ann {knock}\n"), ("Di", "start\n"), ("Ed", "week\n")]
+    _ = receive("Ann")
+    replies = simulate(only: [], () => tasks.map(lines, ((name, line)) => send(name, line)))
+
+    is_back = not replies[0].contains("! That knock doesn't work.")
+    refused = replies.count(reply => reply.contains("! A game is on already."))
+    expect refused == if is_back { 2 } else { 1 }
+    for reply in replies[1..] {
+      expect reply.contains("Ann is back.") == is_back
+      expect reply.count("that game is off") == reply.count(" starts a ") == 2 - refused
+    }
+  })
+}

@@ -16,6 +16,8 @@ pub const max_people = 32
 // Each newcomer may type a burst of lines, so reconnecting would be a way round the typing pace.
 const arrival_pace = BucketLimit { n: 1, per: 1s, burst: max_people }
 
+const called_off: Text = "All the players have gone, so that game is off."
+
 pub type Street {
   people: List<Text>,  // in line for the next game, with those who've waited longest first
   evening: Evening?,   // between a week's evenings, the one that's just over
@@ -24,8 +26,8 @@ pub type Street {
   pub outboxes: Outboxes,
 }
   // Only the clock moves a game along. Nobody who comes, goes or types can replace it or hold it
-  // up.
-  claim every method except [tick] {
+  // up. `obey` has its own claim, since it can replace a week that all its players have left.
+  claim every method except [tick, obey] {
     if old @evening is some(was) and @evening is some(now) {
       identical(now.game, was.game) and now.deadline() == was.deadline()
     }
@@ -62,6 +64,11 @@ fn Street.has_name(self, name: Str) -> Bool { @people.has(name) or @seat_of(name
 fn Street.places_kept(self) -> Int {
   evening = @evening else return 0
   evening.names[..evening.knocks.size].count(player => not @people.has(player))
+}
+
+// A game is on, and none of its players is connected. Only a week carries on like that.
+fn Street.is_deserted(self) -> Bool {
+  @evening is some(evening) and not evening.names.any(player => @people.has(player))
 }
 
 // Lets in a newcomer, or a player who's coming back.
@@ -171,6 +178,9 @@ pub fn Street.leave(edit self, visit: Visit) {
     if @evening is some(evening) { evening.is_stand_in(child) }
   }
 
+  // A week goes on even without them.
+  claim if old @evening is some(was) and was.week is not none { @evening is not none }
+
   // Nobody is kept waiting any longer because someone has gone.
   claim if (old self).due() is some(was) and @due() is some(due) { due <= was }
 
@@ -180,14 +190,19 @@ pub fn Street.leave(edit self, visit: Visit) {
   @outboxes.close(name)
   @outboxes.tell_everyone("{name} has gone.")
   child = @seat_of(name) else return
+  is_last_player = @is_deserted()
   edit evening = @evening else panic("a seat is in a game")
   evening.hand_over(child)
-  if not evening.names.any(player => @people.has(player)) {
-    @evening = none
-    @outboxes.tell_everyone("All the players have gone, so that game is off.\n{screens.porch}")
+  if evening.week is none and is_last_player {
+    @call_off()
   } else if evening.game.is_outside(child) {
     @outboxes.tell_everyone("A stand-in takes over as {name}.")
   }
+}
+
+fn Street.call_off(edit self) {
+  @evening = none
+  @outboxes.tell_everyone("{called_off}\n{screens.porch}")
 }
 
 // Any line at all shows that a player is back, even one that's then refused.
@@ -206,6 +221,15 @@ pub fn Street.obey(edit self, visit: Visit, command: Command, now: MonotonicTime
   // Lines can still arrive from a connection whose visit is over, and they do nothing.
   spec is_current = (old @outboxes).is_current(visit)
   claim if not is_current { identical(self, old self) }
+
+  // No command replaces a game or holds it up, unless it starts one when all the players have gone.
+  claim if old @evening is some(was) {
+    is_left = every player in was.names { not (old @people).has(player) }
+    (is_left and command is :start(_) | :week(_))
+      or (@evening is some(evening)
+        and identical(evening.game, was.game)
+        and evening.deadline() == was.deadline())
+  }
 
   // Only the two ends of a whisper are sent anything, whether or not it's refused.
   claim if command is :whisper(listener, _) {
@@ -272,7 +296,10 @@ fn Street.start(
   now: MonotonicTime,
   luck: Luck,
 ) {
-  if @evening is not none { fail Refusal { reason: "A game is on already." } }
+  if @evening is not none {
+    if not @is_deserted() { fail Refusal { reason: "A game is on already." } }
+    @outboxes.tell_everyone(called_off)
+  }
 
   players = copy @people.first_items(game.max_children)
   var rng = random.new(luck.seed)
@@ -394,6 +421,7 @@ fn Street.end_evening(edit self, now: MonotonicTime) {
 }
 
 fn Street.open_tomorrow(edit self, now: MonotonicTime) {
+  if @is_deserted() { return @call_off() }
   @evening = (@evening else panic("an evening is over")).tomorrow(now)
   @open_evening(now)
 }

@@ -662,3 +662,96 @@ test "a daydreamer who types between evenings is waited for in the next" {
   expect street.sent_to("Ann").contains("Choose within 60s") and street.due() == opened + 60s
   expect street.sent_to("Bob").contains("You're daydreaming")
 }
+
+fn Street.score_of(self, child: Size) -> Size {
+  @evening?.game.score(child) else panic("that child is still outside")
+}
+
+test "a stand-in's cups count for its absent player, whose name and knock last all week" {
+  var street = street_with(["Ann", "Bob"])
+  street.type_line("Ann", "week")
+  _ = street.score_evening([1, 20, 1])
+  for _ in 0..3 { _ = street.finish_turn() }
+  street.leave(street.visit_of("Bob"))
+  _ = street.score_evening([1, 18, 1])
+
+  wednesday = street.step()
+  expect street.join("Bob", wednesday) fails Refusal {
+    reason: "Bob is taken. Try another name, or type it with your knock.",
+  }
+
+  _ = street.join("Di", wednesday)
+  expect street.reply_to("Ann", "w bob hello").contains("Bob whispers: You first.")
+  _ = street.score_evening([1, 7, 1])
+
+  _ = street.knock_as("Bob", street.step())
+  news = street.evening?.game.news(1) else panic("it's Thursday")
+  about = street.names_in_game()[news.child]
+  screen = street.sent_to("Bob")
+  expect screen.starts_with("\n=== TURN 1 ===") and screen.contains("Week so far: Bob 45, Ann 3")
+  expect screen.contains("You overheard: {about} gets called in at the end of turn {news.turn}.")
+
+  for _ in 0..2 { _ = street.finish_evening() }
+  watched = street.sent_to("Di")
+  expect watched.contains("The week: ") and not watched.contains("(you)")
+}
+
+test "a week outlasts its last player until the next evening is due, or someone starts a game" {
+  var street = street_with(["Ann"])
+  street.type_line("Ann", "week")
+  _ = street.join("Di", Clock.monotonic())
+  _ = street.finish_turn()
+  street.leave(street.visit_of("Ann"))
+  expect street.sent_to("Di").ends_with("Ann has gone.\nA stand-in takes over as Ann.\n")
+  _ = street.knock_as("Ann", street.finish_evening())
+  expect street.evening?.week?.totals[0] == street.score_of(0)
+  expect street.reply_to("Di", "start") == "! A game is on already."
+  expect street.finish_turn().contains("=== TUESDAY ===")
+
+  street.leave(street.visit_of("Ann"))
+  off = "All the players have gone, so that game is off."
+  (is_between, line) = each((true, ""), (true, "start"), (false, "start"), (false, "week"))
+  if is_between { _ = street.finish_evening() }
+  expect not street.sent_to("Di").contains(off)
+  if line == "" {
+    _ = street.step()
+    expect street.sent_to("Di") == "{off}\n{screens.porch}\n" and street.due() is none
+  } else {
+    begun = if line == "week" { "week" } else { "game" }
+    reply = street.reply_to("Di", line)
+    expect reply.starts_with("{off}\nDi starts a {begun}.\n") and not reply.contains("Week so far")
+  }
+
+  expect street.admit(
+    Greeting { name: "Ann", knock: "BAAAAAAAAA" },
+    Clock.monotonic(),
+  ) fails Refusal { reason: "That knock doesn't work." }
+}
+
+test "a week whose last player goes on Friday still has a winner" {
+  var street = street_with(["Ann"])
+  street.type_line("Ann", "week")
+  for _ in 0..4 { _ = street.score_evening([1000, 0, 0]) }
+  _ = street.join("Di", street.step())
+  street.leave(street.visit_of("Ann"))
+  _ = street.finish_evening()
+  expect street.sent_to("Di").ends_with("Ann wins the week!\n{screens.porch}\n")
+}
+
+test "a week is one game for kept places and the line to play" {
+  names = List.filled_by(max_people, i => kid(i))
+  var street = street_with(names)
+  street.type_line(kid(0), "week")
+  street.leave(street.visit_of(kid(1)))
+  for _ in 0..4 {
+    expect street.join("Zed", street.finish_evening()) fails Refusal {
+      reason: "The street is full. Try again later.",
+    }
+
+    expect street.names_in_game() == names[..8]
+  }
+
+  _ = street.join("Zed", street.finish_evening())
+  street.type_line("Zed", "week")
+  expect street.names_in_game() == names[8..16]
+}
