@@ -1,7 +1,7 @@
 // One game as it's played out in time: who has each seat, their secret choices, and the clock.
 import random { Rng }
 import ./deal { Weather }
-import ./game { Action, Game }
+import ./game { Action, Game, News }
 import ./gossip
 import ./knock { Knock }
 import ./stand_in { StandIn }
@@ -24,6 +24,18 @@ type Player = person | daydreamer | stand_in(StandIn)
 // `resting` is the stand-in that had the seat until its player came back.
 data Seat { player: Player, choice: Action? = none, resting: StandIn? = none }
 
+// A stand-in that's resting takes its grudges along too, in case it's needed.
+fn Seat.tomorrow(self, suppers: [Int], news: News, edit rng: Rng) -> Seat {
+  var next = Seat { player: @player }
+  if @player is :stand_in(stand_in) {
+    next.player = :stand_in(stand_in.tomorrow(suppers, news, edit rng))
+  } else if @resting is some(stand_in) {
+    next.resting = stand_in.tomorrow(suppers, news, edit rng)
+  }
+
+  next
+}
+
 // `telling` has what's left to tell of the last turn. An evening is over once that's all been told
 // and everyone is indoors.
 type Phase = choosing | telling(beats: List<Text>) | over
@@ -45,6 +57,8 @@ pub type Evening {
 }
   // Every name has a seat.
   claim @names.size <= @seats.size
+
+  claim if @is_over() { @game.is_over() }
 
   // A stand-in has the news of its own seat.
   claim @seats.size == @game.child_count() and every child, seat in @seats {
@@ -157,9 +171,9 @@ pub fn Evening.tomorrow(self, now: MonotonicTime) -> Evening {
 
   var rng = copy @rng
   dealt = deal.new_game(@seats.size, edit rng)
-  seats = List.filled_by(@seats.size, child => match @seats[child].player {
-    :stand_in(_) => Seat { player: :stand_in(StandIn(dealt.news(child), edit rng)) }
-    player => Seat { player }
+  suppers = @game.suppers()
+  seats = List.filled_by(@seats.size, child => {
+    @seats[child].tomorrow(suppers, dealt.news(child), edit rng)
   })
 
   weather = deal.weather(edit rng)
@@ -224,6 +238,13 @@ pub fn Evening.confide(edit self, speaker: Size, listener: Size, message: Str) -
   }
 
   panic("only a stand-in is confided in")
+}
+
+// The results have shown the stand-in that's playing `child` that `speaker` fibbed to it.
+pub fn Evening.has_found_out(self, child: Size, speaker: Size) -> Bool {
+  @is_over()
+    and @seats[child].player is :stand_in(stand_in)
+    and stand_in.was_fibbed_to(speaker, @game.suppers())
 }
 
 // What stand-ins say aloud as a turn opens, each with the speaker's name.

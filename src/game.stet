@@ -101,6 +101,14 @@ pub fn Game.news(self, listener: Size) -> News {
   News { child, turn: @secrets[child].supper_turn }
 }
 
+// The turn on which each child went in. The results show them all.
+pub fn Game.suppers(self) -> List<Int> {
+  proved require @is_over()
+  claim result == @secrets.map(secret => secret.supper_turn)
+
+  @secrets.map(secret => secret.supper_turn)
+}
+
 // The children who'll be called in at the end of this turn.
 fn Game.suppers_now(self) -> List<Size> {
   claim every child, secret in @secrets { result.has(child) == (secret.supper_turn == @turn) }

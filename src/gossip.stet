@@ -41,6 +41,8 @@ pub fn reply(answer: Answer, names: [Text], asker: Size) -> Text {
   }
 }
 
+pub const grudge: Text = "You fibbed to me. No swaps tomorrow."
+
 // Each stand-in offers its news once, in one of the first few turns.
 pub fn offer(child: Size, about: Str, turn: Int) -> Text? {
   if turn != 1 + child % 4 { return none }

@@ -8,11 +8,16 @@ import ./game { Action, Game, News }
 // A gain of fewer cups than this isn't worth a turn.
 const worthwhile_cups = 4
 
+// What one player has said of one child's supper. Two different times can't both be true, so
+// there's no need to keep them.
+type Tale = turn(Int) | changing
+
 pub type StandIn {
   pub readonly overheard: News,
-  story: News,                     // what it tells others, which is a lie for a fibber
-  rumors: Map<Size, Int> = Map(),  // the supper turn that it was last told for each child
-  known_liars: Set<Size> = Set(),
+  story: News,                             // what it tells others, which is a lie for a fibber
+  rumors: Map<Size, Int> = Map(),          // the supper turn that it was last told for each child
+  known_liars: Set<Size> = Set(),          // those it has called liars, and yesterday's fibbers
+  tales: Map<(Size, Size), Tale> = Map(),  // by who spoke, and then whom it was about
 }
 
 // One stand-in in three is a fibber, and sticks to its story.
@@ -26,11 +31,15 @@ pub fn StandIn.new(overheard: News, edit rng: Rng) -> StandIn {
 pub type Answer = trades(News) | wants_news | spots_lie | sulks
 
 // A stand-in trades news for news, and calls anything that contradicts its story a lie. It then
-// never trades with that child again.
+// won't trade with that child again that evening.
 pub fn StandIn.hear(edit self, speaker: Size, rumor: News?, turn: Int) -> Answer {
   if @known_liars.has(speaker) { return :sulks }
   told = rumor else return :wants_news
   if told.turn < turn { return :wants_news }
+
+  tale = Tale.turn(told.turn)
+  is_consistent = (@tales.get((speaker, told.child)) else tale) == tale
+  @tales[(speaker, told.child)] = if is_consistent { tale } else { :changing }
   if told.child == @story.child and told != @story {
     @known_liars.add(speaker)
     return :spots_lie
@@ -38,6 +47,23 @@ pub fn StandIn.hear(edit self, speaker: Size, rumor: News?, turn: Int) -> Answer
 
   @rumors[told.child] = told.turn
   :trades(@story)
+}
+
+// `suppers` has the turn on which each child really went in.
+pub fn StandIn.was_fibbed_to(self, speaker: Size, suppers: [Int]) -> Bool {
+  any child, turn in suppers {
+    @tales.get((speaker, child)) is some(tale) and tale != :turn(turn)
+  }
+}
+
+// The same child on the next evening, who remembers nothing but who fibbed on this one.
+pub fn StandIn.tomorrow(self, suppers: [Int], overheard: News, edit rng: Rng) -> StandIn {
+  var next = StandIn(overheard, edit rng)
+  for speaker in 0..suppers.size {
+    if @was_fibbed_to(speaker, suppers) { next.known_liars.add(speaker) }
+  }
+
+  next
 }
 
 // No whispers can tell a fibber from an honest child with the same story. The two give the same

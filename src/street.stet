@@ -7,6 +7,7 @@ import ./command { Command, Greeting, Refusal, Verb }
 import ./deal
 import ./evening { Evening, Pace, Span }
 import ./game
+import ./gossip
 import ./knock { Knock, knock_size }
 import ./outboxes { Outboxes, Visit, was_told }
 import ./screens
@@ -407,7 +408,9 @@ fn Street.end_evening(edit self, now: MonotonicTime) {
   @outboxes.tell_everyone(screens.results(evening.game, evening.names))
   if evening.week is some(week) {
     if not week.is_over() {
-      return @outboxes.tell_everyone(screens.between_evenings(evening, now))
+      @outboxes.tell_everyone(screens.between_evenings(evening, now))
+      for name in copy @people { @tell_grudges(name) }
+      return
     }
 
     @outboxes.tell_everyone(screens.week_results(week, evening.names))
@@ -418,6 +421,20 @@ fn Street.end_evening(edit self, now: MonotonicTime) {
   // The players go to the back of the line, behind anyone who came out while they played.
   @people = @people.sorted_by(person => evening.names.has(person))
   @evening = none
+}
+
+fn Street.tell_grudges(edit self, name: Str) {
+  claim every other: Text {
+    other == name or @outboxes.of(other) == (old @outboxes).of(other)
+  }
+
+  speaker = @seat_of(name) else return
+  evening = @evening else panic("a seat is in a game")
+  for child, stand_in in evening.names {
+    if evening.has_found_out(child, speaker) {
+      @outboxes.tell(name, "{stand_in} whispers: {gossip.grudge}")
+    }
+  }
 }
 
 fn Street.open_tomorrow(edit self, now: MonotonicTime) {
