@@ -72,3 +72,24 @@ test "stand-ins never have a person's name" {
 pub fn set_scores(edit evening: Evening, scores: [Size]) {
   evening.game = game.ended_with(evening.game, scores)
 }
+
+test "each evening of a week is dealt afresh, down to whether a stand-in fibs" {
+  var evening = with_ann_and_bob(), deals = Set<List<Int>>(), fibs = 0
+  for _ in 0..30 {
+    deals.add(
+      List.filled_by(3, child => 10 * evening.game.news(child).turn + evening.game.stop_of(child))
+    )
+    reply = evening.confide(0, 2, "you go on {evening.supper_of(2)}")
+    expect reply.starts_with("Thanks.")
+    if not reply.contains("turn {evening.game.news(2).turn}.") { fibs += 1 }
+    while evening.finish_turn() is :new_turn {}
+    evening = evening.tomorrow(evening.due())
+  }
+
+  expect deals.size >= 28 and 3 <= fibs <= 18
+}
+
+fn Evening.supper_of(self, child: Size) -> Int {
+  news = List.filled_by(@seats.size, listener => @game.news(listener))
+  news.first_where(heard => heard.child == child)?.turn else panic("every supper is overheard")
+}

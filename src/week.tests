@@ -1,0 +1,154 @@
+// Plays random weeks against a plain model, which knows only the text that people are sent.
+import random { Rng }
+import ./command { Greeting, Refusal }
+import ./evening { Pace }
+import ./games { luck_of }
+import ./outboxes { Visit }
+import ./street { Street }
+
+const players: List<Text> = ["Ann", "Bob", "Cy"]
+const knocks: List<Text> = ["BAAAAAAAAA", "CAAAAAAAAA", "DAAAAAAAAA"]
+
+// A supper time that a stand-in traded for or called a lie.
+data Tale { speaker: Text, stand_in: Text, about: Text, turn: Int }
+
+data Model {
+  street: Street,
+  now: MonotonicTime,
+  visits: Map<Text, Visit> = Map(),  // those who are connected, among them Zed, who only watches
+  totals: Map<Text, Int> = Map(),    // in line-up order
+  tales: List<Tale> = [],
+  shunned: Set<(Text, Text)> = Set(),  // a stand-in, and a player that it won't talk to
+}
+
+fn Model.new(child_count: Size, seed: u64) -> Model {
+  now = Clock.monotonic()
+  var model = Model { street: Street.new(Pace { turn: 60s, pause: 1s }, now), now }
+  for name in players { model.admit(Greeting { name }) }
+  line_up = model.reply_to("Ann", :week(child_count), seed).lines()[1].replace(" (stand-in)", "")
+  for name in line_up.trim_prefix("Out in the rain: ").trim_suffix(".").split_text(", ") {
+    model.totals[name] = 0
+  }
+
+  model.admit(Greeting { name: "Zed" })
+  model
+}
+
+fn Model.admit(edit self, greeting: Greeting) {
+  @visits[greeting.name] = @street.admit(greeting, @now)
+}
+
+fn Model.sent_to(edit self, name: Str) -> Text {
+  @street.outboxes.collect(@visits.get(name) else panic("{name} is away")).text
+}
+
+fn Model.reply_to(edit self, name: Str, typed: command.Command, seed: u64 = 0) -> Text {
+  _ = @sent_to(name)
+  visit = @visits.get(name) else panic("{name} is away")
+  @street.wake(visit)
+  @street.obey(visit, typed, @now, luck_of(seed)) catch Refusal(refusal) { return refusal.reason }
+  @sent_to(name)
+}
+
+// One of the players comes back, goes, whispers or types something else.
+fn Model.act(edit self, is_between: Bool, edit rng: Rng) {
+  who = rng.below(players.size)
+  name = players[who]
+  if not @visits.has(name) { return @admit(Greeting { name, knock: knocks[who] }) }
+
+  match rng.below(8) {
+    0 | 1 => @street.leave(@visits.swap_remove(name) else panic("{name} is here"))
+    2 => expect @reply_to(name, :week(3)) == "A game is on already."
+    3 => expect (@reply_to(name, :choose(:pack, "")) == "Wait for tomorrow.") == is_between
+    else => @whisper(name, is_between, edit rng)
+  }
+}
+
+fn Model.whisper(edit self, speaker: Str, is_between: Bool, edit rng: Rng) {
+  names = @totals.keys()
+  (stand_in, about) = (names[rng.below(names.size)], names[rng.below(names.size)])
+  if @visits.has(stand_in) { return }
+
+  turn = rng.between(7, 9)
+  reply = @reply_to(speaker, :whisper(stand_in, "{about} goes on {turn}"))
+  expect reply.contains("Ask me tomorrow.") == is_between
+  if is_between { return }
+
+  expect reply.contains("I don't talk to fibbers.") == @shunned.has((stand_in, copy speaker))
+  if reply.contains("Liar!") { @shunned.add((stand_in, copy speaker)) }
+  if reply.contains("Liar!") or reply.contains("Thanks.") {
+    @tales.push(Tale { speaker, stand_in, about, turn })
+  }
+}
+
+// Takes the clock's next step, and returns what it sent the watcher.
+fn Model.step(edit self) -> Text {
+  for name in @visits.keys() { expect not @sent_to(name).contains("fibbed") }
+  @now = @street.due() else panic("the week is on")
+  @street.tick(@now)
+  @sent_to("Zed")
+}
+
+// Adds up the scores in the results, and returns the totals as they should be listed.
+fn Model.add_scores(edit self, results: Str) -> Text {
+  for line in results.lines() {
+    if line.words().list() is [name, score, _, "knew", ..] {
+      @totals.get_or_insert(name, 0) += score.to_int() else panic("a score is a number")
+    }
+  }
+
+  ranked = @totals.entry_list().sorted_by(entry => -entry.value)
+  ranked.map(entry => "{entry.key} {entry.value}").join(", ")
+}
+
+fn Model.check_grudges(edit self, results: Str) {
+  fibs = @tales.filter(tale => not results.contains(" {tale.about} would go on turn {tale.turn}\n"))
+  @shunned = Set.of(fibs.map(tale => (tale.stand_in, tale.speaker)))
+  @tales = []
+  for name in players {
+    if not @visits.has(name) { continue }
+    sore = @totals.keys().filter(other => @shunned.has((other, name)) and not @visits.has(other))
+    whispers = sore.map(other => "{other} whispers: You fibbed to me. No swaps tomorrow.\n")
+    expect @sent_to(name) == results + whispers.join("")
+  }
+}
+
+test "whatever its players do, a week keeps its totals, its grudges and its time" (seed: u64) {
+  var model = Model.new(each(3, 5), seed), rng = random.new(seed)
+  for tomorrow in ["Tuesday", "Wednesday", "Thursday", "Friday", "Saturday"] {
+    var results = ""
+    while not results.contains("=== SUPPER ===") {
+      if rng.below(2) == 0 { model.act(false, edit rng) }
+      results = model.step()
+    }
+
+    totals = model.add_scores(results)
+    if tomorrow == "Saturday" {
+      best = model.totals.values().max()
+      winners = model.totals.keys().filter(name => model.totals.get(name) == best)
+      verb = if winners.size == 1 { "wins" } else { "share" }
+      expect results.contains("!\nThe week: {totals}.\n{winners.join(" and ")} {verb} the week!\n")
+      for name in model.visits.keys() { expect not model.sent_to(name).contains("fibbed") }
+      break
+    }
+
+    expect results.ends_with("!\nWeek so far: {totals}.\n{tomorrow} starts in 15s.\n")
+    model.check_grudges(results)
+    ended = model.now
+    for _ in 0..14 {
+      model.now += 1s
+      model.act(true, edit rng)
+      model.street.tick(model.now)
+    }
+
+    opening = model.step()
+    expect model.now == ended + 15s
+    is_off = model.visits.size == 1
+    expect opening.starts_with(
+      if is_off { "All the players have gone" } else { "\n=== {tomorrow.upper_ascii()} ===" }
+    )
+    if is_off { break }
+  }
+
+  expect model.street.due() is none
+}
