@@ -48,6 +48,20 @@ bursts past that. An abandoned dam slumps by 1 each turn, and bursts at its firs
 come after the parents' shouts, so good news gets you a dam in the very turn that it's left.
 NOTES.md has the small print.
 
+## A week
+
+`week`, or `week 6`, plays five evenings, Monday to Friday, for the same children. Each is dealt
+afresh, the cups add up, and the biggest total wins. The next evening opens by itself after a
+quarter of a turn's time, or one pause if that's longer.
+
+    Week so far: Bob 36, Ann 20, Mo 20.
+    Tuesday starts in 15s.
+    Mo whispers: You fibbed to me. No swaps tomorrow.
+
+At the results, each stand-in checks the supper times that it traded for or called a lie. If one of
+yours was false, even by honest mistake, it tells you in private and won't talk to you the next
+evening. Newcomers watch until the week is over.
+
 ## Coming back
 
 As a game starts, you're privately given a knock of ten letters:
@@ -57,7 +71,12 @@ As a game starts, you're privately given a knock of ten letters:
 While you're gone, a stand-in plays your dam. Type that name and knock at "What's your name?", in
 either case, and the seat is yours again as it now stands. It works as often as you like until the
 game ends, even after `quit`, or while your old connection still looks open. Anyone who has your
-knock can take your seat, so don't say it. If all the players are gone at once, the game is off.
+knock can take your seat, so don't say it. If all the players are gone at once, a single game is
+off.
+
+A week has one knock for all five evenings, and your stand-in's cups count for you. If all the
+players are gone, the stand-ins play on. The week is off if no player is connected when the next
+evening is due, or if someone types `start` or `week` while none is.
 
 ## How sure it is
 

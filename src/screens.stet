@@ -10,7 +10,8 @@ import ./week { Week, days }
 
 pub const porch: Text = """
   When your friends are here, type start. Stand-ins make up the numbers, and
-  start 6 makes it a game of six. Type help for the rules.
+  start 6 makes it a game of six. Or type week, or week 6, for five evenings
+  in which the cups add up. Type help for the rules.
   """
 
 pub const help: Text = """
@@ -29,6 +30,9 @@ pub const help: Text = """
   Each mud in a wall holds {cups_per_handful} cups. Your dam spills up to half as much again,
   and bursts past that. An abandoned dam slumps by 1 each turn, and bursts as
   soon as it overflows. A burst sends its water and its wall down the street.
+
+  start plays one game. week plays five, and the biggest total of cups wins.
+  Tell a stand-in a false time, and it won't swap with you the next evening.
 
   Any time: say TEXT, whisper NAME TEXT, look, who, help, quit.
   Stand-ins swap news: whisper one "Bob goes on turn 8". Some of them fib.

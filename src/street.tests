@@ -43,6 +43,12 @@ test "help says how to come back" {
     .contains("connect again and type your name and then your knock")
 }
 
+test "help and the invitation to start both mention a week" {
+  var street = street_with(["Ann"])
+  expect street.sent_to("Ann").contains("type week")
+  expect street.reply_to("Ann", "help").contains("week plays five")
+}
+
 test "a player who's indoors comes back to their score" {
   var street = street_with_suppers([9, 1, 9, 9], 1)
   _ = street.finish_turn()

@@ -1,6 +1,6 @@
 // Tries the built server over real sockets, at its largest: a full street, the longest names and
-// lines, a whole game of eight, and a player who comes back. The program's path is in PROGRAM, and
-// a free port in PORT.
+// lines, a whole game and a whole week of eight, and a player who comes back. The program's path is
+// in PROGRAM, and a free port in PORT.
 import exec
 import net
 import settings
@@ -69,6 +69,25 @@ fn play_a_game(port: net.Port) {
   }
 }
 
+fn play_a_week(port: net.Port) {
+  var clients = fill_street(port)
+
+  // One player drops out, and another fibs to their stand-in.
+  clients[0].add("week\n".bytes)
+  _ = read_until(clients[0], "=== MONDAY ===")
+  _ = clients.remove(0)
+  fibber = clients.remove(0)
+  _ = read_until(fibber, "has gone.")
+  fibber.add("whisper {name_of(0)} you go on {Int.max_value()}\n".bytes)
+  if read_until(fibber, " the week!").count("You fibbed") != 1 { panic("the fib didn't come out") }
+
+  for client in clients {
+    text = read_until(client, " the week!")
+    if text.count(" goes in with ") != 5 * 8 { panic("not every child was called in every day") }
+    if text.contains("You fibbed") { panic("someone else was told of the fib") }
+  }
+}
+
 // A player drops out of a full street and comes back, and then does so again while still connected.
 fn come_back(port: net.Port) {
   var clients = fill_street(port)
@@ -93,5 +112,6 @@ fn come_back(port: net.Port) {
 
 fn main() {
   with_server(["--turn", "200ms", "--pause", "5ms"], play_a_game)
+  with_server(["--turn", "200ms", "--pause", "5ms"], play_a_week)
   with_server([], come_back)
 }
