@@ -108,6 +108,7 @@ pub spec fn look_alike(a: Evening, b: Evening) -> Bool {
   game.look_alike(a.game, b.game)
     and a.names == b.names
     and a.weather == b.weather
+    and a.week == b.week
     and a.since == b.since
     and a.pace == b.pace
 }

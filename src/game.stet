@@ -104,7 +104,8 @@ pub fn Game.news(self, listener: Size) -> News {
 // The turn on which each child went in. The results show them all.
 pub fn Game.suppers(self) -> List<Int> {
   proved require @is_over()
-  claim result == @secrets.map(secret => secret.supper_turn)
+  claim result.size == @child_count()
+  claim every child, secret in @secrets { result[child] == secret.supper_turn < @turn }
 
   @secrets.map(secret => secret.supper_turn)
 }

@@ -28,13 +28,13 @@ pub type Street {
 }
   // Only the clock moves a game along. Nobody who comes, goes or types can replace it or hold it
   // up. `obey` has its own claim, since it can replace a week that all its players have left.
-  claim every method except [tick, obey] {
-    if old @evening is some(was) and @evening is some(now) {
-      identical(now.game, was.game) and now.deadline() == was.deadline()
-    }
+  claim every method except [tick, open_tomorrow, obey, start] {
+    if old @evening is some(was) and @evening is some(now) { stands_still(was, now) }
   }
 
-  claim every method except [tick, leave] { old @evening is none or @evening is not none }
+  claim every method except [tick, end_evening, open_tomorrow, leave, call_off] {
+    old @evening is none or @evening is not none
+  }
 
   // A stand-in never plays the seat of a person who's here.
   claim if @evening is some(evening) {
@@ -42,6 +42,15 @@ pub type Street {
       if evening.seat_of(name) is some(child) { not evening.is_stand_in(child) }
     }
   }
+
+// Nothing has moved: the game, the week's totals, the turn's deadline, or the next evening's time.
+spec fn stands_still(was: Evening, now: Evening) -> Bool {
+  identical(now.game, was.game)
+    and now.week == was.week
+    and now.deadline() == was.deadline()
+    and now.is_over() == was.is_over()
+    and if was.is_over() { now.due() == was.due() }
+}
 
 pub fn Street.new(pace: Pace, now: MonotonicTime) -> Street {
   arrivals = Bucket.full(arrival_pace, now)
@@ -227,9 +236,7 @@ pub fn Street.obey(edit self, visit: Visit, command: Command, now: MonotonicTime
   claim if old @evening is some(was) {
     is_left = every player in was.names { not (old @people).has(player) }
     (is_left and command is :start(_) | :week(_))
-      or (@evening is some(evening)
-        and identical(evening.game, was.game)
-        and evening.deadline() == was.deadline())
+      or (@evening is some(evening) and stands_still(was, evening))
   }
 
   // Only the two ends of a whisper are sent anything, whether or not it's refused.
@@ -391,6 +398,18 @@ pub fn Street.tick(edit self, now: MonotonicTime) {
   // The game takes one step if that's due, and none sooner.
   claim Evening.advance.calls.size + Street.open_tomorrow.calls.size
     == if (old self).due() is some(due) and due <= now { 1 } else { 0 }
+
+  // When a week's next evening is due it opens, with the same totals, unless every player has gone.
+  claim if old @evening is some(was) and was.is_over() and was.due() <= now {
+    if was.names.any(player => (old @people).has(player)) {
+      @evening is some(next)
+        and next.is_choosing()
+        and next.game.turn == 1
+        and next.week == was.week
+    } else {
+      @evening is none
+    }
+  }
 
   edit evening = @evening else return
   if now < evening.due() { return }
