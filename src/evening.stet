@@ -24,6 +24,11 @@ type Player = person | daydreamer | stand_in(StandIn)
 // `resting` is the stand-in that had the seat until its player came back.
 data Seat { player: Player, choice: Action? = none, resting: StandIn? = none }
 
+// The seat's stand-in, whether it's playing or resting.
+spec fn Seat.stand_in(self) -> StandIn? {
+  if @player is :stand_in(stand_in) { stand_in } else { @resting }
+}
+
 // A stand-in that's resting takes its grudges along too, in case it's needed.
 fn Seat.tomorrow(self, suppers: [Int], news: News, edit rng: Rng) -> Seat {
   var next = Seat { player: @player }
@@ -170,6 +175,18 @@ pub fn Evening.tomorrow(self, now: MonotonicTime) -> Evening {
       and result.is_daydreaming(child) == @is_daydreaming(child)
   }
 
+  // Each stand-in starts by shunning just those who fibbed to it this evening.
+  claim every child, seat in result.seats {
+    match @seats[child].stand_in() {
+      none => seat.stand_in() is none
+      some(was) => seat.stand_in() is some(next)
+        and next.has_heard_nothing()
+        and every speaker in 0..@seats.size {
+          next.shuns(speaker) == was.was_fibbed_to(speaker, @game.suppers())
+        }
+    }
+  }
+
   var rng = copy @rng
   dealt = deal.new_game(@seats.size, edit rng)
   suppers = @game.suppers()
@@ -231,6 +248,10 @@ pub fn Evening.hand_back(edit self, child: Size) {
 pub fn Evening.confide(edit self, speaker: Size, listener: Size, message: Str) -> Text {
   claim if (old self).is_over() { identical(self, old self) }
 
+  // No other stand-in hears it, and this one knows who spoke.
+  claim every child, seat in @seats { child == listener or identical(seat, (old @seats)[child]) }
+  claim before StandIn.hear(_, who, _, _) { who == speaker }
+
   if @is_over() { return "Ask me tomorrow." }
   rumor = gossip.find_rumor(message, @names, speaker, listener)
   edit player = @seats[listener].player
@@ -243,6 +264,8 @@ pub fn Evening.confide(edit self, speaker: Size, listener: Size, message: Str) -
 
 // The results have shown the stand-in that's playing `child` that `speaker` fibbed to it.
 pub fn Evening.has_found_out(self, child: Size, speaker: Size) -> Bool {
+  claim if result { @game.is_over() and @is_stand_in(child) }
+
   @is_over()
     and @seats[child].player is :stand_in(stand_in)
     and stand_in.was_fibbed_to(speaker, @game.suppers())

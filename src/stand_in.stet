@@ -20,8 +20,23 @@ pub type StandIn {
   tales: Map<(Size, Size), Tale> = Map(),  // by who spoke, and then whom it was about
 }
 
+pub spec fn StandIn.shuns(self, speaker: Size) -> Bool { @known_liars.has(speaker) }
+
+// This evening, `speaker` has given it a time other than `turn` for that child's supper.
+pub spec fn StandIn.heard_otherwise(self, speaker: Size, child: Size, turn: Int) -> Bool {
+  match @tales.get((speaker, child)) {
+    none => false
+    some(:turn(told)) => told != turn
+    some(:changing) => true
+  }
+}
+
+pub spec fn StandIn.has_heard_nothing(self) -> Bool { @tales.is_empty() }
+
 // One stand-in in three is a fibber, and sticks to its story.
 pub fn StandIn.new(overheard: News, edit rng: Rng) -> StandIn {
+  claim result.has_heard_nothing() and every speaker: Size { not result.shuns(speaker) }
+
   error = if rng.below(3) == 0 { rng.between(1, 2) } else { 0 }
   is_early = rng.below(2) == 0 and overheard.turn - error >= deal.first_supper_turn
   turn = if is_early { overheard.turn - error } else { overheard.turn + error }
@@ -33,6 +48,21 @@ pub type Answer = trades(News) | wants_news | spots_lie | sulks
 // A stand-in trades news for news, and calls anything that contradicts its story a lie. It then
 // won't trade with that child again that evening.
 pub fn StandIn.hear(edit self, speaker: Size, rumor: News?, turn: Int) -> Answer {
+  // It ignores a child that it shuns, and nobody else.
+  claim (result is :sulks) == (old self).shuns(speaker)
+  claim if result is :sulks { identical(self, old self) }
+
+  // It remembers just the times that it traded for or called a lie, and who gave them.
+  claim every who: Size, child: Size, truth: Int {
+    is_told_now = result is :trades(_) | :spots_lie
+      and who == speaker
+      and rumor is some(news)
+      and news.child == child
+      and news.turn != truth
+    @heard_otherwise(who, child, truth)
+      == ((old self).heard_otherwise(who, child, truth) or is_told_now)
+  }
+
   if @known_liars.has(speaker) { return :sulks }
   told = rumor else return :wants_news
   if told.turn < turn { return :wants_news }
@@ -51,6 +81,8 @@ pub fn StandIn.hear(edit self, speaker: Size, rumor: News?, turn: Int) -> Answer
 
 // `suppers` has the turn on which each child really went in.
 pub fn StandIn.was_fibbed_to(self, speaker: Size, suppers: [Int]) -> Bool {
+  claim result == any child, turn in suppers { @heard_otherwise(speaker, child, turn) }
+
   any child, turn in suppers {
     @tales.get((speaker, child)) is some(tale) and tale != :turn(turn)
   }
@@ -58,6 +90,11 @@ pub fn StandIn.was_fibbed_to(self, speaker: Size, suppers: [Int]) -> Bool {
 
 // The same child on the next evening, who remembers nothing but who fibbed on this one.
 pub fn StandIn.tomorrow(self, suppers: [Int], overheard: News, edit rng: Rng) -> StandIn {
+  claim result.has_heard_nothing()
+  claim every speaker in 0..suppers.size {
+    result.shuns(speaker) == @was_fibbed_to(speaker, suppers)
+  }
+
   var next = StandIn(overheard, edit rng)
   for speaker in 0..suppers.size {
     if @was_fibbed_to(speaker, suppers) { next.known_liars.add(speaker) }

@@ -443,6 +443,12 @@ fn Street.end_evening(edit self, now: MonotonicTime) {
 }
 
 fn Street.tell_grudges(edit self, name: Str) {
+  // A player is only told of their own fibs, and nobody else is sent anything.
+  claim before Outboxes.tell(_, _, _) {
+    (old self).seat_of(name) is some(seat)
+      and last Evening.has_found_out(speaker: seat) returned true
+  }
+
   claim every other: Text {
     other == name or @outboxes.of(other) == (old @outboxes).of(other)
   }
