@@ -471,7 +471,7 @@ test "whatever people do, and in whatever order, the game can run to its end" (
 ) {
   names: List<Text> = ["Ann", "Bob", "Mo", "Pip"]
   var street = street_with(names[..2])
-  street.type_line("Ann", "start 8", seed)
+  street.type_line("Ann", each("start 8", "week"), seed)
   for step in steps {
     match step {
       :come(who) => _ = street.join(names[who], Clock.monotonic()) catch _ {}
