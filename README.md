@@ -140,12 +140,27 @@ Coming back:
 The clock:
 - The next step of a game is never due later than one turn's time (or one pause, if that's longer)
   after the last, whatever players do. Each step plays a turn, tells one part of its story, or
-  moves on to the next turn or the results.
+  moves on to the next turn, the results or a week's next evening.
 - Coming and going never move a turn's deadline, and a turn is never due after it. Leaving never
   makes the next step due later.
 - A player who let a turn go by isn't waited for as the next opens, and a stand-in takes the seat of
-  one who leaves. Nobody can end a game by a command, or by leaving while another player is
-  connected.
+  one who leaves. While a game has a player connected, nobody can end it by a command or by leaving.
+
+A week:
+- Totals start at 0, and each evening's scores are added to their own seats once, as it ends.
+  Coming, going and typing don't change them. The winners are exactly the children whose total
+  nobody beat. The totals that are printed, their order and the wording are only tested.
+- The next evening is due a quarter of a turn after the results, or one pause if that's longer,
+  whoever comes, goes or types. It then opens on turn 1 with the same totals, names, knocks and
+  daydreamers, unless no player is connected, when the week is off. Leaving never ends a week
+  at once.
+- A stand-in remembers just the times that it traded for or called a lie, and who gave them. It
+  starts the next evening ignoring exactly those who gave it a false one, and with those times
+  forgotten. A whisper between evenings changes nothing in it. Reading a time from a whisper, and that
+  a memory or a grudge lasts while its player comes and goes, are only tested.
+- Those times are only checked once every child is indoors. The code that tells a player of grudges
+  tells only of their own fibs, and sends nobody else anything. That it's run just after the
+  results, once for each stand-in and not on Friday, is only tested.
 
 ### Only tested
 - The connections and the clock's task: that each person is sent their own text, that a dropped
@@ -157,6 +172,9 @@ The clock:
   games, and checks the forecasts, announcements, scores and winners against the boards.
 - What a returning player and the others are shown, the place that's kept for them, and that their
   seat gets the same stand-in each time.
+- That a week has five evenings, each dealt afresh, and that `start` or `week` takes over from one
+  whose players have all gone. A model (src/week.tests) reads what's sent in random weeks, and
+  checks the totals, the winners, the grudges and when each evening opens.
 - The small print in NOTES.md, the line for the next game, the deal and its odds, and how stand-ins
   read whispers, trade and play.
 
