@@ -29,8 +29,26 @@ spec fn Seat.stand_in(self) -> StandIn? {
   if @player is :stand_in(stand_in) { stand_in } else { @resting }
 }
 
+spec fn keeps_only_grudges(today: Seat, tomorrow: Seat, suppers: [Int]) -> Bool {
+  was = today.stand_in() else return tomorrow.stand_in() is none
+  tomorrow.stand_in() is some(next)
+    and next.has_heard_nothing()
+    and every speaker in 0..suppers.size {
+      next.shuns(speaker)
+        == any child, turn in suppers { was.heard_otherwise(speaker, child, turn) }
+    }
+}
+
 // A stand-in that's resting takes its grudges along too, in case it's needed.
 fn Seat.tomorrow(self, suppers: [Int], news: News, edit rng: Rng) -> Seat {
+  claim keeps_only_grudges(self, result, suppers) and result.choice is none
+  claim if result.resting is some(stand_in) { stand_in.overheard == news }
+  claim match result.player {
+    :person => @player is :person
+    :daydreamer => @player is :daydreamer
+    :stand_in(stand_in) => @player is :stand_in(_) and stand_in.overheard == news
+  }
+
   var next = Seat { player: @player }
   if @player is :stand_in(stand_in) {
     next.player = :stand_in(stand_in.tomorrow(suppers, news, edit rng))
@@ -176,16 +194,8 @@ pub fn Evening.tomorrow(self, now: MonotonicTime) -> Evening {
   }
 
   // Each stand-in starts by shunning just those who fibbed to it this evening.
-  claim every child, seat in result.seats {
-    match @seats[child].stand_in() {
-      none => seat.stand_in() is none
-      some(was) => seat.stand_in() is some(next)
-        and next.has_heard_nothing()
-        and every speaker in 0..@seats.size {
-          next.shuns(speaker) == was.was_fibbed_to(speaker, @game.suppers())
-        }
-    }
-  }
+  spec went_in = @game.suppers()
+  claim every child, seat in result.seats { keeps_only_grudges(@seats[child], seat, went_in) }
 
   var rng = copy @rng
   dealt = deal.new_game(@seats.size, edit rng)

@@ -30,7 +30,8 @@ pub spec fn adds_scores(was: Week, now: Week, played: Game) -> Bool {
 }
 
 pub fn Week.add_evening(edit self, played: Game) {
-  require played.is_over() and played.child_count() == @totals.size
+  require played.child_count() == @totals.size
+  proved require played.is_over()
   claim adds_scores(old self, self, played)
 
   @totals = List.filled_by(@totals.size, child => {
