@@ -1,8 +1,11 @@
 # Notes
 
 ## Open questions about the spec
-- **Does a week have a winner if no player is connected as Friday ends?** Here it does. A week is
-  only off when its next evening is due, or when someone starts another, and Friday has no next.
+- **Should `who` show me the other players that a stand-in isn't talking to?** The ticket asked for
+  all their names. Here it only ever names the one who asks, since rules 6 and 16 outrank a ticket
+  that doesn't name them. "Mo isn't talking to Ann." would show Bob either that Ann has whispered
+  Mo a time for the child he knows about, and been called a liar (rule 6), or that Mo has a grudge
+  from yesterday (rule 16). To list everyone, those two rules have to be relaxed.
 
 ## Rules that must always hold
 1. Water only moves downhill.
@@ -22,6 +25,8 @@
 15. My week's total is exactly the sum of my seat's scores in its finished evenings, and the biggest total wins the week.
 16. A grudge carries overnight only against someone who told that stand-in something false. Nobody else is told of it, and it gives away no supper time before the results do.
 17. Nothing that anyone does or doesn't do delays the next evening.
+18. During an evening, `who` tells me that a stand-in isn't talking to me exactly when my whisper to it would get "I don't talk to fibbers."
+19. When I ask `who`, nobody else is sent anything, and nothing in the game changes, except that I stop daydreaming, as for any line.
 
 ## Other rules
 - A turn goes: packing, scoops and pokes, slumping and water from the top down, shouts, and moves.
@@ -49,8 +54,10 @@
 - A week's totals are listed best first, with ties in line-up order, after each evening's results and, from Tuesday, under the Drain on every screen. A stand-in's cups count for its absent player. Equal best totals share the week.
 - The next evening opens a quarter of a turn's time after the results, or one pause if that's longer. Until then `look` gives the totals and the seconds left, rounded up, a player's choice is refused, and a stand-in answers a player "Ask me tomorrow." and ignores the whisper.
 - At the results, a stand-in checks every supper time that it traded for or called a lie that evening, as it read them, so "Bob has 12 cups" counts. If any was false, it won't talk to that player for the next evening only. Everyone else starts clean.
-- Each such stand-in tells the fibber so, once, in line-up order, except on Friday. A fibber who's away isn't told later. A stand-in whose player has come back says nothing, but has its grudges if it's needed the next evening.
-- Stand-ins play on when a week's last player goes. It's off, with no winner, if no player is connected when the next evening is due, or if anyone types `start` or `week` while none is. In that last case the new game begins at once, with no invitation to start.
+- Each such stand-in tells the fibber so, once, in line-up order, except on Friday. A fibber who's away isn't told later, unless they ask `who`. A stand-in whose player has come back says nothing, but has its grudges if it's needed the next evening.
+- Stand-ins play on when a week's last player goes. It's off, with no winner, if no player is connected when the next evening is due, or if anyone types `start` or `week` while none is. In that last case the new game begins at once, with no invitation to start. A week that reaches Friday's results has its winner, even if no player is connected.
+- While a game is on, `who` lists each seat that a stand-in is playing now, in line-up order, for players and watchers alike. Until the results it names the child whose supper that stand-in overheard, even one who's indoors, and never the turn. Between evenings it names no such child.
+- In `who`, a stand-in's line is followed by "Mo isn't talking to Ann." if Ann is asking, and it has called her a liar this evening or she fibbed to it yesterday. Between evenings, that line means that it will refuse her tomorrow.
 - "A stand-in takes over" is only announced for a child who's outside, so not between evenings.
 - Up to 32 people can be on the street, counting players who are away until their game ends. The eight who've waited longest are dealt in, and the others watch and talk. A wait begins on coming out, or at the end of one's last game. Children who are indoors can talk too.
 - After a burst of 32, people can come out at one a second, and any more are asked to try again, even with a knock.
