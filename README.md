@@ -41,12 +41,19 @@ Anyone can come out, and there's no encryption, so only listen where your friend
 | `poke up`, `poke down`, `poke mine` | Let half of that puddle run downhill |
 | `move bakery` | Take over a stop, if it's free when the turn ends |
 | `say nice dam`, `whisper mo you go on 9` | Talk to everyone, or to one child. Stand-ins swap news, and some fib |
-| `look`, `who`, `help`, `quit` | See the street again, see who's connected, read the rules, or leave |
+| `look`, `who`, `help`, `quit` | See the street again, list the people and the stand-ins, read the rules, or leave |
 
 Each mud in a wall holds 4 cups. A dam with a child at it spills up to half as much again, and
 bursts past that. An abandoned dam slumps by 1 each turn, and bursts at its first overflow. Moves
 come after the parents' shouts, so good news gets you a dam in the very turn that it's left.
 NOTES.md has the small print.
+
+While a game is on, `who` lists the stand-ins too, an absent player's among them, and whose supper
+each one overheard this evening.
+
+    On the street: Ann, Bob.
+    Mo is a stand-in, and knows about Bob.
+    Pip is a stand-in, and knows about Ann.
 
 ## A week
 

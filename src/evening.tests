@@ -73,6 +73,8 @@ pub fn set_scores(edit evening: Evening, scores: [Size]) {
   evening.game = game.ended_with(evening.game, scores)
 }
 
+pub fn set_names(edit evening: Evening, names: [Text]) { evening.names = copy names }
+
 test "each evening of a week is dealt afresh, down to whether a stand-in fibs" {
   var evening = with_ann_and_bob(), deals = Set<List<Int>>(), fibs = 0
   for _ in 0..30 {

@@ -36,6 +36,7 @@ pub const help: Text = """
 
   Any time: say TEXT, whisper NAME TEXT, look, who, help, quit.
   Stand-ins swap news: whisper one "Bob goes on turn 8". Some of them fib.
+  who lists the people, and the stand-ins with whose supper each one knows.
   If you're cut off, connect again and type your name and then your knock, the
   ten letters that you were given as the game started. Keep them to yourself.
   """
@@ -46,6 +47,19 @@ pub fn line_up(evening: Evening) -> Text {
   })
 
   "Out in the rain: {names.join(", ")}."
+}
+
+// What `who` says of the seats that stand-ins are playing now.
+pub fn stand_ins(evening: Evening) -> List<Text> {
+  var lines = List<Text>()
+  for child, name in evening.names {
+    if not evening.is_stand_in(child) { continue }
+    about = evening.names[evening.game.news(child).child]
+    knows = if evening.is_over() { "" } else { ", and knows about {about}" }
+    lines.push("{name} is a stand-in{knows}.")
+  }
+
+  lines
 }
 
 // The street as `reader` sees it while children are choosing. A watcher has no seat.

@@ -269,7 +269,7 @@ pub fn Street.obey(edit self, visit: Visit, command: Command, now: MonotonicTime
     :week(child_count) => @start(name, :week, child_count, now, luck)
     :choose(verb, target) => @choose(name, verb, target)
     :look => @look(name, now)
-    :who => @outboxes.tell(name, @roll_call())
+    :who => @who(name)
     :help => @outboxes.tell(name, screens.help)
     :quit => @outboxes.tell(name, "Bye. Wipe your feet.")
   }
@@ -295,6 +295,12 @@ fn Street.whisper(edit self, name: Str, listener: Str, message: Str) fails Refus
 }
 
 fn Street.roll_call(self) -> Text { "On the street: {@people.join(", ")}." }
+
+fn Street.who(edit self, name: Str) {
+  var lines: List<Text> = [@roll_call()]
+  if @evening is some(evening) { lines.append(screens.stand_ins(evening)) }
+  @outboxes.tell(name, lines.join("\n"))
+}
 
 fn Street.start(
   edit self,

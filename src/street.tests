@@ -1,3 +1,4 @@
+import ./game { Game, Secret }
 import ./games { game_on, knocks_for, luck_of }
 import ./gutter { Gutter }
 
@@ -883,4 +884,91 @@ test "each stand-in that I fibbed to says so, except on Friday" {
     expect text.ends_with("{mo} {fibbed}{pip} {fibbed}") == is_told
     street.tick(street.due() else break)
   }
+}
+
+// Seats everyone on the street, and then Mo and Pip. `overheard` has whose supper each one knows.
+fn Street.deal_with_mo_and_pip(
+  edit self,
+  span: Span,
+  overheard: [Size],
+  suppers: [Int],
+  seed: u64 = 1,
+) {
+  secrets = List.filled_by(suppers.size, child => {
+    Secret { supper_turn: suppers[child], overheard: overheard[child] }
+  })
+
+  stops: List<Size> = [1, 4, 2, 5]
+  dealt = Game.new(Gutter.new([5, 3, 3, 5, 3, 3], 3), stops[..suppers.size], secrets)
+  (knocks, rng) = (knocks_for(@people.size), random.new(seed))
+  var tonight = Evening.new(@people, knocks, dealt, @pace, rng, Clock.monotonic(), span)
+  evening.set_names(edit tonight, @people + ["Mo", "Pip"])
+  @evening = tonight
+}
+
+// Ann overheard Mo's supper, Bob Pip's, Mo Bob's and Pip Ann's. Bob and Mo go in on turn 7.
+fn game_with_mo_and_pip() -> Street {
+  var street = street_with(["Ann", "Bob"])
+  street.deal_with_mo_and_pip(:game, [2, 3, 1, 0], [9, 7, 7, 9])
+  street
+}
+
+fn Street.ask_who(edit self, name: Str) -> Text {
+  _ = @sent_to(name)
+  @reply_to(name, "who")
+}
+
+const mo_knows: Text = "Mo is a stand-in, and knows about Bob.\n"
+const pip_knows: Text = "Pip is a stand-in, and knows about Ann.\n"
+
+test "who lists the stand-ins once a game is on, for a player or a watcher, and nobody else" {
+  var porch = street_with(["Ann", "Bob"]), street = game_with_mo_and_pip()
+  expect porch.ask_who("Ann") == "On the street: Ann, Bob.\n"
+
+  _ = street.sent_to("Bob")
+  expect street.ask_who("Ann") == "On the street: Ann, Bob.\n{mo_knows}{pip_knows}"
+  expect street.sent_to("Bob") == ""
+
+  _ = street.join("Di", Clock.monotonic())
+  expect street.sent_to("Di").starts_with("Hello, Di. On the street: Ann, Bob, Di.\nA game is on.")
+  expect street.ask_who("Di") == "On the street: Ann, Bob, Di.\n{mo_knows}{pip_knows}"
+}
+
+test "who says the same of a stand-in until the results, whoever has gone indoors" {
+  var street = game_with_mo_and_pip()
+  while street.due() is some(time) {
+    expect street.ask_who("Ann") == "On the street: Ann, Bob.\n{mo_knows}{pip_knows}"
+    street.tick(time)
+  }
+
+  expect street.ask_who("Ann") == "On the street: Ann, Bob.\n"
+}
+
+test "who lists an absent player's stand-in until they're back" {
+  var street = game_with_mo_and_pip()
+  for _ in 1..5 { _ = street.finish_turn() }
+  street.leave(street.visit_of("Bob"))
+  expect street.ask_who("Ann")
+    == "On the street: Ann.\nBob is a stand-in, and knows about Pip.\n{mo_knows}{pip_knows}"
+
+  _ = street.knock_as("Bob", Clock.monotonic())
+  expect street.ask_who("Ann") == "On the street: Ann, Bob.\n{mo_knows}{pip_knows}"
+}
+
+test "who lists no stand-ins in a game that has none" {
+  var street = street_with(["Ann", "Bob", "Cy"])
+  street.type_line("Ann", "start")
+  expect street.ask_who("Ann") == "On the street: Ann, Bob, Cy.\n"
+}
+
+test "between evenings, who doesn't say what a stand-in knows" {
+  var street = street_with(["Ann"])
+  street.deal_with_mo_and_pip(:week, [1, 2, 0], [8, 8, 9])
+  _ = street.finish_evening()
+  expect street.ask_who("Ann") == "On the street: Ann.\nMo is a stand-in.\nPip is a stand-in.\n"
+}
+
+test "help says what who shows" {
+  var street = street_with(["Ann"])
+  expect street.reply_to("Ann", "help").contains("who lists the people, and the stand-ins")
 }
