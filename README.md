@@ -49,10 +49,12 @@ come after the parents' shouts, so good news gets you a dam in the very turn tha
 NOTES.md has the small print.
 
 While a game is on, `who` lists the stand-ins too, an absent player's among them, and whose supper
-each one overheard this evening.
+each one overheard this evening. It also shows you, and nobody else, which of them aren't talking to
+you. Between a week's evenings, that's those who will refuse you tomorrow.
 
     On the street: Ann, Bob.
     Mo is a stand-in, and knows about Bob.
+    Mo isn't talking to Ann.
     Pip is a stand-in, and knows about Ann.
 
 ## A week

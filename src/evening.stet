@@ -281,6 +281,12 @@ pub fn Evening.has_found_out(self, child: Size, speaker: Size) -> Bool {
     and stand_in.was_fibbed_to(speaker, @game.suppers())
 }
 
+// A stand-in is playing `child`, and won't talk to `speaker` now or, between evenings, tomorrow.
+pub fn Evening.refuses(self, child: Size, speaker: Size) -> Bool {
+  if @is_over() { return @has_found_out(child, speaker) }
+  @seats[child].player is :stand_in(stand_in) and stand_in.refuses(speaker)
+}
+
 // What stand-ins say aloud as a turn opens, each with the speaker's name.
 pub fn Evening.small_talk(self) -> List<(Text, Text)> {
   var remarks = List<(Text, Text)>()

@@ -37,6 +37,7 @@ pub const help: Text = """
   Any time: say TEXT, whisper NAME TEXT, look, who, help, quit.
   Stand-ins swap news: whisper one "Bob goes on turn 8". Some of them fib.
   who lists the people, and the stand-ins with whose supper each one knows.
+  It also shows you, and nobody else, which of them aren't talking to you.
   If you're cut off, connect again and type your name and then your knock, the
   ten letters that you were given as the game started. Keep them to yourself.
   """
@@ -49,14 +50,18 @@ pub fn line_up(evening: Evening) -> Text {
   "Out in the rain: {names.join(", ")}."
 }
 
-// What `who` says of the seats that stand-ins are playing now.
-pub fn stand_ins(evening: Evening) -> List<Text> {
+// What `who` says of the seats that stand-ins are playing now. Only `reader`'s own quarrels
+// are shown, since anyone else's would give away a whisper or a grudge. A watcher has no seat.
+pub fn stand_ins(evening: Evening, reader: Size?) -> List<Text> {
   var lines = List<Text>()
   for child, name in evening.names {
     if not evening.is_stand_in(child) { continue }
     about = evening.names[evening.game.news(child).child]
     knows = if evening.is_over() { "" } else { ", and knows about {about}" }
     lines.push("{name} is a stand-in{knows}.")
+    if reader is some(asker) and evening.refuses(child, asker) {
+      lines.push("{name} isn't talking to {evening.names[asker]}.")
+    }
   }
 
   lines

@@ -43,6 +43,8 @@ pub fn StandIn.new(overheard: News, edit rng: Rng) -> StandIn {
   StandIn { overheard, story: News { ..overheard, turn } }
 }
 
+pub fn StandIn.refuses(self, speaker: Size) -> Bool { @known_liars.has(speaker) }
+
 pub type Answer = trades(News) | wants_news | spots_lie | sulks
 
 // A stand-in trades news for news, and calls anything that contradicts its story a lie. It then
@@ -63,7 +65,7 @@ pub fn StandIn.hear(edit self, speaker: Size, rumor: News?, turn: Int) -> Answer
       == ((old self).heard_otherwise(who, child, truth) or is_told_now)
   }
 
-  if @known_liars.has(speaker) { return :sulks }
+  if @refuses(speaker) { return :sulks }
   told = rumor else return :wants_news
   if told.turn < turn { return :wants_news }
 

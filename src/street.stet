@@ -298,7 +298,7 @@ fn Street.roll_call(self) -> Text { "On the street: {@people.join(", ")}." }
 
 fn Street.who(edit self, name: Str) {
   var lines: List<Text> = [@roll_call()]
-  if @evening is some(evening) { lines.append(screens.stand_ins(evening)) }
+  if @evening is some(evening) { lines.append(screens.stand_ins(evening, @seat_of(name))) }
   @outboxes.tell(name, lines.join("\n"))
 }
 

@@ -970,5 +970,76 @@ test "between evenings, who doesn't say what a stand-in knows" {
 
 test "help says what who shows" {
   var street = street_with(["Ann"])
-  expect street.reply_to("Ann", "help").contains("who lists the people, and the stand-ins")
+  help = street.reply_to("Ann", "help")
+  expect help.contains("who lists the people, and the stand-ins")
+  expect help.contains("which of them aren't talking to you")
+}
+
+const mo_refuses: Text = "Mo isn't talking to Ann.\n"
+
+test "who shows a stand-in that has called me a liar, and not one that took my fib" {
+  var street = game_with_mo_and_pip()
+  expect street.reply_to("Ann", "w mo Bob goes on 99").contains("Liar!")
+  expect street.reply_to("Ann", "w pip you go on 99").contains("Thanks.")
+  while street.due() is some(time) {
+    expect street.ask_who("Ann") == "On the street: Ann, Bob.\n{mo_knows}{mo_refuses}{pip_knows}"
+    street.tick(time)
+  }
+}
+
+test "who shows a grudge from the results until the next evening's, even if I missed being told" {
+  var street = street_with(["Ann"])
+  street.deal_with_mo_and_pip(:week, [1, 2, 0], [8, 8, 9])
+  expect street.reply_to("Ann", "w mo you go on 99").contains("Thanks.")
+  street.leave(street.visit_of("Ann"))
+  _ = street.knock_as("Ann", street.finish_evening())
+  expect street.ask_who("Ann")
+    == "On the street: Ann.\nMo is a stand-in.\n{mo_refuses}Pip is a stand-in.\n"
+
+  _ = street.step()
+  while street.evening?.is_over() == false {
+    expect street.ask_who("Ann").contains(mo_refuses)
+    _ = street.step()
+  }
+
+  expect street.ask_who("Ann") == "On the street: Ann.\nMo is a stand-in.\nPip is a stand-in.\n"
+}
+
+// Pip goes on turn 9, and Mo says that it's 10.
+fn week_in_which_mo_fibs() -> Street {
+  for seed in 0..100 {
+    var street = street_with(["Ann"])
+    street.deal_with_mo_and_pip(:week, [1, 2, 0], [8, 8, 9], u64(seed))
+    var trial = copy street
+    if trial.reply_to("Ann", "w mo I go on 8").contains("Pip goes in on turn 10.") { return street }
+  }
+
+  panic("Mo never tells that fib")
+}
+
+test "who shows a stand-in that called the truth a lie only until the results" {
+  var street = week_in_which_mo_fibs()
+  expect street.reply_to("Ann", "w mo Pip goes on 9").contains("Liar!")
+  while street.evening?.is_over() == false {
+    expect street.ask_who("Ann").contains(mo_refuses)
+    _ = street.step()
+  }
+
+  expect not street.ask_who("Ann").contains("isn't talking")
+  expect street.finish_turn().contains("=== TUESDAY ===")
+  expect not street.ask_who("Ann").contains("isn't talking")
+}
+
+test "my who doesn't show that someone else was called a liar, or has earned a grudge" {
+  var quiet = week_with_suppers(["Ann", "Bob"], [8, 8, 8, 8], 1)
+  [_, _, mo, pip] = quiet.names_in_game() else panic("there are four children")
+  if each(false, true) { quiet.type_line("Bob", "w {mo} {pip} goes on 99") }
+
+  var loud = copy quiet
+  (about, answer) = each((pip, "Liar!"), ("Ann", "Thanks."))
+  expect loud.reply_to("Ann", "w {mo} {about} goes on 1").contains(answer)
+  while loud.evening?.week?.finished != 2 {
+    for name in ["Bob", "Zed"] { expect loud.ask_who(name) == quiet.ask_who(name) }
+    quiet.tick(loud.step())
+  }
 }
