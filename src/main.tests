@@ -206,7 +206,7 @@ test "a player who isn't being waited for is told so, and isn't promised a minut
 }
 
 test "any line brings a daydreamer back, even one that's blank or refused" with scenarios {
-  line = each("", "huh", "say {"x".repeat(500)}")
+  line = each("", "huh", "who", "say {"x".repeat(500)}")
   with_server(() => {
     come_out(["Ann", "Bob"])
     _ = send("Ann", "start\npack\n")
@@ -593,5 +593,25 @@ test "if a knock races two starts for a deserted week, just one of them wins" wi
       expect reply.contains("Ann is back.") == is_back
       expect reply.count("that game is off") == reply.count(" starts a ") == 2 - refused
     }
+  })
+}
+
+test "when players fib and ask who at once, each is shown only their own quarrel" with scenarios {
+  with_server(() => {
+    names = ["Ann", "Bob", "Cy"]
+    come_out(names)
+    mo = stand_in_in(send("Ann", "start 4\n"))
+    listed = send("Ann", "who\n")
+    about = (listed.cut_text("knows about ").1 else panic("no stand-in is listed")).cut('.').0
+    for name in names { _ = receive(name) }
+
+    lie = "whisper {mo} {about} goes on 1\n"
+    lines = [("Ann", "{lie}who\n"), ("Bob", "{lie}who\n"), ("Cy", "who\n")]
+    replies = simulate(only: [], () => tasks.map(lines, ((name, line)) => send(name, line)))
+    for i in 0..2 {
+      expect replies[i].ends_with("{listed}{mo} isn't talking to {names[i]}.\n")
+    }
+
+    expect replies[2] == listed
   })
 }

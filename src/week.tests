@@ -81,6 +81,29 @@ fn Model.whisper(edit self, speaker: Str, is_between: Bool, edit rng: Rng) {
   }
 }
 
+// Someone who's connected asks `who`. Returns each stand-in with the child it's said to know about.
+fn Model.ask_who(edit self, is_between: Bool, edit rng: Rng) -> List<(Text, Text)> {
+  asker = @visits.keys()[rng.below(@visits.size)]
+  reply = @reply_to(asker, :who)
+  var expected = "", known = List<(Text, Text)>()
+  for name in @totals.keys() {
+    if @visits.has(name) { continue }
+    if is_between {
+      expected.add("{name} is a stand-in.\n")
+    } else {
+      opening = "{name} is a stand-in, and knows about "
+      about = (reply.cut_text(opening).1 else panic("{name} isn't listed")).cut('.').0
+      expected.add("{opening}{about}.\n")
+      known.push((name, copy about))
+    }
+
+    if @shunned.has((name, asker)) { expected.add("{name} isn't talking to {asker}.\n") }
+  }
+
+  expect reply.cut('\n').1 == expected
+  known
+}
+
 // Takes the clock's next step, and returns what it sent the watcher.
 fn Model.step(edit self) -> Text {
   for name in @visits.keys() { expect not @sent_to(name).contains("fibbed") }
@@ -116,10 +139,16 @@ fn Model.check_grudges(edit self, results: Str) {
 test "whatever its players do, a week keeps its totals, its grudges and its time" (seed: u64) {
   var model = Model.new(each(3, 5), seed), rng = random.new(seed)
   for tomorrow in ["Tuesday", "Wednesday", "Thursday", "Friday", "Saturday"] {
-    var results = ""
+    var results = "", known = Set<(Text, Text)>()
     while not results.contains("=== SUPPER ===") {
       if rng.below(2) == 0 { model.act(false, edit rng) }
+      known.extend(model.ask_who(false, edit rng))
       results = model.step()
+    }
+
+    for (name, about) in known {
+      expect results.lines()
+        .any(line => line.starts_with("  {name} ") and line.contains(" knew that {about} "))
     }
 
     totals = model.add_scores(results)
@@ -138,6 +167,7 @@ test "whatever its players do, a week keeps its totals, its grudges and its time
     for _ in 0..14 {
       model.now += 1s
       model.act(true, edit rng)
+      _ = model.ask_who(true, edit rng)
       model.street.tick(model.now)
     }
 

@@ -1,6 +1,6 @@
 // Tries the built server over real sockets, at its largest: a full street, the longest names and
-// lines, a whole game and a whole week of eight, and a player who comes back. The program's path is
-// in PROGRAM, and a free port in PORT.
+// lines, a whole game and a whole week of eight, a player who comes back, and the longest `who`.
+// The program's path is in PROGRAM, and a free port in PORT.
 import exec
 import net
 import settings
@@ -110,8 +110,43 @@ fn come_back(port: net.Port) {
   }
 }
 
+// Seven of the eight players drop out, and all their stand-ins call the last one a liar.
+fn ask_who(port: net.Port) {
+  var clients = fill_street(port)
+  asker = clients.remove(0)
+  asker.add("start\n".bytes)
+  _ = read_until(asker, "=== TURN 1 ===")
+  for index in 1..8 {
+    _ = clients.remove(0)
+    _ = read_until(asker, "A stand-in takes over as {name_of(index)}.\n")
+  }
+
+  for line in reply_to_who(asker).lines() {
+    [name, "is", .., about] = line.words().list() else continue
+    asker.add("whisper {name} {about.trim_suffix(".")} goes on 1\n".bytes)
+    _ = read_until(asker, "Liar!")
+  }
+
+  if reply_to_who(asker).count(" isn't talking to {name_of(0)}.\n") != 7 {
+    panic("a stand-in's quarrel wasn't shown")
+  }
+
+  for client in clients {
+    text = reply_to_who(client)
+    if text.count(" is a stand-in, and knows about ") != 7 { panic("a stand-in wasn't listed") }
+    if text.contains("isn't talking") { panic("a watcher was shown a quarrel") }
+  }
+}
+
+// The refusal of the second line marks the end of the reply.
+fn reply_to_who(client: net.Conn) -> Text {
+  client.add("who\nsay\n".bytes)
+  read_until(client, "! Say what?")
+}
+
 fn main() {
   with_server(["--turn", "200ms", "--pause", "5ms"], play_a_game)
   with_server(["--turn", "200ms", "--pause", "5ms"], play_a_week)
   with_server([], come_back)
+  with_server([], ask_who)
 }
