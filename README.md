@@ -171,6 +171,17 @@ A week:
   tells only of their own fibs, and sends nobody else anything. That it's run just after the
   results, once for each stand-in and not on Friday, is only tested.
 
+`who`:
+- Asking sends nobody else anything, and changes nothing in the game. That it wakes a daydreamer,
+  like any line, is only tested.
+- During an evening, what's written of a stand-in says that it isn't talking to a player exactly
+  when their whisper would get "I don't talk to fibbers." Between evenings, it says so exactly when
+  that stand-in would start the next one refusing them.
+- The list of stand-ins is made for the asker's own seat. It depends on no supper time and no
+  whisper, except through whether each stand-in refuses the asker.
+- Which seats are listed, their order, whom each is said to know about, and that the whole list is
+  sent are only tested.
+
 ### Only tested
 - The connections and the clock's task: that each person is sent their own text, that a dropped
   connection is noticed and a replaced one is closed, that each step is taken when it's due, and the
@@ -183,7 +194,7 @@ A week:
   seat gets the same stand-in each time.
 - That a week has five evenings, each dealt afresh, and that `start` or `week` takes over from one
   whose players have all gone. A model (src/week.tests) reads what's sent in random weeks, and
-  checks the totals, the winners, the grudges and when each evening opens.
+  checks the totals, the winners, the grudges, `who` and when each evening opens.
 - The small print in NOTES.md, the line for the next game, the deal and its odds, and how stand-ins
   read whispers, trade and play.
 

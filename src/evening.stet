@@ -197,6 +197,11 @@ pub fn Evening.tomorrow(self, now: MonotonicTime) -> Evening {
   spec went_in = @game.suppers()
   claim every child, seat in result.seats { keeps_only_grudges(@seats[child], seat, went_in) }
 
+  // So what `who` said between the evenings comes true.
+  claim every child in 0..@seats.size {
+    every speaker in 0..@seats.size { result.refuses(child, speaker) == @refuses(child, speaker) }
+  }
+
   var rng = copy @rng
   dealt = deal.new_game(@seats.size, edit rng)
   suppers = @game.suppers()
@@ -261,6 +266,11 @@ pub fn Evening.confide(edit self, speaker: Size, listener: Size, message: Str) -
   // No other stand-in hears it, and this one knows who spoke.
   claim every child, seat in @seats { child == listener or identical(seat, (old @seats)[child]) }
   claim before StandIn.hear(_, who, _, _) { who == speaker }
+
+  // It snubs just those whom `who` warns.
+  claim if not @is_over() {
+    (result == "I don't talk to fibbers.") == (old self).refuses(listener, speaker)
+  }
 
   if @is_over() { return "Ask me tomorrow." }
   rumor = gossip.find_rumor(message, @names, speaker, listener)

@@ -54,17 +54,47 @@ pub fn line_up(evening: Evening) -> Text {
 // are shown, since anyone else's would give away a whisper or a grudge. A watcher has no seat.
 pub fn stand_ins(evening: Evening, reader: Size?) -> List<Text> {
   var lines = List<Text>()
-  for child, name in evening.names {
-    if not evening.is_stand_in(child) { continue }
-    about = evening.names[evening.game.news(child).child]
-    knows = if evening.is_over() { "" } else { ", and knows about {about}" }
-    lines.push("{name} is a stand-in{knows}.")
-    if reader is some(asker) and evening.refuses(child, asker) {
-      lines.push("{name} isn't talking to {evening.names[asker]}.")
-    }
+  for child in 0..evening.names.size {
+    if evening.is_stand_in(child) { lines.append(stand_in_lines(evening, child, reader)) }
   }
 
   lines
+}
+
+fn stand_in_lines(evening: Evening, child: Size, reader: Size?) -> List<Text> {
+  // There's a second line exactly when the stand-in refuses the reader, and it says so.
+  claim if reader is some(asker) and evening.refuses(child, asker) {
+    asker < evening.names.size
+      and result is [_, warning]
+      and warning == "{evening.names[child]} isn't talking to {evening.names[asker]}."
+  } else {
+    result.size == 1
+  }
+
+  name = evening.names[child]
+  about = evening.names[evening.game.news(child).child]
+  knows = if evening.is_over() { "" } else { ", and knows about {about}" }
+  var lines: List<Text> = ["{name} is a stand-in{knows}."]
+  if reader is some(asker) and evening.refuses(child, asker) {
+    lines.push("{name} isn't talking to {evening.names[asker]}.")
+  }
+
+  lines
+}
+
+// The list depends on no supper time, and on nothing that a stand-in has heard or holds against
+// anyone, except whether it refuses the reader.
+pub proof fn stand_ins_keep_secrets(a: Evening, b: Evening, reader: Size?) {
+  require a.names == b.names and a.is_over() == b.is_over()
+  require every child in 0..a.names.size {
+    a.is_stand_in(child) == b.is_stand_in(child)
+      and a.game.news(child).child == b.game.news(child).child
+      and if reader is some(asker) { a.refuses(child, asker) == b.refuses(child, asker) }
+  }
+
+  claim if stand_ins(a, reader) returns from_a {
+    if stand_ins(b, reader) returns from_b { from_a == from_b }
+  }
 }
 
 // The street as `reader` sees it while children are choosing. A watcher has no seat.

@@ -255,6 +255,13 @@ pub fn Street.obey(edit self, visit: Visit, command: Command, now: MonotonicTime
     }
   }
 
+  // `who` changes nothing but what its asker is sent.
+  claim if command is :who {
+    succeeds and identical(self, Street { ..old self, outboxes: @outboxes }) and every other: Text {
+      other == visit.name or @outboxes.of(other) == (old @outboxes).of(other)
+    }
+  }
+
   // Others are told that there was a choice, and not what it was.
   claim before Outboxes.tell(_, listener, line) {
     command is not :choose(_, _) or listener == visit.name or line == visit.name + " has chosen."
@@ -297,6 +304,9 @@ fn Street.whisper(edit self, name: Str, listener: Str, message: Str) fails Refus
 fn Street.roll_call(self) -> Text { "On the street: {@people.join(", ")}." }
 
 fn Street.who(edit self, name: Str) {
+  // A person is shown the stand-ins as their own seat sees them.
+  claim before screens.stand_ins(_, reader) { reader == (old self).seat_of(name) }
+
   var lines: List<Text> = [@roll_call()]
   if @evening is some(evening) { lines.append(screens.stand_ins(evening, @seat_of(name))) }
   @outboxes.tell(name, lines.join("\n"))
