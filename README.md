@@ -90,8 +90,12 @@ evening is due, or if someone types `start` or `week` while none is.
 ## How sure it is
 
 ### Proved
-The proofs are about the game's rules and the text that they write. They cover calls that return, so
-they don't rule out a panic.
+The proofs are about the game's rules and the text that they write. They don't rule out a crash.
+
+They begin once a line has been understood. Reading what was typed is only tested: which command it
+is, whom a whisper is for, and which child and turn a stand-in hears in it. So is handing a whisper
+to the right stand-in, under the right player's name. A stand-in can misread a true whisper, and
+hold it against you (see REVIEWS.md).
 
 Water and mud:
 - All the rain that fell is in a puddle or down the drain, and all the mud that a game began with
@@ -106,9 +110,9 @@ Water and mud:
 - A turn's story announces each burst, and each stop that a surge reaches, with the amounts that
   really ran. What it says of holes, of walls that are scooped away, and of spills with no surge is
   only tested, and so is that it gives no other amounts.
-- The mud that a surge brings to a stop and carries on past either lands there loose or leaves with
-  the surge, and the story tells any that lands. Where that line comes, and that there's no line for
-  none, are only tested.
+- When a surge carries on past a stop, the mud that it brought either lands there loose or goes on
+  with it. The story tells how much landed. Where it says so, and that it says nothing if none did,
+  are only tested.
 
 Suppers and scores:
 - Overheard news is about another child, who is called in on exactly that turn. A player's screen
@@ -120,14 +124,14 @@ Suppers and scores:
 
 Choices:
 - The choice that's confirmed to a player is kept until they make another, and is the one that's
-  handed to the turn's rules. It isn't carried over, and a player with no choice packs. Reading what
-  was typed, the confirmation's wording, and what each action then does are only tested.
-- Every action that's played passes the same check of reach, a stand-in's too. That reach means next
-  door is only tested.
+  handed to the turn's rules. It isn't carried over, and a player with no choice packs. The
+  confirmation's wording, and what each action then does, are only tested.
+- Players and stand-ins have the same limit on how far they can scoop or poke. That the limit is
+  next door is only tested.
 
 Secrets:
 - When someone whispers, nobody but the speaker and the listener is sent anything. A person who's
-  whispered to gets it, unless they've stopped reading, and the street keeps no record of it.
+  whispered to gets it, unless they've stopped reading, and the server keeps no record of it.
 - When someone chooses, others are told nothing but that they've chosen.
 - A turn's screen depends on no secret but its reader's own news: not on their supper time, and not
   on anyone's choice. A turn's outcome and its story depend on no supper that's still to come.
@@ -137,8 +141,11 @@ Secrets:
 - That no other line gives a secret away is only tested, by comparing games that differ in one.
 
 Coming back:
-- Nobody is let in under a name that's in use without the knock for that seat, and with it only the
-  limit on arrivals can keep them out. Someone who's refused changes nothing but that limit.
+- Nobody is let in under a name that's found to be in use, unless they have that seat's knock.
+  Finding which names are in use is only tested.
+- With the right knock, only the limit on arrivals can keep a player out. Everyone shares that
+  limit, so a stranger who keeps reconnecting can use it up.
+- Someone who's refused changes nothing but that limit.
 - A player who's back is waited for, unless they're indoors or have chosen, and no choice is lost.
 - A stand-in never plays the seat of a person who's here. Once a connection has been replaced, its
   commands and its leaving change nothing, and it gets no more of its player's text.
@@ -152,8 +159,9 @@ The clock:
   moves on to the next turn, the results or a week's next evening.
 - Coming and going never move a turn's deadline, and a turn is never due after it. Leaving never
   makes the next step due later.
-- A player who let a turn go by isn't waited for as the next opens, and a stand-in takes the seat of
-  one who leaves. While a game has a player connected, nobody can end it by a command or by leaving.
+- A player who let a turn go by is a daydreamer, and isn't waited for as the next opens.
+- A stand-in takes the seat of a player who leaves. While a game has a player connected, nobody can
+  end it by a command or by leaving.
 
 A week:
 - Totals start at 0, and each evening's scores are added to their own seats once, as it ends.
@@ -163,22 +171,21 @@ A week:
   whoever comes, goes or types. It then opens on turn 1 with the same totals, names, knocks and
   daydreamers, unless no player is connected, when the week is off. Leaving never ends a week
   at once.
-- A stand-in remembers just the times that it traded for or called a lie, and who gave them. It
-  starts the next evening ignoring exactly those who gave it a false one, and with those times
-  forgotten. A whisper between evenings changes nothing in it. Reading a time from a whisper, and that
-  a memory or a grudge lasts while its player comes and goes, are only tested.
-- Those times are only checked once every child is indoors. The code that tells a player of grudges
-  tells only of their own fibs, and sends nobody else anything. That it's run just after the
-  results, once for each stand-in and not on Friday, is only tested.
+- A stand-in remembers just the supper times that it traded for or called a lie, and who gave them.
+  It checks them only once every child is indoors. The next evening, it has forgotten the times,
+  and ignores exactly those from whom it heard a false one. That its memory and grudges last while
+  its player comes and goes is only tested.
+- A whisper to a stand-in between evenings changes nothing.
+- When a player is told of grudges, it's only of those against them, and nobody else is sent
+  anything. That they're told just after the results, once by each stand-in and not on Friday, is
+  only tested.
 
 `who`:
 - Asking sends nobody else anything, and changes nothing in the game. That it wakes a daydreamer,
   like any line, is only tested.
-- During an evening, what's written of a stand-in says that it isn't talking to a player exactly
-  when their whisper would get "I don't talk to fibbers." Between evenings, it says so exactly when
-  that stand-in would start the next one refusing them.
-- The list of stand-ins is made for the asker's own seat. It depends on no supper time and no
-  whisper, except through whether each stand-in refuses the asker.
+- During an evening, a stand-in is listed as not talking to you exactly when your whisper would get
+  "I don't talk to fibbers." Between evenings, it's exactly when it would refuse you tomorrow.
+- The list gives away no supper time and no whisper, beyond which stand-ins refuse you.
 - Which seats are listed, their order, whom each is said to know about, and that the whole list is
   sent are only tested.
 
