@@ -1043,3 +1043,69 @@ test "my who doesn't show that someone else was called a liar, or has earned a g
     quiet.tick(loud.step())
   }
 }
+
+// It's turn 1 on Monday. The friend goes on turn 9, and Mo overheard Ann's supper.
+fn monday_with(friend: Text) -> Street {
+  var street = street_with(["Ann", friend])
+  street.deal_with_mo_and_pip(:week, [1, 3, 0, 2], [7, 9, 8, 10])
+  street
+}
+
+// Ann whispers to Mo. Returns what he whispers back.
+fn Street.tell_mo(edit self, message: Str) -> Text {
+  reply = @reply_to("Ann", "w mo {message}")
+  copy (reply.cut_text("Mo whispers: ").1 else panic("Mo didn't answer")).trim_end()
+}
+
+// Plays on to Tuesday. Returns true if Ann was told of Mo's grudge, which `who` then has to show.
+fn Street.has_grudge_by_tuesday(edit self) -> Bool {
+  _ = @finish_evening()
+  is_told = @sent_to("Ann").contains("Mo {fibbed}")
+  _ = @step()
+  expect @ask_who("Ann").contains("isn't talking") == is_told
+  is_told
+}
+
+const you_first: Text =
+  "You first. Say just this, for a turn that hasn't passed: NAME goes on turn NUMBER."
+
+test "a true whisper earns no grudge, whatever my friend is called" {
+  friend = each("Will", "May", "My", "On", "Heard")
+  var street = monday_with(friend)
+  loose = street.tell_mo("I'm telling you {friend} goes on turn 9")
+  exact = street.tell_mo("{friend} goes on turn 9")
+  expect not street.has_grudge_by_tuesday()
+  expect loose == you_first and exact.starts_with("Thanks.")
+}
+
+test "a remark with a name and a number in it isn't a supper time" {
+  var street = monday_with("Bob")
+  answer = street.tell_mo(
+    each(
+      "Bob doesn't go on turn 7",
+      "Bob goes after turn 8",
+      "Bob has 12 cups",
+      "Bob goes in, I heard, on turn 9",
+      "I have 1 tip: Bob goes on turn 9",
+      "Bob goes on turn 8?",
+      "Bob goes on 8 or 9",
+    )
+  )
+  expect not street.has_grudge_by_tuesday()
+  expect answer == you_first
+}
+
+test "a supper time can be short or long, and a false one still earns a grudge" {
+  var street = monday_with("Bob")
+  for message in [
+    "bob 9",
+    "I heard Bob goes on turn 9.",
+    "BOB gets called in at the end of turn 9!",
+  ] {
+    expect street.tell_mo(message).starts_with("Thanks.")
+  }
+
+  is_fibbing = each(false, true)
+  if is_fibbing { expect street.tell_mo("you go on 99").starts_with("Thanks.") }
+  expect street.has_grudge_by_tuesday() == is_fibbing
+}
