@@ -54,6 +54,9 @@ pub fn StandIn.hear(edit self, speaker: Size, rumor: News?, turn: Int) -> Answer
   claim (result is :sulks) == (old self).shuns(speaker)
   claim if result is :sulks { identical(self, old self) }
 
+  // A whisper that gives no time isn't traded for, called a lie or remembered.
+  claim if rumor is none { result is :wants_news | :sulks and identical(self, old self) }
+
   // It remembers just the times that it traded for or called a lie, and who gave them.
   claim every who: Size, child: Size, truth: Int {
     is_told_now = result is :trades(_) | :spots_lie

@@ -1109,3 +1109,73 @@ test "a supper time can be short or long, and a false one still earns a grudge" 
   if is_fibbing { expect street.tell_mo("you go on 99").starts_with("Thanks.") }
   expect street.has_grudge_by_tuesday() == is_fibbing
 }
+
+const linking_words: List<Text> = [
+  "go", "goes", "gets", "called", "in", "on", "at", "the", "end", "of", "turn",
+]
+
+type Subject = Int where 0 <= it < 6
+type Links = List<u8> where it.size <= 8
+type Ending = Int where 0 <= it < 3
+
+// Any way of giving a supper time in the form, to Mo on `monday_with`.
+data Wording {
+  is_hearsay: Bool,
+  subject: Subject,
+  links: Links,
+  turn: SupperTurn,
+  ending: Ending,
+  is_shouted: Bool,
+}
+
+fn Wording.words(self, friend: Text) -> List<Text> {
+  subjects: List<Text> = ["Ann", "I", friend, "Mo", "you", "Pip"]
+  var words: List<Text> = if @is_hearsay { ["I", "heard"] } else { [] }
+  words.push(subjects[@subject])
+  for link in @links { words.push(linking_words[Int(link) % linking_words.size]) }
+  words.push("{@turn}{["", ".", "!"][@ending]}")
+  words.map(word => if @is_shouted { word.upper_ascii() } else { word.lower_ascii() })
+}
+
+fn Wording.is_true(self) -> Bool { @turn == [7, 7, 9, 8, 8, 10][@subject] }
+
+test "any time that's given in the form is heard, and earns a grudge just if it's false" (
+  wording: Wording,
+) {
+  friend = each("Will", "My", "Heard", "On", "Turn")
+  var street = monday_with(friend)
+  expect street.tell_mo(wording.words(friend).join(" ")) != you_first
+  expect street.has_grudge_by_tuesday() == not wording.is_true()
+}
+
+const stray_words: List<Text> = [
+  "not", "never", "after", "or", "will", "has", "my", "your", "you", "Pip", "8", ".", "?", "é",
+]
+
+const stray_marks: List<Text> = [",", "?", ":", "'s", "-", "..", "+", "th", "\""]
+
+// Each of these takes a whisper out of the form, wherever it's done.
+type Slip = word_before(u8) | word_after(u8) | mark_before(u8) | mark_after(u8) | cut_short
+
+test "a whisper that's one slip away from the form gets no trade, and earns no grudge" (
+  wording: Wording,
+  slip: Slip,
+) {
+  friend = each("Bob", "Will", "My")
+  var street = monday_with(friend)
+  right = wording.words(friend)
+  for at in 0..right.size {
+    var words = copy right
+    match slip {
+      :word_before(which) => words.insert(at, stray_words[Int(which) % stray_words.size])
+      :word_after(which) => words.insert(at + 1, stray_words[Int(which) % stray_words.size])
+      :mark_before(which) => words[at] = stray_marks[Int(which) % stray_marks.size] + words[at]
+      :mark_after(which) => words[at] += stray_marks[Int(which) % stray_marks.size]
+      :cut_short => words.truncate(max(at, 1))
+    }
+
+    expect street.tell_mo(words.join(" ")).starts_with("You first.")
+  }
+
+  expect not street.has_grudge_by_tuesday()
+}
