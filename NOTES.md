@@ -23,7 +23,7 @@
 13. A seat is never played by two at once, and no coming or going makes a turn run past its deadline, which never moves.
 14. The story accounts for all the mud that a surge departs with.
 15. My week's total is exactly the sum of my seat's scores in its finished evenings, and the biggest total wins the week.
-16. A grudge carries overnight only against someone who told that stand-in something false. Nobody else is told of it, and it gives away no supper time before the results do.
+16. A stand-in holds a grudge against me, which lasts overnight, only if I gave it a false supper time in the form that README.md gives. Nobody else is told of it, and it gives away no supper time before the results do.
 17. Nothing that anyone does or doesn't do delays the next evening.
 18. During an evening, `who` tells me that a stand-in isn't talking to me exactly when my whisper to it would get "I don't talk to fibbers."
 19. When I ask `who`, nobody else is sent anything, and nothing in the game changes, except that I stop daydreaming, as for any line.
@@ -49,11 +49,11 @@
 - A player who's back is shown what `look` shows, and nothing that they missed. They're waited for until the turn's deadline, unless they've chosen already, and that choice stands.
 - A wrong knock disturbs nobody. A second word counts as a knock if it's as long as one, or if the name is taken, so "Mary Ann" is still just a bad name.
 - A knock that's typed without its name is refused, since it would be announced as a newcomer's name. A knock that a player says or whispers is passed on like any talk.
-- A stand-in trades its news for any whisper that names a child and then a turn that hasn't passed, even if its news is the asker's own supper time, and acts on what it's told. It takes the first number, and the last child before it, counting "I" and "you". One in three fibs, by a turn or two, and sticks to its story. One whose story is contradicted doesn't trade with that player again that evening. Until the results it checks a whisper against nothing else, not even who's already indoors.
+- A stand-in trades its news for any supper time in the form, for a turn that hasn't passed, even if its news is the asker's own supper time, and acts on what it's told. The number is digits alone, below 2^63, with at most one "." or "!" straight after it. Any other whisper gets "You first." and the form, unless the stand-in isn't talking to that player. One in three fibs, by a turn or two, and sticks to its story. One whose story is contradicted doesn't trade with that player again that evening, even if it's the fibber, but that's no grudge. Until the results it checks a whisper against nothing else, not even who's already indoors.
 - A week is five evenings for the same children, each dealt afresh, including which stand-ins fib. It counts as one game for knocks, taken names, kept places and the line to play. A daydreamer stays one overnight, unless they type.
 - A week's totals are listed best first, with ties in line-up order, after each evening's results and, from Tuesday, under the Drain on every screen. A stand-in's cups count for its absent player. Equal best totals share the week.
 - The next evening opens a quarter of a turn's time after the results, or one pause if that's longer. Until then `look` gives the totals and the seconds left, rounded up, a player's choice is refused, and a stand-in answers a player "Ask me tomorrow." and ignores the whisper.
-- At the results, a stand-in checks every supper time that it traded for or called a lie that evening, as it read them, so "Bob has 12 cups" counts. If any was false, it won't talk to that player for the next evening only. Everyone else starts clean.
+- At the results, a stand-in checks every supper time that it traded for or called a lie that evening. If any was false, it won't talk to that player for the next evening only. Everyone else starts clean.
 - Each such stand-in tells the fibber so, once, in line-up order, except on Friday. A fibber who's away isn't told later, unless they ask `who`. A stand-in whose player has come back says nothing, but has its grudges if it's needed the next evening.
 - Stand-ins play on when a week's last player goes. It's off, with no winner, if no player is connected when the next evening is due, or if anyone types `start` or `week` while none is. In that last case the new game begins at once, with no invitation to start. A week that reaches Friday's results has its winner, even if no player is connected.
 - While a game is on, `who` lists each seat that a stand-in is playing now, in line-up order, for players and watchers alike. Until the results it names the child whose supper that stand-in overheard, even one who's indoors, and never the turn. Between evenings it names no such child.

@@ -48,6 +48,15 @@ bursts past that. An abandoned dam slumps by 1 each turn, and bursts at its firs
 come after the parents' shouts, so good news gets you a dam in the very turn that it's left.
 NOTES.md has the small print.
 
+A stand-in swaps its news for a supper time: `whisper mo Bob goes on turn 9`. It only hears one if
+the whole whisper is NAME goes on turn NUMBER, or more exactly, in either case and in this order:
+- "I heard", if you like
+- a child's name, "I" or "you"
+- any of these words, or none: go, goes, gets, called, in, on, at, the, end, of, turn
+- a number, with "." or "!" allowed after it.
+
+Nothing else is traded for, called a lie or remembered.
+
 While a game is on, `who` lists the stand-ins too, an absent player's among them, and whose supper
 each one overheard this evening. It also shows you, and nobody else, which of them aren't talking to
 you. Between a week's evenings, that's those who will refuse you tomorrow.
@@ -94,8 +103,7 @@ The proofs are about the game's rules and the text that they write. They don't r
 
 They begin once a line has been understood. Reading what was typed is only tested: which command it
 is, whom a whisper is for, and which child and turn a stand-in hears in it. So is handing a whisper
-to the right stand-in, under the right player's name. A stand-in can misread a true whisper, and
-hold it against you (see REVIEWS.md).
+to the right stand-in, under the right player's name.
 
 Water and mud:
 - All the rain that fell is in a puddle or down the drain, and all the mud that a game began with
@@ -175,7 +183,8 @@ A week:
   It checks them only once every child is indoors. The next evening, it has forgotten the times,
   and ignores exactly those from whom it heard a false one. That its memory and grudges last while
   its player comes and goes is only tested.
-- A whisper to a stand-in between evenings changes nothing.
+- A whisper to a stand-in between evenings changes nothing. At any time, one in which it hears no
+  supper time isn't traded for, called a lie or remembered.
 - When a player is told of grudges, it's only of those against them, and nobody else is sent
   anything. That they're told just after the results, once by each stand-in and not on Friday, is
   only tested.

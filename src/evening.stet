@@ -273,7 +273,7 @@ pub fn Evening.confide(edit self, speaker: Size, listener: Size, message: Str) -
   }
 
   if @is_over() { return "Ask me tomorrow." }
-  rumor = gossip.find_rumor(message, @names, speaker, listener)
+  rumor = gossip.parse_rumor(message, @names, speaker, listener)
   edit player = @seats[listener].player
   if edit player is :stand_in(stand_in) {
     return gossip.reply(stand_in.hear(speaker, rumor, @game.turn), @names, speaker)

@@ -2,40 +2,36 @@
 import ./game { News }
 import ./stand_in { Answer }
 
-// Finds a supper time in free text: the first number, and the last child mentioned before it.
-pub fn find_rumor(message: Str, names: [Text], speaker: Size, listener: Size) -> News? {
-  var plain = ""
-  for byte in message.bytes {
-    if byte.is_letter() or byte.is_digit() or byte == ' ' {
-      plain.push(byte.lower_ascii())
-    } else {
-      plain.add(" . ")
-    }
+pub const rumor_form: Text = "NAME goes on turn NUMBER"
+
+// The words that can come between the child and the turn.
+const linking_words: List<Text> = [
+  "go", "goes", "gets", "called", "in", "on", "at", "the", "end", "of", "turn",
+]
+
+// Reads a whisper such as "I heard Bob goes on turn 9." It has to be just that, with no guessing,
+// since a time that's misheard is held against the speaker.
+pub fn parse_rumor(message: Str, names: [Text], speaker: Size, listener: Size) -> News? {
+  text = message.lower_ascii()
+  sentence = text.strip_suffix(".") else text.trim_suffix("!")
+  words = sentence.trim_prefix("i heard ").split(' ').list()
+  [subject, .., number] = words else return none
+  if not words[1..words.size - 1].all(word => linking_words.has(word)) { return none }
+
+  child = match subject {
+    "i" => speaker
+    "you" => listener
+    else => try names.find_where(name => name.lower_ascii() == subject)
   }
 
-  var subject: Size? = none, previous: Size? = none
-  for word in plain.words() {
-    if word.to_int() is some(turn) { return News { child: try subject, turn } }
-    mentioned: Size? = match word {
-      "you" | "your" | "yours" => listener
-      "i" | "my" => speaker
-      // These are verbs in "Bob will go", and names in "Bob, Will goes".
-      "will" | "may" | "can" if previous is not none => none
-      else => names.find_where(name => name.lower_ascii() == word)
-    }
-
-    subject = mentioned else subject
-    previous = mentioned
-  }
-
-  none
+  News { child, turn: try number.bytes.parse_digits(10) }
 }
 
 pub fn reply(answer: Answer, names: [Text], asker: Size) -> Text {
   match answer {
     :trades(news) if news.child == asker => "Thanks. Well, YOU go in on turn {news.turn}. Honest."
     :trades(news) => "Thanks. Well, {names[news.child]} goes in on turn {news.turn}. Honest."
-    :wants_news => "You first. Say who has to go, and then the number of the turn."
+    :wants_news => "You first. Say just this, for a turn that hasn't passed: {rumor_form}."
     :spots_lie => "Liar! That's not what I heard. I'm not telling you anything."
     :sulks => "I don't talk to fibbers."
   }
@@ -56,15 +52,28 @@ pub fn offer(child: Size, about: Str, turn: Int) -> Text? {
 
 const cast: List<Text> = ["Ann", "Bob", "Mo"]
 
-expect find_rumor("I heard Bob's called on turn 8.", cast, 0, 2) == News { child: 1, turn: 8 }
-expect find_rumor("Bob told me YOU go on 9", cast, 0, 2) == News { child: 2, turn: 9 }
-expect find_rumor("I go at 7, says Bob", cast, 0, 2) == News { child: 0, turn: 7 }
+expect parse_rumor("I heard Bob gets called on turn 8.", cast, 0, 2) == News { child: 1, turn: 8 }
+expect parse_rumor("YOU go on 9!", cast, 0, 2) == News { child: 2, turn: 9 }
+expect parse_rumor(each("I go at 7", "I heard I go at 7"), cast, 0, 2) == News { child: 0, turn: 7 }
 
-expect find_rumor(each("", "when does Bob go?", "8", "bob 99999999999999999999"), cast, 0, 2)
+expect parse_rumor(each("", "when does Bob go?", "8", "bob 99999999999999999999"), cast, 0, 2)
   is none
 
-expect find_rumor("Bob will go on turn 8", ["Will", "Bob", "Mo"], 0, 2)
-  == News { child: 1, turn: 8 }
+expect parse_rumor(
+  each("I heard 8", "Zed 8", "Bob 8!.", "Bob 8.!", "Bob 8 .", "Bob 8.5"),
+  cast,
+  0,
+  2,
+) is none
+
+expect parse_rumor(
+  each("I heard Bob's called on turn 8.", "Bob told me YOU go on 9", "I go at 7, says Bob"),
+  cast,
+  0,
+  2,
+) is none
+
+expect parse_rumor("Bob will go on turn 8", ["Will", "Bob", "Mo"], 0, 2) is none
 
 test "a whisper is about the child that it means, even among names that are also words" {
   names: List<Text> = ["Ann", "Will", "May", "Can", "Mark", "Hope", "Bob", "Mo"]
@@ -72,6 +81,7 @@ test "a whisper is about the child that it means, even among names that are also
   subject = each(names[child], if child == speaker { "I" } else { names[child].lower_ascii() })
   opening = each("", "Mo, ", "I heard ", "You overheard: ", "Will told me that ")
   verb = each("goes", "gets called in", "will go", "may go", "can go", "WILL probably be called")
-  expect find_rumor("{opening}{subject} {verb} on turn 8.", names, speaker, listener)
-    == News { child, turn: 8 }
+  is_in_form = opening is "" | "I heard " and verb is "goes" | "gets called in"
+  expect parse_rumor("{opening}{subject} {verb} on turn 8.", names, speaker, listener)
+    == if is_in_form { some(News { child, turn: 8 }) } else { none }
 }

@@ -4,6 +4,7 @@ import ./dam { cups_per_handful, handfuls_per_catch }
 import ./deal { first_supper_turn }
 import ./evening { Evening }
 import ./game { Game, News }
+import ./gossip { rumor_form }
 import ./gutter { handfuls_per_pack, handfuls_per_scoop }
 import ./story { cups }
 import ./week { Week, days }
@@ -35,7 +36,8 @@ pub const help: Text = """
   Tell a stand-in a false time, and it won't swap with you the next evening.
 
   Any time: say TEXT, whisper NAME TEXT, look, who, help, quit.
-  Stand-ins swap news: whisper one "Bob goes on turn 8". Some of them fib.
+  Stand-ins swap news: whisper one just "{rumor_form}", such as
+  "Bob goes on turn 8". They hear no time in other talk. Some of them fib.
   who lists the people, and the stand-ins with whose supper each one knows.
   It also shows you, and nobody else, which of them aren't talking to you.
   If you're cut off, connect again and type your name and then your knock, the

@@ -38,6 +38,11 @@ test "a stand-in offers its news, and swaps it in private" {
   expect street.sent_to("Bob") == ""
 }
 
+test "help says how to give a stand-in a supper time" {
+  var street = street_with(["Ann"])
+  expect street.reply_to("Ann", "help").contains("NAME goes on turn NUMBER")
+}
+
 test "help says how to come back" {
   var street = street_with(["Ann"])
   expect street.reply_to("Ann", "help")
@@ -383,7 +388,7 @@ test "I can't check my supper time by whispering it back to the stand-in who tol
   pip = street.names_in_game()[3]
   reply = street.reply_to("Ann", "whisper {pip} bob goes on 8")
   when = reply.cut_text("YOU go in").1 else panic("the last stand-in overheard about Ann")
-  expect street.reply_to("Ann", "whisper {pip} I go in {when}").contains("Thanks.")
+  expect street.reply_to("Ann", "whisper {pip} I go in {when.cut('.').0}").contains("Thanks.")
 }
 
 test "a stand-in holds a lie against the liar alone" {
