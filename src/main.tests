@@ -615,3 +615,20 @@ test "when players fib and ask who at once, each is shown only their own quarrel
     expect replies[2] == listed
   })
 }
+
+test "talk that begins with pack doesn't replace my choice" with scenarios {
+  with_server(() => {
+    come_out(["Ann", "Bob"])
+    _ = send("Ann", "start\npoke mine\n")
+    for line in ["pack faster!", "pack in 5", "pack up", "pack Bob"] {
+      expect send("Ann", "{line}\n")
+        == "! That isn't a command. To talk, begin with say. Or try help.\n"
+    }
+
+    _ = send("Bob", "pack\n")
+    expect receive_until("Ann", "=== TURN 2 ===", 15).contains("Ann pokes a hole at home")
+    for line in ["pack", "pack mud", "pack mine", "pack the dam", "PACK my wall"] {
+      expect send("Ann", "{line}\n") == "You'll pack your wall.\n"
+    }
+  })
+}
