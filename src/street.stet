@@ -239,6 +239,9 @@ pub fn Street.obey(edit self, visit: Visit, command: Command, now: MonotonicTime
       or (@evening is some(evening) and stands_still(was, evening))
   }
 
+  // A command that's refused changes nothing in the game, so every choice stands.
+  claim if fails { identical(@evening, old @evening) }
+
   // Only the two ends of a whisper are sent anything, whether or not it's refused.
   claim if command is :whisper(listener, _) {
     every other: Text {

@@ -334,6 +334,46 @@ test "the last choice that was confirmed is played, once" {
   expect next.contains("Ann packs") or next.contains("Ann stands guard")
 }
 
+const small_words: List<Text> = ["a", "at", "from", "hole", "in", "mud", "my", "the", "to", "your"]
+
+const other_words: List<Text> = [
+  "wall", "dam", "mine", "up", "down", "hydrant", "Oak", "Ann", "Bob", "faster!", "it", "5",
+  "wall?",
+]
+
+// The words that each verb can end in, for Ann at Bakery. A child's name depends on the deal.
+table targets_of(verb: Verb) -> List<Text> {
+  :pack  => ["wall", "dam", "mud", "mine"]
+  :scoop => ["up", "down", "hydrant", "Bob"]
+  :poke  => ["up", "down", "hydrant", "mine", "Ann", "Bob"]
+  :move  => ["up", "down", "hydrant", "Oak", "Bob"]
+}
+
+type Opening = List<u8> where it.size <= 3
+
+test "only a verb, small words and something that it can be done to replace my choice" (
+  opening: Opening,
+) {
+  var ready = street_with_ann_at_bakery()
+  ready.type_line("Ann", "poke mine")
+  words = small_words + other_words
+  between = opening.map(index => words[Int(index) % words.size])
+  for verb in Verb.all {
+    for last in words {
+      var street = copy ready
+      _ = street.sent_to("Ann")
+      reply = street.reply_to("Ann", "{verb.name} {between.join(" ")} {last}")
+      is_choice = between.all(word => small_words.has(word)) and targets_of(verb).has(last)
+      if reply.starts_with("! ") {
+        expect not is_choice or last == "Bob"
+        expect street.finish_turn().contains("Ann pokes a hole at home")
+      } else {
+        expect is_choice and reply.starts_with("You'll {verb.name} ")
+      }
+    }
+  }
+}
+
 test "a choice is played even if its player then disconnects" {
   var street = street_with(["Ann", "Bob", "Cy"])
   street.type_line("Ann", "start")
