@@ -16,7 +16,7 @@
 6. Nobody else sees my whispers, or learns my choice before the turn is played.
 7. A silent or disconnected player never stalls the street.
 8. The biggest score wins.
-9. The last choice that was confirmed to me is the one that's played.
+9. The last choice that was confirmed to me is the one that's played. A line that's refused never changes my choice.
 10. The rain that's forecast is what falls, and the announcements tell the amounts that really ran.
 11. A stand-in knows no more than a player would in its seat.
 12. The game sends my knock to nobody but me, and nobody can take my seat without it.
@@ -35,7 +35,7 @@
 - The gutter has two more stops than children. They start with abandoned dams, and Hydrant is one.
 - The weather is announced before the choices, and drops 1, 2, 3 or 6 cups on every stop.
 - Choices can be changed until the turn is played, which is as soon as everyone has chosen, and never after its deadline. Others are told that you've chosen, and afterward what you did. A choice typed while a turn is being told is refused.
-- A target can also be a stop's name or a child's, and a few small words can come before it, as in "poke a hole at Oak". A choice, `start`, `week` or `quit` with any other words is refused, since it may be talk.
+- A target can also be a stop's name or a child's, and a few small words can come before it, as in "poke a hole at Oak". `pack` stands alone, or ends in "wall", "dam", "mud" or "mine" after any of those small words. A choice, `start`, `week` or `quit` with any other words is refused, since it may be talk.
 - A hole lasts one turn, and lets out half of what was there before the rain, rounded up. Two pokes make one hole. What a hole lets out is told by itself, and isn't counted in a spill.
 - Mud that was scooped in a turn can't be scooped back in it. If two children scoop one stop, the uphill one goes first.
 - A wall slumps into loose mud, but not below 1. A burst takes the wall and leaves the loose mud. Mud that isn't caught lands loose at the next stop with a wall or a child, or goes down the drain.

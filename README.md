@@ -134,6 +134,8 @@ Choices:
 - The choice that's confirmed to a player is kept until they make another, and is the one that's
   handed to the turn's rules. It isn't carried over, and a player with no choice packs. The
   confirmation's wording, and what each action then does, are only tested.
+- A command that the game refuses changes nobody's choice. Which lines are refused is only tested,
+  and so is that a line which isn't a command changes none.
 - Players and stand-ins have the same limit on how far they can scoop or poke. That the limit is
   next door is only tested.
 

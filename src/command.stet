@@ -6,6 +6,9 @@ const max_name_size = 10
 // The words that can come before a choice's target, as in "poke a hole at Oak".
 const filler: List<Text> = ["a", "at", "from", "hole", "in", "mud", "my", "the", "to", "your"]
 
+// Packing has no target to look up, so its last word is checked here, where "" stands for none.
+const pack_endings: List<Text> = ["", "wall", "dam", "mud", "mine"]
+
 pub type Verb = pack | scoop | poke | move
 
 pub type Command =
@@ -61,7 +64,9 @@ pub fn parse(line: [u8]) -> Command? fails Refusal {
   rest = words[1..]
   if Verb.from_name(verb) is some(action)
       and every i in 1..rest.size { filler.has(rest[i - 1].lower_ascii()) } {
-    return :choose(action, (rest.last() else "").lower_ascii())
+    target = (rest.last() else "").lower_ascii()
+    if action is :pack and not pack_endings.has(target) { fail not_a_command() }
+    return :choose(action, target)
   }
 
   match verb {
