@@ -632,3 +632,50 @@ test "talk that begins with pack doesn't replace my choice" with scenarios {
     }
   })
 }
+
+// Ann and Bob play a game, in which Bob is silent. Returns the knocks that they were given.
+fn play_past_silent_bob() -> (Text, Text) {
+  come_out(["Ann", "Bob"])
+  knocks = (knock_in(send("Ann", "start\n")), knock_in(receive("Bob")))
+  _ = receive_until("Ann", "type start", 900)
+  knocks
+}
+
+test "a knock outlasts its game while my connection looks open, and ends when I go" with scenarios {
+  with_server(() => {
+    (_, knock) = play_past_silent_bob()
+    prompt = "\nWhat's your name?\n"
+    wrong = "! That knock doesn't work.{prompt}"
+    expect send("Bob again", "Bob\n")
+      .ends_with("! Bob is taken. Try another name, or type it with your knock.{prompt}")
+    expect send("Bob again", "Bob ABCDEFGHIJ\n") == wrong
+    expect send("Bob again", "{knock}\n") == "! Type your name first, and then your knock.{prompt}"
+
+    screen = send("Bob again", "Bob {knock}\n")
+    expect screen == send("Bob again", "look\n")
+    last = write_bytes("Bob", "", 1s)
+    expect last.is_closed() and last.bytes().ends_with("You've come out somewhere else.\n")
+    close("Bob")
+    expect send("Ann", "who\n") == "Bob is back.\nOn the street: Ann, Bob.\n"
+
+    _ = send("Bob again", "quit\n")
+    expect send("Bob", "Bob {knock}\n").ends_with(wrong)
+    expect send("Bob", "Bob\n").starts_with("Hello, Bob.")
+    expect knock_in(send("Bob", "start\n")) != knock
+  })
+}
+
+test "if my dead connection is dealt into the next game, my old knock gets me that seat"
+    with scenarios {
+  with_server(() => {
+    (anns, bobs) = play_past_silent_bob()
+    opening = send("Ann", "week\n")
+    screen = send("Bob again", "Bob {bobs}\n")
+    expect screen.contains("=== TURN 1 ===") and screen.contains("Bob (you)")
+    expect knock_in(opening) == anns
+
+    missed = receive("Bob").cut_text("=== MONDAY ===").1 else panic("Bob wasn't dealt in")
+    news = missed.lines().first_where(line => line.starts_with("You overheard: "))
+    expect screen.contains(news else panic("Bob was dealt no news"))
+  })
+}
