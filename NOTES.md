@@ -19,7 +19,7 @@
 9. The last choice that was confirmed to me is the one that's played. A line that's refused never changes my choice.
 10. The rain that's forecast is what falls, and the announcements tell the amounts that really ran.
 11. A stand-in knows no more than a player would in its seat.
-12. The game sends my knock to nobody but me, and nobody can take my seat without it.
+12. The game sends my knock to nobody but me, and nobody can take my seat without it. While my connection looks open, my knock gets me back, within the limit on arrivals, and nobody gets my name without it.
 13. A seat is never played by two at once, and no coming or going makes a turn run past its deadline, which never moves.
 14. The story accounts for all the mud that a surge departs with.
 15. My week's total is exactly the sum of my seat's scores in its finished evenings, and the biggest total wins the week.
@@ -45,12 +45,12 @@
 - Equal best scores share the win.
 - A player who doesn't choose packs, and isn't waited for again until they type a line, even one that's blank, refused or too long. Their screen tells them so, and gives no time to choose in. If only such players are outside, turns take a quarter of the time.
 - A disconnected player's seat goes to a stand-in until they come back. Within an evening it's the same stand-in each time, with the same story and the same memory. A single game is off if all its players disconnect.
-- Each player gets a knock of ten random letters as a game starts, which works until that game ends. Their name and knock, in either case, take the seat back however they left, and close their old connection if it's still open. Everyone else is told that they're back.
+- A knock is ten random letters. A player who came back by it keeps it like one who never left. Their name and knock, in either case, take back the name and any seat however they left, and close their old connection if it's still open. Everyone else is told that they're back.
 - A player who's back is shown what `look` shows, and nothing that they missed. They're waited for until the turn's deadline, unless they've chosen already, and that choice stands.
 - A wrong knock disturbs nobody. A second word counts as a knock if it's as long as one, or if the name is taken, so "Mary Ann" is still just a bad name.
 - A knock that's typed without its name is refused, since it would be announced as a newcomer's name. A knock that a player says or whispers is passed on like any talk.
 - A stand-in trades its news for any supper time in the form, for a turn that hasn't passed, even if its news is the asker's own supper time, and acts on what it's told. The number is digits alone, below 2^63, with at most one "." or "!" straight after it. Any other whisper gets "You first." and the form, unless the stand-in isn't talking to that player. One in three fibs, by a turn or two, and sticks to its story. One whose story is contradicted doesn't trade with that player again that evening, even if it's the fibber, but that's no grudge. Until the results it checks a whisper against nothing else, not even who's already indoors.
-- A week is five evenings for the same children, each dealt afresh, including which stand-ins fib. It counts as one game for knocks, taken names, kept places and the line to play. A daydreamer stays one overnight, unless they type.
+- A week is five evenings for the same children, each dealt afresh, including which stand-ins fib. It counts as one game for telling knocks, taken names, kept places and the line to play. A daydreamer stays one overnight, unless they type.
 - A week's totals are listed best first, with ties in line-up order, after each evening's results and, from Tuesday, under the Drain on every screen. A stand-in's cups count for its absent player. Equal best totals share the week.
 - The next evening opens a quarter of a turn's time after the results, or one pause if that's longer. Until then `look` gives the totals and the seconds left, rounded up, a player's choice is refused, and a stand-in answers a player "Ask me tomorrow." and ignores the whisper.
 - At the results, a stand-in checks every supper time that it traded for or called a lie that evening. If any was false, it won't talk to that player for the next evening only. Everyone else starts clean.

@@ -82,15 +82,19 @@ evening. Newcomers watch until the week is over.
 
 ## Coming back
 
-As a game starts, you're privately given a knock of ten letters:
+As each of your games starts, you're privately told your knock of ten letters:
 
     Your knock is QWZKDMEHTA. If you're cut off, connect again and type: Bob QWZKDMEHTA
 
 While you're gone, a stand-in plays your dam. Type that name and knock at "What's your name?", in
-either case, and the seat is yours again as it now stands. It works as often as you like until the
-game ends, even after `quit`, or while your old connection still looks open. Anyone who has your
-knock can take your seat, so don't say it. If all the players are gone at once, a single game is
-off.
+either case, and the seat is yours again as it now stands. It works as often as you like, even after
+`quit`, or while your old connection still looks open. Anyone who has your knock can take your name
+and your seat, so don't say it. If all the players are gone at once, a single game is off.
+
+A knock lasts until you've gone and have no seat in a game that's on. So if you stay connected, you
+keep the same one from game to game. It gets you back even with no seat, and you keep your place in
+line. Anyone else gets a new knock when they're dealt in, and until then they have none. If they're
+cut off before that, their name is taken for as long as the old connection looks open.
 
 A week has one knock for all five evenings, and your stand-in's cups count for you. If all the
 players are gone, the stand-ins play on. The week is off if no player is connected when the next
@@ -151,17 +155,20 @@ Secrets:
 - That no other line gives a secret away is only tested, by comparing games that differ in one.
 
 Coming back:
-- Nobody is let in under a name that's found to be in use, unless they have that seat's knock.
+- Nobody is let in under a name that's found to be in use, unless they have its knock.
   Finding which names are in use is only tested.
 - With the right knock, only the limit on arrivals can keep a player out. Everyone shares that
   limit, so a stranger who keeps reconnecting can use it up.
+- Someone who's connected keeps the knock that they have, and keeps their place in line if they use
+  it. A name that's neither connected nor seated has no knock. That an absent player's knock lasts
+  as long as their seat is only tested.
 - Someone who's refused changes nothing but that limit.
 - A player who's back is waited for, unless they're indoors or have chosen, and no choice is lost.
 - A stand-in never plays the seat of a person who's here. Once a connection has been replaced, its
   commands and its leaving change nothing, and it gets no more of its player's text.
-- A knock is put into words in just one place, which sends it to that seat's player alone. That
-  knocks are random and new for each game, and that one isn't announced when it's typed as a name,
-  are only tested.
+- A knock is put into words in just one place, which sends it to its owner alone. That each player
+  is told theirs as a game starts, that new ones are random, and that one isn't announced when it's
+  typed as a name, are only tested.
 
 The clock:
 - The next step of a game is never due later than one turn's time (or one pause, if that's longer)
@@ -178,9 +185,8 @@ A week:
   Coming, going and typing don't change them. The winners are exactly the children whose total
   nobody beat. The totals that are printed, their order and the wording are only tested.
 - The next evening is due a quarter of a turn after the results, or one pause if that's longer,
-  whoever comes, goes or types. It then opens on turn 1 with the same totals, names, knocks and
-  daydreamers, unless no player is connected, when the week is off. Leaving never ends a week
-  at once.
+  whoever comes, goes or types. It then opens on turn 1 with the same totals, names and daydreamers,
+  unless no player is connected, when the week is off. Leaving never ends a week at once.
 - A stand-in remembers just the supper times that it traded for or called a lie, and who gave them.
   It checks them only once every child is indoors. The next evening, it has forgotten the times,
   and ignores exactly those from whom it heard a false one. That its memory and grudges last while

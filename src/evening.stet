@@ -3,7 +3,6 @@ import random { Rng }
 import ./deal { Weather }
 import ./game { Action, Game, News }
 import ./gossip
-import ./knock { Knock }
 import ./stand_in { StandIn }
 import ./story { Story }
 import ./week { Week }
@@ -66,8 +65,6 @@ type Phase = choosing | telling(beats: List<Text>) | over
 pub type Evening {
   pub readonly game: Game,
   pub readonly names: List<Text>,
-  // one for each seat that was dealt to a person, which come first
-  pub readonly knocks: List<Knock>,
   pub readonly weather: Weather,
   // the week that this evening is part of, which counts it once it's over
   pub readonly week: Week?,
@@ -92,8 +89,8 @@ pub type Evening {
     if seat.resting is some(stand_in) { stand_in.overheard == @game.news(child) }
   }
 
-  // A seat keeps its name and its knock for the whole game.
-  claim every method { @names == old @names and identical(@knocks, old @knocks) }
+  // A seat keeps its name for the whole game.
+  claim every method { @names == old @names }
 
   // A seat passes between a player and a stand-in only when that player goes or comes back.
   claim every method except [hand_over, hand_back] {
@@ -125,8 +122,8 @@ pub type Evening {
 // What each child has chosen so far this turn.
 pub spec fn Evening.choices(self) -> [Action?] { @seats.map(seat => seat.choice) }
 
-// The two evenings differ in nothing but secrets: supper times, choices, knocks, what stand-ins
-// know, and the luck that's still to come.
+// The two evenings differ in nothing but secrets: supper times, choices, what stand-ins know, and
+// the luck that's still to come.
 pub spec fn look_alike(a: Evening, b: Evening) -> Bool {
   game.look_alike(a.game, b.game)
     and a.names == b.names
@@ -139,14 +136,13 @@ pub spec fn look_alike(a: Evening, b: Evening) -> Bool {
 // Seats the people, and fills the other seats with stand-ins.
 pub fn Evening.new(
   people: [Text],
-  knocks: [Knock],
   take dealt: Game,
   pace: Pace,
   take rng: Rng,
   now: MonotonicTime,
   span: Span = :game,
 ) -> Evening {
-  require knocks.size == people.size <= dealt.child_count()
+  require people.size <= dealt.child_count()
   claim people.size <= result.names.size <= dealt.child_count()
   claim every child, name in people {
     result.names[child] == name and not result.is_stand_in(child)
@@ -171,7 +167,6 @@ pub fn Evening.new(
   Evening {
     game: dealt,
     names,
-    knocks,
     weather,
     week: if span is :week { Week.new(child_count) } else { none },
     seats,
@@ -186,7 +181,7 @@ pub fn Evening.new(
 // The week's next evening, which is dealt afresh for the same children.
 pub fn Evening.tomorrow(self, now: MonotonicTime) -> Evening {
   require @is_over()
-  claim result.week == @week and result.names == @names and identical(result.knocks, @knocks)
+  claim result.week == @week and result.names == @names
   claim result.is_choosing() and result.game.turn == 1 and result.deadline() == now + @pace.turn
   claim result.seats.size == @seats.size and every child in 0..@seats.size {
     result.is_stand_in(child) == @is_stand_in(child)

@@ -1,11 +1,9 @@
-import ./games { knocks_for }
-
 const pace = Pace { turn: 60s, pause: 1s }
 
 fn evening_of(people: [Text], child_count: Size) -> Evening {
   var rng = random.new(1)
   dealt = deal.new_game(child_count, edit rng)
-  Evening.new(people, knocks_for(people.size), dealt, pace, rng, Clock.monotonic())
+  Evening.new(people, dealt, pace, rng, Clock.monotonic())
 }
 
 fn with_ann_and_bob() -> Evening { evening_of(["Ann", "Bob"], 3) }

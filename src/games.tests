@@ -5,9 +5,9 @@ import ./knock { Knock }
 import ./street { Luck }
 
 // These are BAAAAAAAAA, CAAAAAAAAA and so on.
-pub fn knocks_for(count: Size) -> List<Knock> { List.filled_by(count, child => Knock(child + 1)) }
-
-pub fn luck_of(seed: u64) -> Luck { Luck { seed, knocks: knocks_for(game.max_children) } }
+pub fn luck_of(seed: u64) -> Luck {
+  Luck { seed, knocks: List.filled_by(game.max_children, child => Knock(child + 1)) }
+}
 
 // There's a child at each of `stops`, and each has overheard about the next one.
 pub fn game_on(take gutter: Gutter, stops: [Size], supper_turns: [Int]) -> Game {

@@ -1,4 +1,4 @@
-// The secret word with which a player takes their seat back.
+// The secret word with which a player takes their name and their seat back.
 import sha256
 
 pub const knock_size = 10

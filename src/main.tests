@@ -118,7 +118,7 @@ fn knock_in(text: Str) -> Text {
   copy (text.cut_text("Your knock is ").1 else panic("there's no knock")).cut('.').0
 }
 
-test "each player is given a knock of their own, which is new for each game" with scenarios {
+test "each player is given a knock of their own, which is new if they've been away" with scenarios {
   with_server(() => {
     names = ["Ann", "Bob", "Cy"]
     var knocks = Set<Text>()

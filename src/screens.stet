@@ -41,7 +41,7 @@ pub const help: Text = """
   who lists the people, and the stand-ins with whose supper each one knows.
   It also shows you, and nobody else, which of them aren't talking to you.
   If you're cut off, connect again and type your name and then your knock, the
-  ten letters that you were given as the game started. Keep them to yourself.
+  ten letters that you were given as your game started. Keep them to yourself.
   """
 
 pub fn line_up(evening: Evening) -> Text {

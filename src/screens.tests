@@ -1,5 +1,5 @@
 import random
-import ./games { game_on, knocks_for }
+import ./games { game_on }
 import ./gutter { Gutter }
 
 const names: List<Text> = ["Ann", "Bob", "Cy"]
@@ -33,7 +33,7 @@ fn under_the_board(turn_number: Int, reader: Size?) -> List<Text> {
   dealt = game_on(Gutter.new([20, 20, 20], 0), [0, 1, 2], [1, 3, 4])
   now = Clock.monotonic()
   pace = evening.Pace { turn: 60s, pause: 1s }
-  var shown = Evening.new(names, knocks_for(3), dealt, pace, random.new(1), now)
+  var shown = Evening.new(names, dealt, pace, random.new(1), now)
   while shown.game.turn < turn_number or not shown.is_choosing() { _ = shown.advance(now) }
   if reader is some(child) { shown.wake(child) }  // Typing `look` does that too.
   screen = turn(shown, reader, now + 15s)

@@ -20,8 +20,9 @@ const arrival_pace = BucketLimit { n: 1, per: 1s, burst: max_people }
 const called_off: Text = "All the players have gone, so that game is off."
 
 pub type Street {
-  people: List<Text>,  // in line for the next game, with those who've waited longest first
-  evening: Evening?,   // between a week's evenings, the one that's just over
+  people: List<Text>,        // in line for the next game, with those who've waited longest first
+  evening: Evening?,         // between a week's evenings, the one that's just over
+  knocks: Map<Text, Knock>,  // by name, for those who've been dealt in since they came out
   pace: Pace,
   arrivals: Bucket,
   pub outboxes: Outboxes,
@@ -32,7 +33,7 @@ pub type Street {
     if old @evening is some(was) and @evening is some(now) { stands_still(was, now) }
   }
 
-  claim every method except [tick, end_evening, open_tomorrow, leave, call_off] {
+  claim every method except [tick, end_evening, open_tomorrow, leave, call_off, end_game] {
     old @evening is none or @evening is not none
   }
 
@@ -40,6 +41,18 @@ pub type Street {
   claim if @evening is some(evening) {
     every name in @people {
       if evening.seat_of(name) is some(child) { not evening.is_stand_in(child) }
+    }
+  }
+
+  // A knock is gone once its name is free, so it can't be used on the next person with that name.
+  claim every name, _ in @knocks {
+    @people.has(name) or (@evening is some(evening) and evening.names.has(name))
+  }
+
+  // Whoever is connected keeps the knock that they have.
+  claim every method {
+    every name in @people {
+      if (old @knocks).has(name) { @knocks.get(name) == (old @knocks).get(name) }
     }
   }
 
@@ -54,7 +67,7 @@ spec fn stands_still(was: Evening, now: Evening) -> Bool {
 
 pub fn Street.new(pace: Pace, now: MonotonicTime) -> Street {
   arrivals = Bucket.full(arrival_pace, now)
-  Street { people: [], evening: none, pace, arrivals, outboxes: Outboxes.new() }
+  Street { people: [], evening: none, knocks: Map(), pace, arrivals, outboxes: Outboxes.new() }
 }
 
 pub fn Street.visit_tables(edit self, edit visitor: Visitor) {
@@ -71,10 +84,7 @@ fn Street.seat_of(self, name: Str) -> Size? {
 fn Street.has_name(self, name: Str) -> Bool { @people.has(name) or @seat_of(name) is not none }
 
 // A player who has gone keeps their place on the street until the game ends.
-fn Street.places_kept(self) -> Int {
-  evening = @evening else return 0
-  evening.names[..evening.knocks.size].count(player => not @people.has(player))
-}
+fn Street.places_kept(self) -> Int { @knocks.count((player, _) => not @people.has(player)) }
 
 // A game is on, and none of its players is connected. Only a week carries on like that.
 fn Street.is_deserted(self) -> Bool {
@@ -87,19 +97,20 @@ pub fn Street.admit(edit self, greeting: Greeting, now: MonotonicTime) -> Visit 
     result.name == greeting.name and @outboxes.is_current(result)
   }
 
-  // Nobody gets a name that's in use without the knock for its seat.
-  spec seat = (old self).seat_of(greeting.name)
-  spec has_knock = old @evening is some(evening)
-    and seat is some(child)
-    and child < evening.knocks.size
+  // Nobody gets a name that's in use without its knock.
+  spec has_knock = (old @knocks).get(greeting.name) is some(knock)
     and greeting.knock is some(typed)
-    and evening.knocks[child].matches(typed)
+    and knock.matches(typed)
   claim if succeeds and (old self).has_name(greeting.name) { has_knock }
 
   // With it, only the limit on arrivals can keep a player out.
   claim if has_knock and fails { Street.pace_arrival failed _ }
 
-  // They're then waited for, unless they're indoors or their earlier choice still stands.
+  // Someone who comes back while their connection looks open keeps their place in line.
+  claim if (old @people).has(greeting.name) { @people == old @people }
+
+  // A player is then waited for, unless they're indoors or their earlier choice still stands.
+  spec seat = (old self).seat_of(greeting.name)
   claim if succeeds and seat is some(child) and old @evening is some(was) {
     @evening is some(evening)
       and evening.choices() == was.choices()
@@ -128,7 +139,7 @@ fn Street.join(edit self, name: Str, now: MonotonicTime) -> Visit fails Refusal 
   }
 
   // A knock passes for a name, and a newcomer's name is announced to everyone.
-  if @evening is some(evening) and evening.knocks.any(knock => knock.matches(name)) {
+  if @knocks.any((_, knock) => knock.matches(name)) {
     fail Refusal { reason: "Type your name first, and then your knock." }
   }
 
@@ -151,23 +162,16 @@ fn Street.join(edit self, name: Str, now: MonotonicTime) -> Visit fails Refusal 
   visit
 }
 
-// The seat that has that name and that knock. One that was dealt to a stand-in has no knock.
-fn Street.seat_for_knock(self, name: Str, typed: Str) -> Size? {
-  child = try @seat_of(name)
-  if (try (try @evening).knocks.get(child)).matches(typed) { child } else { none }
-}
-
 // If the player's old connection is still open, its visit ends here, and they never leave.
 fn Street.come_back(edit self, name: Str, typed: Str, now: MonotonicTime) -> Visit fails Refusal {
-  child = @seat_for_knock(name, typed) else {
+  if @knocks.get(name)?.matches(typed) != true {
     // Someone who types "Mary Ann" isn't knocking.
     if typed.size != knock_size and not @has_name(name) { fail command.not_a_name() }
     fail Refusal { reason: "That knock doesn't work." }
   }
 
   @pace_arrival(now)
-  edit evening = @evening else panic("a seat is in a game")
-  evening.hand_back(child)
+  if @seat_of(name) is some(child) and edit @evening is some(evening) { evening.hand_back(child) }
   @outboxes.close(name)
   @outboxes.tell_everyone("{name} is back.")
   @people.push_unique(name)
@@ -196,10 +200,12 @@ pub fn Street.leave(edit self, visit: Visit) {
 
   if not @outboxes.is_current(visit) { return }
   name = visit.name
+  seat = @seat_of(name)
+  if seat is none { @knocks.swap_remove(name) }
   @people.retain(person => person != name)
   @outboxes.close(name)
   @outboxes.tell_everyone("{name} has gone.")
-  child = @seat_of(name) else return
+  child = seat else return
   is_last_player = @is_deserted()
   edit evening = @evening else panic("a seat is in a game")
   evening.hand_over(child)
@@ -210,8 +216,14 @@ pub fn Street.leave(edit self, visit: Visit) {
   }
 }
 
-fn Street.call_off(edit self) {
+// The players who have gone lose their knocks along with their seats.
+fn Street.end_game(edit self) {
   @evening = none
+  @knocks.retain((name, _) => @people.has(name))
+}
+
+fn Street.call_off(edit self) {
+  @end_game()
   @outboxes.tell_everyone("{called_off}\n{screens.porch}")
 }
 
@@ -223,7 +235,8 @@ pub fn Street.wake(edit self, visit: Visit) {
   if @seat_of(visit.name) is some(child) and edit @evening is some(evening) { evening.wake(child) }
 }
 
-// The random numbers for a game. `seed` decides how it goes, and there's a knock for every seat.
+// The random numbers for a game. `seed` decides how it goes, and there's a knock for every seat,
+// in case its player has none.
 pub data Luck { seed: u64, knocks: List<Knock> }
 
 // `luck` is for a game that this command starts.
@@ -323,34 +336,47 @@ fn Street.start(
   now: MonotonicTime,
   luck: Luck,
 ) {
+  // It's refused, and changes nothing, exactly when a game has a player connected.
+  claim fails == (old @evening is some(was) and was.names.any(player => (old @people).has(player)))
+  claim if fails { identical(self, old self) }
+
   if @evening is not none {
     if not @is_deserted() { fail Refusal { reason: "A game is on already." } }
+    @end_game()
     @outboxes.tell_everyone(called_off)
   }
 
   players = copy @people.first_items(game.max_children)
   var rng = random.new(luck.seed)
   dealt = deal.new_game(max(child_count, players.size), edit rng)
-  evening = Evening.new(players, luck.knocks[..players.size], dealt, @pace, rng, now, span)
+  evening = Evening.new(players, dealt, @pace, rng, now, span)
   @outboxes.tell_everyone("{name} starts a {span.name}.\n{screens.line_up(evening)}")
   @evening = evening
-  for child in 0..players.size { @give_knock(child) }
+  for child, player in players {
+    invariant every holder, _ in @knocks { @people.has(holder) }
+    invariant every holder in @people {
+      if (old @knocks).has(holder) { @knocks.get(holder) == (old @knocks).get(holder) }
+    }
+
+    @give_knock(player, luck.knocks[child])
+  }
+
   @open_evening(now)
 }
 
-fn Street.give_knock(edit self, child: Size) {
-  // That seat's player is sent that seat's knock, and nobody else is sent anything.
-  claim @evening is some(evening)
-    and evening.names.get(child) is some(name)
-    and was_told(old @outboxes, @outboxes, name, evening.knocks[child].reminder(name))
+// Someone who has a knock already is told that one, since their connection may be dead.
+fn Street.give_knock(edit self, name: Str, fresh: Knock) {
+  proved require @people.has(name)
 
-  claim @evening is some(evening) and every other: Text {
-    other == evening.names[child] or @outboxes.of(other) == (old @outboxes).of(other)
+  // That person is sent their own knock, and nobody else is sent anything.
+  claim @knocks.get(name) is some(knock)
+    and was_told(old @outboxes, @outboxes, name, knock.reminder(name))
+
+  claim every other: Text {
+    other == name or @outboxes.of(other) == (old @outboxes).of(other)
   }
 
-  evening = @evening else panic("a knock is for a game")
-  name = evening.names[child]
-  @outboxes.tell(name, evening.knocks[child].reminder(name))
+  @outboxes.tell(name, @knocks.get_or_insert(name, fresh).reminder(name))
 }
 
 fn Street.choose(edit self, name: Str, verb: Verb, target: Str) fails Refusal {
@@ -458,7 +484,7 @@ fn Street.end_evening(edit self, now: MonotonicTime) {
 
   // The players go to the back of the line, behind anyone who came out while they played.
   @people = @people.sorted_by(person => evening.names.has(person))
-  @evening = none
+  @end_game()
 }
 
 fn Street.tell_grudges(edit self, name: Str) {

@@ -1,5 +1,5 @@
 import ./game { Game, Secret }
-import ./games { game_on, knocks_for, luck_of }
+import ./games { game_on, luck_of }
 import ./gutter { Gutter }
 
 fn street_with(names: [Text]) -> Street {
@@ -401,12 +401,17 @@ test "the news that each player is shown comes true, and is never about them" (s
   }
 }
 
+// Begins a game that was dealt by hand, with the knocks that `luck_of` gives.
+fn Street.seat(edit self, players: [Text], dealt: Game, seed: u64, span: Span) {
+  @evening = Evening.new(players, dealt, @pace, random.new(seed), Clock.monotonic(), span)
+  for child, name in players { @knocks[name] = luck_of(seed).knocks[child] }
+}
+
 // Ann, Bob and two stand-ins play, and Zed watches. Each child overheard about the next one.
 fn street_with_suppers(turns: [Int], seed: u64) -> Street {
   var street = street_with(["Ann", "Bob", "Zed"])
   dealt = game_on(Gutter.new([5, 3, 3, 5, 3, 3], 3), [1, 4, 2, 5], turns)
-  (rng, now) = (random.new(seed), Clock.monotonic())
-  street.evening = Evening.new(["Ann", "Bob"], knocks_for(2), dealt, street.pace, rng, now)
+  street.seat(["Ann", "Bob"], dealt, seed, :game)
   street
 }
 
@@ -813,8 +818,7 @@ test "a week is one game for kept places and the line to play" {
 fn week_with_suppers(players: [Text], turns: [Int], seed: u64) -> Street {
   var street = street_with(players + ["Zed"])
   dealt = game_on(Gutter.new([5, 3, 3, 5, 3, 3], 3), [1, 4, 2, 5], turns)
-  (knocks, rng) = (knocks_for(players.size), random.new(seed))
-  street.evening = Evening.new(players, knocks, dealt, street.pace, rng, Clock.monotonic(), :week)
+  street.seat(players, dealt, seed, :week)
   street
 }
 
@@ -945,10 +949,9 @@ fn Street.deal_with_mo_and_pip(
 
   stops: List<Size> = [1, 4, 2, 5]
   dealt = Game.new(Gutter.new([5, 3, 3, 5, 3, 3], 3), stops[..suppers.size], secrets)
-  (knocks, rng) = (knocks_for(@people.size), random.new(seed))
-  var tonight = Evening.new(@people, knocks, dealt, @pace, rng, Clock.monotonic(), span)
+  @seat(@people, dealt, seed, span)
+  edit tonight = @evening else panic("a game has begun")
   evening.set_names(edit tonight, @people + ["Mo", "Pip"])
-  @evening = tonight
 }
 
 // Ann overheard Mo's supper, Bob Pip's, Mo Bob's and Pip Ann's. Bob and Mo go in on turn 7.
