@@ -679,3 +679,26 @@ test "if my dead connection is dealt into the next game, my old knock gets me th
     expect screen.contains(news else panic("Bob was dealt no news"))
   })
 }
+
+test "a choice or a hang-up after 300 blank lines takes effect within a second" with scenarios {
+  (is_spread_out, hangs_up) = (each(false, true), each(false, true))
+  with_server(() => {
+    come_out(["Ann", "Bob"])
+    _ = send("Ann", "start\npack\n")
+    _ = receive("Bob")
+    if is_spread_out {
+      for _ in 0..300 { _ = write_bytes("Bob", "\n", 33ms) }
+    } else {
+      _ = write_bytes("Bob", "\n".repeat(300), 1ms)
+    }
+
+    if hangs_up {
+      close("Bob")
+      expect receive("Ann").starts_with("Bob has gone.\n")
+      _ = receive_until("Ann", "=== TURN 2 ===", 15)
+    } else {
+      expect send("Bob", "poke mine\n").starts_with("You'll poke")
+      expect receive_until("Ann", "=== TURN 2 ===", 15).contains("Bob pokes a hole at home")
+    }
+  })
+}
