@@ -702,3 +702,50 @@ test "a choice or a hang-up after 300 blank lines takes effect within a second" 
     }
   })
 }
+
+const blank_lines: List<Text> = [
+  "\n",
+  "\r\n",
+  " \n",
+  "\t \u{a0}\u{3000}\n",
+  " ".repeat(400) + "\n",
+  " ".repeat(400) + "\r\n",
+]
+
+// So many blank lines of one kind, typed before that line of a visit.
+data Lean { before: Place, kind: BlankKind, count: BlankCount }
+type Place = Int where 0 <= it <= 40
+type BlankKind = Int where 0 <= it < 6
+type BlankCount = Int where 1 <= it <= 300
+type Leans = List<Lean> where it.size <= 3
+
+// Bob gives his name and then talks faster than the pace allows. Returns what Ann is sent in the
+// first second, and in the next two.
+fn heard_from_bob(leans: [Lean]) -> List<Int> {
+  var typed = ""
+  for place in 0..=40 {
+    for lean in leans {
+      if lean.before == place { typed.add(blank_lines[lean.kind].repeat(lean.count)) }
+    }
+
+    typed.add(if place == 0 { "Bob\n" } else { "say hey\n" })
+  }
+
+  since = checkpoint().at
+  _ = write_bytes("Bob", typed, 1ms)
+  [900, 2900].map(ms => {
+    wait(Duration.from_ms(since + ms - checkpoint().at))
+    receive("Ann").lines().size
+  })
+}
+
+test "blank lines, of any kind and anywhere, neither slow nor speed what I type" (leans: Leans)
+    with scenarios {
+  with_server(() => {
+    come_out(["Ann"])
+    heard = heard_from_bob(leans)
+
+    // That's a burst of 20, and then 4 a second.
+    expect 20 <= heard[0] <= 24 and 28 <= heard[0] + heard[1] <= 32
+  })
+}

@@ -1,6 +1,6 @@
 // Tries the built server over real sockets, at its largest: a full street, the longest names and
-// lines, a whole game and a whole week of eight, a player who comes back, and the longest `who`.
-// The program's path is in PROGRAM, and a free port in PORT.
+// lines, a whole game and a whole week of eight, a player who comes back, the longest `who`, and
+// floods of blank lines. The program's path is in PROGRAM, and a free port in PORT.
 import exec
 import net
 import settings
@@ -144,9 +144,48 @@ fn reply_to_who(client: net.Conn) -> Text {
   read_until(client, "! Say what?")
 }
 
+// Sends a line, whose answer has to come within a second.
+fn expect_promptly(client: net.Conn, line: Str, answer: Str) {
+  outcome = tasks.within(1s, () => {
+    client.add("{line}\n".bytes)
+    read_until(client, answer)
+  })
+
+  if outcome is not :whole(_) { panic("{answer} took over a second") }
+}
+
+// Thirty people send blank lines without end, while one talks and chooses and another comes out.
+fn flood_with_blank_lines(port: net.Port) {
+  ann = come_out(port, "Ann", "Hello")
+  var flooders = List<net.Conn>()
+  for index in 2..max_people { flooders.push(come_out(port, name_of(index), "Hello")) }
+  blanks = "\n".repeat(100_000)
+
+  tasks.cancel_when(
+    () => {
+      expect_promptly(ann, "start", "=== TURN 1 ===")
+      for _ in 0..10 {
+        _ = tasks.sleep(100ms)
+        expect_promptly(ann, "who", "On the street")
+      }
+
+      expect_promptly(net.connect("127.0.0.1", port), "{blanks}Bob", "Hello, Bob.")
+      expect_promptly(ann, "{blanks}poke mine", "You'll poke")
+    },
+    () => {
+      _ = tasks.map_index(flooders.size, index => {
+        loop {
+          flooders[index].add(blanks.bytes) catch _ { break }
+        }
+      })
+    },
+  )
+}
+
 fn main() {
   with_server(["--turn", "200ms", "--pause", "5ms"], play_a_game)
   with_server(["--turn", "200ms", "--pause", "5ms"], play_a_week)
   with_server([], come_back)
   with_server([], ask_who)
+  with_server([], flood_with_blank_lines)
 }
