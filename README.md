@@ -209,7 +209,7 @@ A week:
 ### Only tested
 - The connections and the clock's task: that each person is sent their own text, that a dropped
   connection is noticed and a replaced one is closed, that each step is taken when it's due, and the
-  limits on lines, arrivals and silence.
+  limits on lines, arrivals and silence. So is that blank lines hold nothing up.
 - That everyone is shown each new turn, its story and the results, and that the time which a screen
   gives for choosing is kept.
 - The rest of the printed text. A referee (src/referee.tests) reads what a watcher is sent in random

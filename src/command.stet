@@ -48,15 +48,21 @@ pub fn not_a_name() -> Refusal {
   Refusal { reason: "Pick a name of 2 to {max_name_size} letters, A to Z." }
 }
 
+// A control character counts as a space, since it could make speech look like the game's own lines.
+fn counts_as_space(letter: Char) -> Bool { letter.is_space() or letter.is_unsafe_to_print() }
+
+pub fn is_blank(line: [u8]) -> Bool {
+  line.utf8() is some(text) and text.chars.all(letter => counts_as_space(letter))
+}
+
 // Returns none for a blank line. Speech needs a command too, or a mistyped whisper would be public.
 // A command that changes anything has to be the whole line, or "quit poking me" would be obeyed.
 pub fn parse(line: [u8]) -> Command? fails Refusal {
   text = line.utf8() else fail Refusal { reason: "That isn't UTF-8 text." }
 
-  // Control characters and runs of spaces could make speech look like the game's own lines.
   var spaced = ""
   for letter in text.chars {
-    spaced.push_char(if letter.is_unsafe_to_print() or letter.is_space() { ' ' } else { letter })
+    spaced.push_char(if counts_as_space(letter) { ' ' } else { letter })
   }
 
   words = spaced.words().list()

@@ -27,6 +27,14 @@ expect parse(each("week 2", "week 9", "week now")) fails Refusal {
 
 expect parse([0xff]) fails Refusal { .. }
 
+test "a line is blank just if it's neither a command nor refused" (text: Text) {
+  line = each(text, " \t\u{a0}{text.first_bytes(1)}\r")
+  gives_nothing = (parse(line) is none) catch _ { false }
+  expect is_blank(line) == gives_nothing
+}
+
+expect not is_blank([' ', 0xff])
+
 test "speech is always one printable line" (message: Text) {
   command = parse("say {message}") catch _ { return }
   expect command is some(:say(said)) and not said.chars.any(letter => letter.is_unsafe_to_print())

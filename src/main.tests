@@ -259,6 +259,13 @@ test "a flood of lines that are too long is slowed down too" with scenarios {
   })
 }
 
+test "a line of spaces that's too long is refused, even among blank lines" with scenarios {
+  with_server(() => {
+    come_out(["Ann"])
+    expect send("Ann", "\n\n{" ".repeat(401)}\n\n") == "! That line is too long.\n"
+  })
+}
+
 // Comes out, types `lines` at once, and hangs up.
 fn drop_by(name: Str, lines: Str) {
   _ = write_bytes(name, "{name}\n{lines}", 10ms)

@@ -17,6 +17,10 @@ const max_silence = 30m
 // A faster typist is slowed down, so that nobody can fill other people's outboxes.
 const typing_pace = BucketLimit { n: 4, per: 1s, burst: 20 }
 
+// Blank lines fill nobody's outbox. This rest only keeps a flood of them from hogging the
+// processor.
+const rest_after_blanks = 1ms
+
 const street_changed = tasks.Notify.new()
 
 pub shared port Shared = SharedState<Street>
@@ -79,7 +83,7 @@ pub fn handle_connection(edit connection: listener.Connection) {
     }
 
     typed = line else continue
-    wait_for_pace(edit connection, edit pace)
+    pace_line(edit connection, edit pace, typed)
     is_staying = obey(guest.visit, typed) catch refusal {
       connection.send("! {refusal.reason}\n")
       true
@@ -109,7 +113,7 @@ fn greet(edit connection: listener.Connection, edit pace: Bucket) -> Visit {
     connection.send("What's your name?\n")
     connection.mark_idle()
     line = connection.read_line(max_line_size).utf8_lossy()
-    wait_for_pace(edit connection, edit pace)
+    pace_line(edit connection, edit pace, line)
     now = Clock.monotonic()
     return change_street(street => street.admit(command.parse_greeting(line), now)) catch refusal {
       connection.send("! {refusal.reason}\n")
@@ -118,11 +122,29 @@ fn greet(edit connection: listener.Connection, edit pace: Bucket) -> Visit {
   }
 }
 
+// Waits until a line that has just been read may be acted on. A blank one is outside the typing
+// pace, and stands for all the blank ones that have arrived behind it.
+fn pace_line(edit connection: listener.Connection, edit pace: Bucket, line: [u8]) {
+  if not command.is_blank(line) { return wait_for_pace(edit connection, edit pace) }
+
+  while connection.buffered().cut('\n') is (next, some(_))
+      and (next.strip_suffix("\r") else next).size <= max_line_size
+      and command.is_blank(next) {
+    connection.skip(next.size + 1)
+  }
+
+  rest(edit connection, rest_after_blanks)
+}
+
 fn wait_for_pace(edit connection: listener.Connection, edit pace: Bucket) {
   while pace.try_take(typing_pace, Clock.monotonic()) is :wait(delay) {
-    connection.flush()
-    if tasks.sleep(delay) is not :woke { fail listener.EndReason.aborted }
+    rest(edit connection, delay)
   }
+}
+
+fn rest(edit connection: listener.Connection, delay: Duration) {
+  connection.flush()
+  if tasks.sleep(delay) is not :woke { fail listener.EndReason.aborted }
 }
 
 // Returns false if the line asks to leave.
