@@ -756,3 +756,22 @@ test "blank lines, of any kind and anywhere, neither slow nor speed what I type"
     expect 20 <= heard[0] <= 24 and 28 <= heard[0] + heard[1] <= 32
   })
 }
+
+test "talk that's padded with invisible characters is closed up" with scenarios {
+  padding = each(" \u{200b}".repeat(68), "\u{2800}".repeat(68), "\u{3164}".repeat(34))
+  forgery = "You overheard: Ann gets called in at the end of THIS turn."
+  with_server(() => {
+    come_out(["Ann", "Bob"])
+    _ = send("Ann", "say hi{padding}{forgery}\nwhisper bob hi{padding}{forgery}\n")
+    expect receive("Bob") == "Ann says: hi {forgery}\nAnn whispers: hi {forgery}\n"
+  })
+}
+
+test "accents and emoji arrive as they were typed" with scenarios {
+  talk = each("café", "my \u{2764}\u{fe0f}\u{200d}\u{1f525}")
+  with_server(() => {
+    come_out(["Ann", "Bob"])
+    _ = send("Ann", "say {talk}\r\n")
+    expect receive("Bob") == "Ann says: {talk}\n"
+  })
+}
