@@ -70,3 +70,63 @@ test "talk that begins with a command's word never leaves, starts a game or make
 expect parse(each("pack my wall", "pack your wall")) == :choose(:pack, "wall")
 expect parse("scoop mud from Oak") == :choose(:scoop, "oak")
 expect parse(each("poke a hole at oak", "poke a hole in oak")) == :choose(:poke, "oak")
+
+// Where each range of Unicode's Default_Ignorable_Code_Point begins and ends, and blank Braille.
+const unseen_ranges: List<(u32, u32)> = [
+  (0xad, 0xad),
+  (0x34f, 0x34f),
+  (0x61c, 0x61c),
+  (0x115f, 0x1160),
+  (0x17b4, 0x17b5),
+  (0x180b, 0x180f),
+  (0x200b, 0x200f),
+  (0x202a, 0x202e),
+  (0x2060, 0x206f),
+  (0x2800, 0x2800),
+  (0x3164, 0x3164),
+  (0xfe00, 0xfe0f),
+  (0xfeff, 0xfeff),
+  (0xffa0, 0xffa0),
+  (0xfff0, 0xfff8),
+  (0x1bca0, 0x1bca3),
+  (0x1d173, 0x1d17a),
+  (0xe0000, 0xe0fff),
+]
+
+test "three in a row become a space just if they're spaces or can't be seen" {
+  for code in 0..=0x10ffff {
+    letter = Char.of(u32(code)) else continue
+    is_gap = letter.is_space()
+      or letter.is_unsafe_to_print()
+      or unseen_ranges.any(((first, last)) => first <= code <= last)
+    typed = "a{letter}{letter}{letter}b"
+    expect parse("say {typed}") == :say(if is_gap { "a b" } else { typed })
+  }
+}
+
+const padding: List<Text> = [" ", "\t", "\u{a0}", "\u{200b}", "\u{2800}", "\u{3164}", "\u{e0020}"]
+
+type Padding = Int where 0 <= it < 7
+type Gap = List<Padding> where it.size <= 5
+
+// What a run of padding should look like to a listener.
+fn as_shown(run: [Text]) -> Text {
+  if run.size >= 3 { return " " }
+  run.join("").replace("\t", " ").replace("\u{a0}", " ").replace("  ", " ")
+}
+
+test "however talk is padded, a run of three or more is one space, and a shorter one is kept" (
+  gaps: [Gap; 3],
+) {
+  [before, between, after] = gaps.map(gap => gap.map(index => padding[index])) else {
+    panic("there are three gaps")
+  }
+
+  typed = "{before.join("")}é{between.join("")}x{after.join("")}"
+
+  // The space after the command or the listener's name is part of the first run.
+  first = padding[..1] + before
+  shown = "{as_shown(first)}é{as_shown(between)}x{as_shown(after)}"
+  expect parse("say {typed}") == :say(shown.trim())
+  expect parse("{each("w", "WHISPER")} bob {typed}") == :whisper("Bob", shown.trim())
+}
