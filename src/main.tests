@@ -726,9 +726,9 @@ type BlankKind = Int where 0 <= it < 6
 type BlankCount = Int where 1 <= it <= 300
 type Leans = List<Lean> where it.size <= 3
 
-// Bob gives his name and then talks faster than the pace allows. Returns what Ann is sent in the
-// first second, and in the next two.
-fn heard_from_bob(leans: [Lean]) -> List<Int> {
+// Bob gives his name and then talks faster than the pace allows. Ann has to hear a burst of 20
+// lines, and then 4 a second.
+fn expect_usual_pace(leans: [Lean]) {
   var typed = ""
   for place in 0..=40 {
     for lean in leans {
@@ -738,23 +738,27 @@ fn heard_from_bob(leans: [Lean]) -> List<Int> {
     typed.add(if place == 0 { "Bob\n" } else { "say hey\n" })
   }
 
+  come_out(["Ann"])
   since = checkpoint().at
-  _ = write_bytes("Bob", typed, 1ms)
-  [900, 2900].map(ms => {
-    wait(Duration.from_ms(since + ms - checkpoint().at))
-    receive("Ann").lines().size
-  })
+
+  // A long write waits for the server to read it, so Ann listens meanwhile.
+  (heard, _) = tasks.all(
+    () => [900, 2900].map(ms => {
+      wait(Duration.from_ms(since + ms - checkpoint().at))
+      receive("Ann").lines().size
+    }),
+    () => write_bytes("Bob", typed, 1ms),
+  )
+  expect 20 <= heard[0] <= 24 and 28 <= heard[0] + heard[1] <= 32
 }
 
 test "blank lines, of any kind and anywhere, neither slow nor speed what I type" (leans: Leans)
     with scenarios {
-  with_server(() => {
-    come_out(["Ann"])
-    heard = heard_from_bob(leans)
+  with_server(() => expect_usual_pace(leans))
+}
 
-    // That's a burst of 20, and then 4 a second.
-    expect 20 <= heard[0] <= 24 and 28 <= heard[0] + heard[1] <= 32
-  })
+test "more blank lines than a socket holds don't change my pace" with scenarios {
+  with_server(() => expect_usual_pace([Lean { before: each(0, 24), kind: 4, count: 300 }]))
 }
 
 test "talk that's padded with invisible characters is closed up" with scenarios {
