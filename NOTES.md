@@ -61,6 +61,6 @@
 - "A stand-in takes over" is only announced for a child who's outside, so not between evenings.
 - Up to 32 people can be on the street, counting players who are away until their game ends. The eight who've waited longest are dealt in, and the others watch and talk. A wait begins on coming out, or at the end of one's last game. Children who are indoors can talk too.
 - After a burst of 32, people can come out at one a second, and any more are asked to try again, even with a knock.
-- A name is 2 to 10 letters from A to Z, and isn't "You". A line is at most 400 bytes, and after a burst of 20, lines that aren't blank are read at 4 a second. Control characters and runs of spaces in talk become one space.
+- A name is 2 to 10 letters from A to Z, and isn't "You". A line is at most 400 bytes, and after a burst of 20, lines that aren't blank are read at 4 a second. Control characters and runs of spaces in talk become one space. So does a run of three or more that mixes those with Unicode's default-ignorable characters or blank Braille, or has only these. The space before the talk counts toward a run.
 - A line is blank if it has only spaces or control characters, and isn't too long. What follows a run of them, even a hang-up, takes effect within a second, and an endless flood holds up nobody else. At "What's your name?", blank lines that arrive together are refused as one.
 - A connection is closed after a minute of silence before it has a name, after 30 minutes of silence later, or if it stops reading what it's sent.

@@ -48,6 +48,10 @@ bursts past that. An abandoned dam slumps by 1 each turn, and bursts at its firs
 come after the parents' shouts, so good news gets you a dam in the very turn that it's left.
 NOTES.md has the small print.
 
+In talk and whispers, a run of three or more spaces or invisible characters becomes one space.
+Visible padding, such as a row of dots, can still make talk wrap onto a line that looks like the
+game's own. `look` shows what you really overheard.
+
 A stand-in swaps its news for a supper time: `whisper mo Bob goes on turn 9`. It only hears one if
 the whole whisper is NAME goes on turn NUMBER, or more exactly, in either case and in this order:
 - "I heard", if you like
@@ -106,8 +110,8 @@ evening is due, or if someone types `start` or `week` while none is.
 The proofs are about the game's rules and the text that they write. They don't rule out a crash.
 
 They begin once a line has been understood. Reading what was typed is only tested: which command it
-is, whom a whisper is for, and which child and turn a stand-in hears in it. So is handing a whisper
-to the right stand-in, under the right player's name.
+is, whom a whisper is for, which child and turn a stand-in hears in it, and closing up padding. So
+is handing a whisper to the right stand-in, under the right player's name.
 
 Water and mud:
 - All the rain that fell is in a puddle or down the drain, and all the mud that a game began with

@@ -1,4 +1,5 @@
 // Turns the lines that players type into names and commands.
+import unicode
 import ./game { max_children, min_children }
 
 const max_name_size = 10
@@ -65,8 +66,9 @@ pub fn parse(line: [u8]) -> Command? fails Refusal {
     spaced.push_char(if counts_as_space(letter) { ' ' } else { letter })
   }
 
-  words = spaced.words().list()
-  verb = (try words.first()).lower_ascii()
+  verb = (try spaced.words().first()).lower_ascii()
+  tidy = if verb is "say" | "whisper" | "w" { close_up(spaced) } else { copy spaced }
+  words = tidy.words().list()
   rest = words[1..]
   if Verb.from_name(verb) is some(action)
       and every i in 1..rest.size { filler.has(rest[i - 1].lower_ascii()) } {
@@ -89,6 +91,29 @@ pub fn parse(line: [u8]) -> Command? fails Refusal {
     "quit" if rest.is_empty() => :quit
     else => fail not_a_command()
   }
+}
+
+const blank_braille = '\u{2800}'
+
+// Shorter runs are kept, since an emoji can have two invisible characters in a row.
+const min_padding_size = 3
+
+fn is_unseen(letter: Char) -> Bool {
+  letter.is_space() or letter == blank_braille or unicode.is_default_ignorable(letter)
+}
+
+// Turns padding into one space, or it could wrap talk onto a line that passes for the game's own.
+fn close_up(talk: Str) -> Text {
+  var closed = "", rest = talk
+  while not rest.is_empty() {
+    (gap, after_gap) = unicode.split_prefix_where(rest, letter => is_unseen(letter))
+    (word, after_word) = unicode.split_prefix_where(after_gap, letter => not is_unseen(letter))
+    closed.add(if gap.char_count() >= min_padding_size { " " } else { gap })
+    closed.add(word)
+    rest = after_word
+  }
+
+  closed
 }
 
 fn parse_child_count(words: [Str]) -> Size fails Refusal {
