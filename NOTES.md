@@ -1,11 +1,7 @@
 # Notes
 
 ## Open questions about the spec
-- **Should `who` show me the other players that a stand-in isn't talking to?** The ticket asked for
-  all their names. Here it only ever names the one who asks, since rules 6 and 16 outrank a ticket
-  that doesn't name them. "Mo isn't talking to Ann." would show Bob either that Ann has whispered
-  Mo a time for the child he knows about, and been called a liar (rule 6), or that Mo has a grudge
-  from yesterday (rule 16). To list everyone, those two rules have to be relaxed.
+None.
 
 ## Rules that must always hold
 1. Water only moves downhill.

@@ -63,7 +63,8 @@ Nothing else is traded for, called a lie or remembered.
 
 While a game is on, `who` lists the stand-ins too, an absent player's among them, and whose supper
 each one overheard this evening. It also shows you, and nobody else, which of them aren't talking to
-you. Between a week's evenings, that's those who will refuse you tomorrow.
+you. Between a week's evenings, that's those who will refuse you tomorrow. It never shows anyone
+else's quarrels.
 
     On the street: Ann, Bob.
     Mo is a stand-in, and knows about Bob.
@@ -103,6 +104,15 @@ cut off before that, their name is taken for as long as the old connection looks
 A week has one knock for all five evenings, and your stand-in's cups count for you. If all the
 players are gone, the stand-ins play on. The week is off if no player is connected when the next
 evening is due, or if someone types `start` or `week` while none is.
+
+## Things to watch for
+
+- Knocks share the limit on arrivals, which is one a second after a burst of 32. A stranger who
+  keeps reconnecting can use it up, and keep you out.
+- If you're the only player connected, even a short drop can end your game. A single game is off at
+  once, and a week as described above.
+- While you're away, your stand-in trades the news that you overheard, even for a made-up time.
+- Anyone who types nothing for 30 minutes is sent home with no warning, even a watcher in line.
 
 ## How sure it is
 
@@ -161,8 +171,7 @@ Secrets:
 Coming back:
 - Nobody is let in under a name that's found to be in use, unless they have its knock.
   Finding which names are in use is only tested.
-- With the right knock, only the limit on arrivals can keep a player out. Everyone shares that
-  limit, so a stranger who keeps reconnecting can use it up.
+- With the right knock, only the limit on arrivals can keep a player out.
 - Someone who's connected keeps the knock that they have, and keeps their place in line if they use
   it. A name that's neither connected nor seated has no knock. That an absent player's knock lasts
   as long as their seat is only tested.
