@@ -172,9 +172,9 @@ Coming back:
 - Nobody is let in under a name that's found to be in use, unless they have its knock.
   Finding which names are in use is only tested.
 - With the right knock, only the limit on arrivals can keep a player out.
-- Someone who's connected keeps the knock that they have, and keeps their place in line if they use
-  it. A name that's neither connected nor seated has no knock. That an absent player's knock lasts
-  as long as their seat is only tested.
+- A knock stays the same while its owner is connected, or has a seat in a game that's still on. A
+  name that's neither connected nor seated has none. Someone who knocks while their old connection
+  looks open keeps their place in line.
 - Someone who's refused changes nothing but that limit.
 - A player who's back is waited for, unless they're indoors or have chosen, and no choice is lost.
 - A stand-in never plays the seat of a person who's here. Once a connection has been replaced, its

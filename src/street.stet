@@ -56,6 +56,15 @@ pub type Street {
     }
   }
 
+  // So does whoever has a seat. `obey` has its own claim, since a new game has new seats.
+  claim every method except [obey, start] {
+    if @evening is some(evening) {
+      every name in evening.names {
+        if (old @knocks).has(name) { @knocks.get(name) == (old @knocks).get(name) }
+      }
+    }
+  }
+
 // Nothing has moved: the game, the week's totals, the turn's deadline, or the next evening's time.
 spec fn stands_still(was: Evening, now: Evening) -> Bool {
   identical(now.game, was.game)
@@ -254,6 +263,9 @@ pub fn Street.obey(edit self, visit: Visit, command: Command, now: MonotonicTime
 
   // A command that's refused changes nothing in the game, so every choice stands.
   claim if fails { identical(@evening, old @evening) }
+
+  // Only the start of a game changes any knock.
+  claim if fails or command is not :start(_) | :week(_) { identical(@knocks, old @knocks) }
 
   // Only the two ends of a whisper are sent anything, whether or not it's refused.
   claim if command is :whisper(listener, _) {
