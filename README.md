@@ -10,9 +10,10 @@ TCP client. It saves nothing.
     stet build
     tmp/main --listen 127.0.0.1:7777
 
-Each player connects with something like `nc 127.0.0.1 7777`, and types a name. Then anyone types
-`start`, or `start 6` for a game of six. Stand-in children fill the empty places, so you can play
-alone. `--turn 60s` sets the time to choose, and `--pause 1s` the time between announcements.
+Each player connects with something like `nc 127.0.0.1 7777`, and types a name of 2 to 10 letters,
+from A to Z. Then anyone types `start`, or `start 6` for a game of six. Stand-in children fill the
+empty places, so you can play alone. `--turn 60s` sets the time to choose, and `--pause 1s` the time
+between announcements.
 Anyone can come out, and there's no encryption, so only listen where your friends are.
 
 ## Playing
@@ -42,6 +43,10 @@ Anyone can come out, and there's no encryption, so only listen where your friend
 | `move bakery` | Take over a stop, if it's free when the turn ends |
 | `say nice dam`, `whisper mo you go on 9` | Talk to everyone, or to one child. Stand-ins swap news, and some fib |
 | `look`, `who`, `help`, `quit` | See the street again, list the people and the stand-ins, read the rules, or leave |
+
+Each turn opens with the weather that's coming. It's played as soon as everyone has chosen, or when
+the time runs out. If you haven't chosen by then, you pack, and nobody waits for you again until you
+type something.
 
 Each mud in a wall holds 4 cups. A dam with a child at it spills up to half as much again, and
 bursts past that. An abandoned dam slumps by 1 each turn, and bursts at its first overflow. Moves
