@@ -1,4 +1,4 @@
-import ./games { game_on }
+import ./fixtures { game_on }
 import ./gutter { Gutter }
 
 expect stop_names.size == game.max_children + 2

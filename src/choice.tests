@@ -1,4 +1,4 @@
-import ./games { game_on }
+import ./fixtures { game_on }
 import ./gutter { Gutter }
 
 // Ann is at Hydrant, Bob at Bakery and Cy at Oak, which is the last stop.

@@ -1,4 +1,4 @@
-import ./games { game_on }
+import ./fixtures { game_on }
 
 // Children stand at stops 0, 1 and 3 of five, each behind a wall of 4, with 2 loose mud.
 fn game_with_suppers(turns: [Int]) -> Game {

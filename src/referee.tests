@@ -3,7 +3,7 @@
 import random
 import ./command { Greeting }
 import ./evening { Pace }
-import ./games { luck_of }
+import ./fixtures { luck_of }
 import ./street { Street }
 
 const players: List<Text> = ["Ann", "Bob", "Cy"]

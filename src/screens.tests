@@ -1,5 +1,5 @@
 import random
-import ./games { game_on }
+import ./fixtures { game_on }
 import ./gutter { Gutter }
 
 const names: List<Text> = ["Ann", "Bob", "Cy"]

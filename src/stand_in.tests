@@ -1,4 +1,4 @@
-import ./games { game_on }
+import ./fixtures { game_on }
 import ./gutter { Gutter }
 
 const bob_goes_on_7 = News { child: 1, turn: 7 }

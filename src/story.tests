@@ -1,5 +1,5 @@
 import ./dam { Dam }
-import ./games { game_on }
+import ./fixtures { game_on }
 import ./gutter { Gutter }
 
 // Ann is at Mailbox and goes in on turn 2, and Bob is at Oak.

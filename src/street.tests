@@ -1,5 +1,5 @@
 import ./game { Game, Secret }
-import ./games { game_on, luck_of }
+import ./fixtures { game_on, luck_of }
 import ./gutter { Gutter }
 
 fn street_with(names: [Text]) -> Street {

@@ -2,7 +2,7 @@
 import random { Rng }
 import ./command { Greeting, Refusal }
 import ./evening { Pace }
-import ./games { luck_of }
+import ./fixtures { luck_of }
 import ./outboxes { Visit }
 import ./street { Street }
 
