@@ -1,51 +1,40 @@
 // People come, go, knock and play one game after another at random. A plain model, which knows only
 // the text that they're sent, says whose knock should work.
 import random { Rng }
-import ./command { Greeting, Refusal }
-import ./evening { Pace }
-import ./outboxes { Visit }
-import ./street { Luck, Street }
+import ./command { Refusal }
+import ./harness { TestStreet, street_with }
+import ./street { Luck }
 
 // There are more than a game can seat, and some are names that stand-ins have too.
 const names: List<Text> = ["Ann", "Bob", "Mo", "Pip", "Dot", "Gus", "Cy", "Di", "Ed", "Flo"]
 
 data Model {
-  street: Street,
-  now: MonotonicTime,
-  visits: Map<Text, Visit> = Map(),  // those whose connections look open
-  players: List<Text> = [],          // those with a seat in the game that's on
-  knocks: Map<Text, Text> = Map(),   // the knocks that should work
-  given: List<(Text, Text)> = [],    // every name and knock that there has been
-}
-
-fn Model.sent_to(edit self, name: Str) -> Text {
-  @street.outboxes.collect(@visits.get(name) else panic("{name} is away")).text
+  street: TestStreet,
+  players: List<Text> = [],         // those with a seat in the game that's on
+  knocks: Map<Text, Text> = Map(),  // the knocks that should work
+  given: List<(Text, Text)> = [],   // every name and knock that there has been
 }
 
 fn Model.act(edit self, crowd: Size, edit rng: Rng) {
   name = names[rng.below(crowd)]
   match rng.below(8) {
-    0 | 1 | 2 => {
-      greeting = Greeting { name, knock: @knocks.get(name) }
-      @visits[name] = @street.admit(greeting, @now) catch Refusal(_) { return }
-    }
-    3 | 4 => @street.leave(@visits.swap_remove(name) else return)
-    5 => @start(name, :start(8), edit rng)
-    6 => @start(name, :week(8), edit rng)
+    0 | 1 | 2 => @street.admit(name, @knocks.get(name)) catch Refusal(_) {}
+    3 | 4 => if @street.visits.has(name) { @street.leave(name) }
+    5 => @start(name, "start 8", edit rng)
+    6 => @start(name, "week 8", edit rng)
     else => for _ in 0..rng.below(500) {
-      @now = max(@now, @street.due() else break)
-      @street.tick(@now)
+      if @street.is_playing() { @street.step() }
     }
   }
 }
 
-fn Model.start(edit self, starter: Str, typed: command.Command, edit rng: Rng) {
+fn Model.start(edit self, starter: Str, line: Str, edit rng: Rng) {
   knocks = List.filled_by(8, _ => Knock(rng.below(possible_knocks)))
   luck = Luck { seed: u64(rng.below(1000)), knocks }
-  @street.obey(@visits.get(starter) else return, typed, @now, luck) catch Refusal(_) { return }
+  @street.type_on(@street.visits.get(starter) else return, line, luck) catch Refusal(_) { return }
   @players = []
-  for name in @visits.keys() {
-    text = @sent_to(name)
+  for name in @street.visits.keys() {
+    text = @street.sent_to(name)
     is_dealt_in = text.contains("{name} (you)")
     expect text.count("Your knock is ") == if is_dealt_in { 1 } else { 0 }
     knock = copy (text.cut_text("Your knock is ").1 else continue).cut('.').0
@@ -61,53 +50,48 @@ fn Model.start(edit self, starter: Str, typed: command.Command, edit rng: Rng) {
 }
 
 // Tries a greeting on a copy of the street. Returns the line to play, if it's let in.
-fn Model.try_greeting(self, greeting: Greeting) -> Text? {
+fn Model.try_greeting(self, name: Str, knock: Text? = none) -> Text? {
   var trial = copy @street
-  roll_call(edit trial, trial.admit(greeting, @now) catch Refusal(_) { return none }, @now)
+  trial.admit(name, knock) catch Refusal(_) { return none }
+  roll_call(edit trial, name)
 }
 
-fn roll_call(edit street: Street, visit: Visit, now: MonotonicTime) -> Text {
-  _ = street.outboxes.collect(visit)
-  street.obey(visit, :who, now, Luck { seed: 0, knocks: [] }) catch _ { panic("who was refused") }
-  copy street.outboxes.collect(visit).text.cut('\n').0
+fn roll_call(edit street: TestStreet, name: Str) -> Text {
+  reply = street.reply_to(name, "who")
+  expect reply.starts_with("On the street: ")
+  copy reply.cut('\n').0
 }
 
 test "a knock works until its player has gone and has no seat, and nothing else gets their name" (
   seed: u64,
 ) {
   crowd = each(2, 4, names.size)
-  now = Clock.monotonic()
-  var model = Model { street: Street.new(Pace { turn: 60s, pause: 1s }, now), now }
-  var rng = random.new(seed)
-  for name in names[..crowd] {
-    model.visits[name] = model.street.admit(Greeting { name }, now)
-  }
-
+  var model = Model { street: street_with(names[..crowd]) }, rng = random.new(seed)
   for _ in 0..40 {
     model.act(crowd, edit rng)
-    model.now += 1s  // That keeps within the limit on arrivals.
-    if model.street.due() is none { model.players = [] }
-    held = model.visits.keys() + model.players
+    model.street.now += 1s  // That keeps within the limit on arrivals.
+    if not model.street.is_playing() { model.players = [] }
+    held = model.street.visits.keys() + model.players
     model.knocks.retain((name, _) => held.has(name))
-    for name in model.visits.keys() { expect not model.sent_to(name).contains("Your knock") }
+    for name in model.street.visits.keys() {
+      expect not model.street.sent_to(name).contains("Your knock")
+    }
 
     for (name, knock) in copy model.given {
       works = model.knocks.get(name) == knock
-      line = model.try_greeting(Greeting { name, knock })
+      line = model.try_greeting(name, knock)
       expect (line is not none) == works
-      if works and model.visits.get(name) is some(visit) {
-        expect line == roll_call(edit model.street, visit, model.now)
+      if works and model.street.visits.has(name) {
+        expect line == roll_call(edit model.street, name)
       }
 
-      if works { expect model.try_greeting(Greeting { name: knock }) is none }
+      if works { expect model.try_greeting(knock) is none }
     }
 
     anothers = model.knocks.values().first()
     for name in held {
-      expect model.try_greeting(Greeting { name }) is none
-      if anothers != model.knocks.get(name) {
-        expect model.try_greeting(Greeting { name, knock: anothers }) is none
-      }
+      expect model.try_greeting(name) is none
+      if anothers != model.knocks.get(name) { expect model.try_greeting(name, anothers) is none }
     }
   }
 }

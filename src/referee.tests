@@ -1,10 +1,8 @@
 // Plays whole games, and checks what a watcher was sent against the spec. The referee reads only
 // that text, and shares none of the game's arithmetic.
 import random
-import ./command { Greeting }
-import ./evening { Pace }
-import ./fixtures { luck_of }
-import ./street { Street }
+import ./command { Refusal }
+import ./harness { street_with }
 
 const players: List<Text> = ["Ann", "Bob", "Cy"]
 
@@ -14,21 +12,18 @@ const choices: List<Text> = [
 
 // Returns what a watcher is sent in a game whose players choose at random.
 fn watch_game(child_count: Size, seed: u64) -> Text {
-  now = Clock.monotonic()
-  var street = Street.new(Pace { turn: 60s, pause: 1s }, now), rng = random.new(seed)
-  visits = players.map(name => street.admit(Greeting { name }, now))
-  street.obey(visits[0], :start(child_count), now, luck_of(seed))
-  watcher = street.admit(Greeting { name: "Zed" }, now)
-  while street.due() is some(time) {
-    for visit in visits {
-      typed = command.parse(choices[rng.below(choices.size)]) else panic("no choice is blank")
-      street.obey(visit, typed, now, luck_of(seed)) catch command.Refusal(_) {}
+  var street = street_with(players), rng = random.new(seed)
+  street.type_line("Ann", "start {child_count}", seed)
+  street.admit("Zed")
+  while street.is_playing() {
+    for name in players {
+      street.type_line(name, choices[rng.below(choices.size)]) catch Refusal(_) {}
     }
 
-    street.tick(time)
+    street.step()
   }
 
-  street.outboxes.collect(watcher).text
+  street.sent_to("Zed")
 }
 
 // One stop, as the board shows it.

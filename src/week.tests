@@ -1,65 +1,43 @@
 // Plays random weeks against a plain model, which knows only the text that people are sent.
 import random { Rng }
-import ./command { Greeting, Refusal }
-import ./evening { Pace }
-import ./fixtures { luck_of }
-import ./outboxes { Visit }
-import ./street { Street }
+import ./fixtures { knock_of }
+import ./harness { TestStreet, street_with }
 
 const players: List<Text> = ["Ann", "Bob", "Cy"]
-const knocks: List<Text> = ["BAAAAAAAAA", "CAAAAAAAAA", "DAAAAAAAAA"]
 
 // A supper time that a stand-in traded for or called a lie.
 data Tale { speaker: Text, stand_in: Text, about: Text, turn: Int }
 
 data Model {
-  street: Street,
-  now: MonotonicTime,
-  visits: Map<Text, Visit> = Map(),  // those who are connected, among them Zed, who only watches
-  totals: Map<Text, Int> = Map(),    // in line-up order
+  street: TestStreet,              // with the players, and Zed, who only watches
+  totals: Map<Text, Int> = Map(),  // in line-up order
   tales: List<Tale> = [],
   shunned: Set<(Text, Text)> = Set(),  // a stand-in, and a player that it won't talk to
 }
 
 fn Model.new(child_count: Size, seed: u64) -> Model {
-  now = Clock.monotonic()
-  var model = Model { street: Street.new(Pace { turn: 60s, pause: 1s }, now), now }
-  for name in players { model.admit(Greeting { name }) }
-  line_up = model.reply_to("Ann", :week(child_count), seed).lines()[1].replace(" (stand-in)", "")
+  var model = Model { street: street_with(players) }
+  _ = model.street.sent_to("Ann")
+  model.street.type_line("Ann", "week {child_count}", seed)
+  line_up = model.street.sent_to("Ann").lines()[1].replace(" (stand-in)", "")
   for name in line_up.trim_prefix("Out in the rain: ").trim_suffix(".").split_text(", ") {
     model.totals[name] = 0
   }
 
-  model.admit(Greeting { name: "Zed" })
+  model.street.admit("Zed")
   model
-}
-
-fn Model.admit(edit self, greeting: Greeting) {
-  @visits[greeting.name] = @street.admit(greeting, @now)
-}
-
-fn Model.sent_to(edit self, name: Str) -> Text {
-  @street.outboxes.collect(@visits.get(name) else panic("{name} is away")).text
-}
-
-fn Model.reply_to(edit self, name: Str, typed: command.Command, seed: u64 = 0) -> Text {
-  _ = @sent_to(name)
-  visit = @visits.get(name) else panic("{name} is away")
-  @street.wake(visit)
-  @street.obey(visit, typed, @now, luck_of(seed)) catch Refusal(refusal) { return refusal.reason }
-  @sent_to(name)
 }
 
 // One of the players comes back, goes, whispers or types something else.
 fn Model.act(edit self, is_between: Bool, edit rng: Rng) {
   who = rng.below(players.size)
   name = players[who]
-  if not @visits.has(name) { return @admit(Greeting { name, knock: knocks[who] }) }
+  if not @street.visits.has(name) { return @street.admit(name, knock_of(who)) }
 
   match rng.below(8) {
-    0 | 1 => @street.leave(@visits.swap_remove(name) else panic("{name} is here"))
-    2 => expect @reply_to(name, :week(3)) == "A game is on already."
-    3 => expect (@reply_to(name, :choose(:pack, "")) == "Wait for tomorrow.") == is_between
+    0 | 1 => @street.leave(name)
+    2 => expect @street.reply_to(name, "week") == "! A game is on already."
+    3 => expect (@street.reply_to(name, "pack") == "! Wait for tomorrow.") == is_between
     else => @whisper(name, is_between, edit rng)
   }
 }
@@ -67,10 +45,10 @@ fn Model.act(edit self, is_between: Bool, edit rng: Rng) {
 fn Model.whisper(edit self, speaker: Str, is_between: Bool, edit rng: Rng) {
   names = @totals.keys()
   (stand_in, about) = (names[rng.below(names.size)], names[rng.below(names.size)])
-  if @visits.has(stand_in) { return }
+  if @street.visits.has(stand_in) { return }
 
   turn = rng.between(7, 9)
-  reply = @reply_to(speaker, :whisper(stand_in, "{about} goes on {turn}"))
+  reply = @street.reply_to(speaker, "whisper {stand_in} {about} goes on {turn}")
   expect reply.contains("Ask me tomorrow.") == is_between
   if is_between { return }
 
@@ -83,11 +61,11 @@ fn Model.whisper(edit self, speaker: Str, is_between: Bool, edit rng: Rng) {
 
 // Someone who's connected asks `who`. Returns each stand-in with the child it's said to know about.
 fn Model.ask_who(edit self, is_between: Bool, edit rng: Rng) -> List<(Text, Text)> {
-  asker = @visits.keys()[rng.below(@visits.size)]
-  reply = @reply_to(asker, :who)
+  asker = @street.visits.keys()[rng.below(@street.visits.size)]
+  reply = @street.reply_to(asker, "who")
   var expected = "", known = List<(Text, Text)>()
   for name in @totals.keys() {
-    if @visits.has(name) { continue }
+    if @street.visits.has(name) { continue }
     if is_between {
       expected.add("{name} is a stand-in.\n")
     } else {
@@ -106,10 +84,9 @@ fn Model.ask_who(edit self, is_between: Bool, edit rng: Rng) -> List<(Text, Text
 
 // Takes the clock's next step, and returns what it sent the watcher.
 fn Model.step(edit self) -> Text {
-  for name in @visits.keys() { expect not @sent_to(name).contains("fibbed") }
-  @now = @street.due() else panic("the week is on")
-  @street.tick(@now)
-  @sent_to("Zed")
+  for name in @street.visits.keys() { expect not @street.sent_to(name).contains("fibbed") }
+  @street.step()
+  @street.sent_to("Zed")
 }
 
 // Adds up the scores in the results, and returns the totals as they should be listed.
@@ -129,10 +106,11 @@ fn Model.check_grudges(edit self, results: Str) {
   @shunned = Set.of(fibs.map(tale => (tale.stand_in, tale.speaker)))
   @tales = []
   for name in players {
-    if not @visits.has(name) { continue }
-    sore = @totals.keys().filter(other => @shunned.has((other, name)) and not @visits.has(other))
+    if not @street.visits.has(name) { continue }
+    sore =
+      @totals.keys().filter(other => @shunned.has((other, name)) and not @street.visits.has(other))
     whispers = sore.map(other => "{other} whispers: You fibbed to me. No swaps tomorrow.\n")
-    expect @sent_to(name) == results + whispers.join("")
+    expect @street.sent_to(name) == results + whispers.join("")
   }
 }
 
@@ -157,23 +135,26 @@ test "whatever its players do, a week keeps its totals, its grudges and its time
       winners = model.totals.keys().filter(name => model.totals.get(name) == best)
       verb = if winners.size == 1 { "wins" } else { "share" }
       expect results.contains("!\nThe week: {totals}.\n{winners.join(" and ")} {verb} the week!\n")
-      for name in model.visits.keys() { expect not model.sent_to(name).contains("fibbed") }
+      for name in model.street.visits.keys() {
+        expect not model.street.sent_to(name).contains("fibbed")
+      }
+
       break
     }
 
     expect results.ends_with("!\nWeek so far: {totals}.\n{tomorrow} starts in 15s.\n")
     model.check_grudges(results)
-    ended = model.now
+    ended = model.street.now
     for _ in 0..14 {
-      model.now += 1s
+      model.street.now += 1s
       model.act(true, edit rng)
       _ = model.ask_who(true, edit rng)
-      model.street.tick(model.now)
+      model.street.tick_at(model.street.now)
     }
 
     opening = model.step()
-    expect model.now == ended + 15s
-    is_off = model.visits.size == 1
+    expect model.street.now == ended + 15s
+    is_off = model.street.visits.size == 1
     expect opening.starts_with(
       if is_off { "All the players have gone" } else { "\n=== {tomorrow.upper_ascii()} ===" }
     )

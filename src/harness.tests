@@ -1,0 +1,69 @@
+// Drives a street as its connections and its clock would, for the tests of every rule.
+import ./command { Greeting, Refusal }
+import ./evening { Pace }
+import ./fixtures { luck_of }
+import ./outboxes { Visit }
+import ./street { Luck, Street }
+
+// Time only passes when a test waits, or takes a step of the clock.
+pub data TestStreet {
+  real: Street,
+  now: MonotonicTime,
+  visits: Map<Text, Visit> = Map(),  // those whose connections look open
+}
+
+// Those people have come out, and no game is on.
+pub fn street_with(names: [Text], pace: Pace = Pace { turn: 60s, pause: 1s }) -> TestStreet {
+  now = Clock.monotonic()
+  var street = TestStreet { real: Street.new(pace, now), now }
+  for name in names { street.admit(name) }
+  street
+}
+
+// Answers "What's your name?" on a new connection.
+pub fn TestStreet.admit(edit self, name: Str, knock: Text? = none) {
+  @visits[name] = @real.admit(Greeting { name, knock }, @now)
+}
+
+pub fn TestStreet.visit_of(self, name: Str) -> Visit {
+  @visits.get(name) else panic("{name} is away")
+}
+
+pub fn TestStreet.leave(edit self, name: Str) {
+  @real.leave(@visit_of(name))
+  @visits.swap_remove(name)
+}
+
+// Types on any connection, even one whose visit is over. `luck` is for a game that the line starts.
+pub fn TestStreet.type_on(edit self, visit: Visit, line: Str, luck: Luck = luck_of(1)) {
+  @real.wake(visit)
+  @real.obey(visit, command.parse(line) else return, @now, luck)
+}
+
+pub fn TestStreet.type_line(edit self, name: Str, line: Str, seed: u64 = 1) {
+  @type_on(@visit_of(name), line, luck_of(seed))
+}
+
+// Returns what that person has been sent since they last read.
+pub fn TestStreet.sent_to(edit self, name: Str) -> Text {
+  @real.outboxes.collect(@visit_of(name)).text
+}
+
+// Returns just the answer to that line, or "! " and the reason if it's refused.
+pub fn TestStreet.reply_to(edit self, name: Str, line: Str) -> Text {
+  _ = @sent_to(name)
+  @type_line(name, line) catch Refusal(refusal) { return "! {refusal.reason}" }
+  @sent_to(name)
+}
+
+pub fn TestStreet.due(self) -> MonotonicTime? { @real.due() }
+
+pub fn TestStreet.is_playing(self) -> Bool { @due() is not none }
+
+pub fn TestStreet.tick_at(edit self, time: MonotonicTime) {
+  @now = time
+  @real.tick(time)
+}
+
+// Takes the clock's next step, as soon as it's due.
+pub fn TestStreet.step(edit self) { @tick_at(max(@now, @due() else panic("no game is on"))) }
