@@ -1,9 +1,9 @@
 // Drives a street as its connections and its clock would, for the tests of every rule.
 import ./command { Greeting, Refusal }
-import ./evening { Pace }
-import ./fixtures { luck_of }
+import ./evening { Evening, Pace }
+import ./fixtures { knock_of, luck_of }
 import ./outboxes { Visit }
-import ./street { Luck, Street }
+import ./street { Luck, Street, evening_of }
 
 // Time only passes when a test waits, or takes a step of the clock.
 pub data TestStreet {
@@ -23,6 +23,11 @@ pub fn street_with(names: [Text], pace: Pace = Pace { turn: 60s, pause: 1s }) ->
 // Answers "What's your name?" on a new connection.
 pub fn TestStreet.admit(edit self, name: Str, knock: Text? = none) {
   @visits[name] = @real.admit(Greeting { name, knock }, @now)
+}
+
+// Comes back with the knock that `luck_of` gives that player.
+pub fn TestStreet.knock_as(edit self, name: Str) {
+  @admit(name, knock_of(@evening().seat_of(name) else panic("{name} has no seat")))
 }
 
 pub fn TestStreet.visit_of(self, name: Str) -> Visit {
@@ -67,3 +72,29 @@ pub fn TestStreet.tick_at(edit self, time: MonotonicTime) {
 
 // Takes the clock's next step, as soon as it's due.
 pub fn TestStreet.step(edit self) { @tick_at(max(@now, @due() else panic("no game is on"))) }
+
+// Returns all that Ann is sent from now until the next turn has opened.
+pub fn TestStreet.finish_turn(edit self) -> Text {
+  _ = @sent_to("Ann")
+  var text = ""
+  while not text.contains("=== TURN") {
+    @step()
+    text.add(@sent_to("Ann"))
+  }
+
+  text
+}
+
+// Plays on to an evening's results.
+pub fn TestStreet.finish_evening(edit self) {
+  @step()
+  while @is_playing() and not @evening().is_over() { @step() }
+}
+
+pub fn TestStreet.finish_game(edit self) {
+  while @is_playing() { @step() }
+}
+
+pub fn TestStreet.evening(self) -> read Evening { evening_of(@real) else panic("no game is on") }
+
+pub fn TestStreet.line_up(self) -> List<Text> { @evening().names }

@@ -2,6 +2,8 @@ import ./game { Game, Secret }
 import ./fixtures { game_on, luck_of }
 import ./gutter { Gutter }
 
+pub fn evening_of(street: Street) -> read Evening? { street.evening }
+
 fn street_with(names: [Text]) -> Street {
   var street = Street.new(Pace { turn: 60s, pause: 1s }, Clock.monotonic())
   for name in names { _ = street.join(name, Clock.monotonic()) }
@@ -87,165 +89,10 @@ test "a watcher can't choose, or pump a stand-in" {
   expect street.type_line("Zed", each("pack", "start", "w {mo} you go on 8")) fails Refusal { .. }
 }
 
-fn kid(index: Int) -> Text { "Kid{Char(u8(65 + index / 8))}{Char(u8(97 + index % 8))}" }
-
-test "with more than eight people, those who watched play next" {
-  names = List.filled_by(max_people, i => kid(i))
-  var street = street_with(names)
-  expect street.join("Late", Clock.monotonic()) fails Refusal { .. }
-  street.type_line(names[20], "start")
-  expect street.names_in_game() == names[..8]
-  while street.due() is some(time) { street.tick(time) }
-  street.type_line(names[0], "start")
-  expect street.names_in_game() == names[8..16]
-}
-
-test "someone who comes out during a game of eight is dealt into the next" {
-  var street = street_with(List.filled_by(8, i => kid(i)))
-  street.type_line(kid(0), "start")
-  _ = street.join("Zed", Clock.monotonic())
-  while street.due() is some(time) { street.tick(time) }
-  street.type_line("Zed", "start")
-  expect street.names_in_game().has("Zed")
-}
-
-test "a whole street can come out at once, and then one person a second" {
-  var street = street_with(List.filled_by(max_people, i => kid(i)))
-  for second in 0..3 {
-    now = Clock.monotonic() + 1s * second
-    street.leave(street.visit_of(kid(0)))
-    expect street.join(kid(0), now) fails Refusal { .. }
-    _ = street.join(kid(0), now + 1s)
-  }
-}
-
 // Comes back with the knock that `luck_of` gives that player.
 fn Street.knock_as(edit self, name: Str, now: MonotonicTime) -> Visit {
   child = @seat_of(name) else panic("{name} has no seat")
   @admit(Greeting { name, knock: "{Char(u8(66 + child))}AAAAAAAAA" }, now)
-}
-
-test "a player's place on a full street is kept until the game ends" {
-  var street = street_with(List.filled_by(max_people, i => kid(i)))
-  later = Clock.monotonic() + 1m
-  street.type_line(kid(0), "start")
-  street.leave(street.visit_of(kid(1)))
-  expect street.join("Zed", later) fails Refusal { reason: "The street is full. Try again later." }
-  _ = street.knock_as(kid(1), later)
-  visit = street.knock_as(kid(1), later)
-  expect street.people.size == max_people
-
-  street.leave(visit)
-  while street.due() is some(time) {
-    expect street.join("Zed", later) fails Refusal {
-      reason: "The street is full. Try again later.",
-    }
-
-    street.tick(time)
-  }
-
-  _ = street.join("Zed", later)
-}
-
-test "no place is kept for a watcher, and a stand-in that was dealt in has no place or knock" {
-  var street = street_with(["Ann"])
-  street.type_line("Ann", "start 8")
-  for i in 1..max_people { _ = street.join(kid(i), Clock.monotonic()) }
-  street.leave(street.visit_of(kid(1)))
-  later = Clock.monotonic() + 1m
-  _ = street.join("Zed", later)
-  expect street.knock_as(street.names_in_game()[1], later) fails Refusal {
-    reason: "That knock doesn't work.",
-  }
-}
-
-test "a knock waits its turn like any arrival, and a wrong one doesn't use a turn up" {
-  var street = street_with(List.filled_by(max_people, i => kid(i)))
-  now = Clock.monotonic()
-  street.type_line(kid(0), "start")
-  expect street.knock_as(kid(1), now) fails Refusal {
-    reason: "A lot of people have just come out. Try again in a second.",
-  }
-
-  expect street.admit(Greeting { name: kid(1), knock: "wrong" }, now + 1s) fails Refusal { .. }
-  _ = street.knock_as(kid(1), now + 1s)
-  expect street.knock_as(kid(1), now + 1s) fails Refusal { .. }
-}
-
-type Kid = Int where 0 <= it < 20
-type Happening = comes(Kid) | goes(Kid) | game_starts_or_ends
-
-// A person has been waiting since they came out, or since their last game ended.
-test "nobody is dealt in ahead of one who waited longer, or was told that they'd play next" (
-  happenings: List<Happening>,
-) {
-  var street = street_with([]), now = Clock.monotonic()
-  var waiting_since = Map<Text, MonotonicTime>(), promised = Set<Text>()
-  crowd = List.filled_by(each(9, 20), i => Happening.comes(i))
-  a_game = [Happening.game_starts_or_ends, :game_starts_or_ends]
-  for happening in crowd[..8] + a_game[..1] + crowd[8..] + happenings + a_game {
-    now += 1m
-    match happening {
-      :comes(who) => if not street.has_name(kid(who)) {
-        _ = street.join(kid(who), now)
-        waiting_since[kid(who)] = now
-        if street.sent_to(kid(who)).contains("play next") { promised.add(kid(who)) }
-      }
-      :goes(who) => if waiting_since.swap_remove(kid(who)) is not none {
-        street.leave(street.visit_of(kid(who)))
-        promised.swap_remove(kid(who))
-      }
-      :game_starts_or_ends if street.evening is not none => {
-        for name in street.names_in_game() {
-          if waiting_since.has(name) { waiting_since[name] = now }
-        }
-
-        while street.due() is some(time) { street.tick(time) }
-      }
-      :game_starts_or_ends => {
-        street.obey(
-          street.visit_of(waiting_since.keys().first() else continue),
-          :start(3),
-          now,
-          luck_of(1),
-        )
-        players = street.names_in_game().filter(name => waiting_since.has(name))
-        expect players.size == min(waiting_since.size, 8)
-        for name, since in waiting_since {
-          if players.has(name) { continue }
-          expect not promised.has(name)
-          expect players.all(
-            player => waiting_since.get(player) is some(theirs) and theirs <= since
-          )
-        }
-
-        promised = Set()
-      }
-    }
-  }
-}
-
-test "a game is off once all its players have gone" {
-  var street = street_with(["Ann"])
-  street.type_line("Ann", "start")
-  _ = street.join("Zed", Clock.monotonic())
-  street.leave(street.visit_of("Ann"))
-  expect street.due() is none
-  street.type_line("Zed", "start")
-}
-
-test "a visit that's over can't read, speak or leave as the next person with its name" {
-  var street = street_with(["Ann", "Bob"])
-  former = street.visit_of("Bob")
-  street.leave(former)
-  _ = street.join("Bob", Clock.monotonic())
-  _ = street.sent_to("Ann")
-
-  street.obey(former, :say("boo"), Clock.monotonic(), luck_of(1))
-  street.leave(former)
-  expect street.sent_to("Ann") == ""
-  expect street.outboxes.collect(former).text == "You've come out somewhere else.\n"
-  expect street.sent_to("Bob").starts_with("Hello, Bob.")
 }
 
 // Starts a game of Ann, Bob, Cy and a stand-in, with Zed watching. Then Ann types `lines`.
@@ -793,24 +640,6 @@ test "a week whose last player goes on Friday still has a winner" {
   street.leave(street.visit_of("Ann"))
   _ = street.finish_evening()
   expect street.sent_to("Di").ends_with("Ann wins the week!\n{screens.porch}\n")
-}
-
-test "a week is one game for kept places and the line to play" {
-  names = List.filled_by(max_people, i => kid(i))
-  var street = street_with(names)
-  street.type_line(kid(0), "week")
-  street.leave(street.visit_of(kid(1)))
-  for _ in 0..4 {
-    expect street.join("Zed", street.finish_evening()) fails Refusal {
-      reason: "The street is full. Try again later.",
-    }
-
-    expect street.names_in_game() == names[..8]
-  }
-
-  _ = street.join("Zed", street.finish_evening())
-  street.type_line("Zed", "week")
-  expect street.names_in_game() == names[8..16]
 }
 
 // It's Monday for those players and enough stand-ins to make four, and Zed watches. Each child
