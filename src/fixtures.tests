@@ -15,10 +15,17 @@ pub const knock_ending: Text = "AAAAAAAAA"
 // The letters of the knock that `luck_of` has for that seat.
 pub fn knock_of(child: Size) -> Text { "{Char(u8(66 + child))}{knock_ending}" }
 
-// There's a child at each of `stops`, and each has overheard about the next one.
-pub fn game_on(take gutter: Gutter, stops: [Size], supper_turns: [Int]) -> Game {
+// There's a child at each of `stops`, and `overheard` has whose supper each one knows. If that's
+// left out, each has overheard about the next one.
+pub fn game_on(
+  take gutter: Gutter,
+  stops: [Size],
+  supper_turns: [Int],
+  overheard: [Size] = [],
+) -> Game {
   secrets = List.filled_by(stops.size, i => {
-    Secret { supper_turn: supper_turns[i], overheard: (i + 1) % stops.size }
+    about = if overheard.is_empty() { (i + 1) % stops.size } else { overheard[i] }
+    Secret { supper_turn: supper_turns[i], overheard: about }
   })
 
   Game.new(gutter, stops, secrets)

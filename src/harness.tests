@@ -1,9 +1,10 @@
 // Drives a street as its connections and its clock would, for the tests of every rule.
 import ./command { Greeting, Refusal }
-import ./evening { Evening, Pace }
-import ./fixtures { knock_of, luck_of }
+import ./evening { Evening, Pace, Span }
+import ./fixtures { game_on, knock_of, luck_of }
+import ./gutter { Gutter }
 import ./outboxes { Visit }
-import ./street { Luck, Street, evening_of }
+import ./street { Luck, Street, begin_by_hand, evening_of }
 
 // Time only passes when a test waits, or takes a step of the clock.
 pub data TestStreet {
@@ -17,6 +18,23 @@ pub fn street_with(names: [Text], pace: Pace = Pace { turn: 60s, pause: 1s }) ->
   now = Clock.monotonic()
   var street = TestStreet { real: Street.new(pace, now), now }
   for name in names { street.admit(name) }
+  street
+}
+
+// It's turn 1 for three or four children, who go in on those turns. They're the players, and then
+// as many as are needed of the stand-ins Mo, Pip and Dot. `overheard` is as for `game_on`.
+pub fn street_dealt(
+  span: Span,
+  players: [Text],
+  suppers: [Int],
+  overheard: [Size] = [],
+  seed: u64 = 1,
+) -> TestStreet {
+  stops: List<Size> = [1, 4, 2, 5]
+  dealt = game_on(Gutter.new([5, 3, 3, 5, 3, 3], 3), stops[..suppers.size], suppers, overheard)
+  names = players + ["Mo", "Pip", "Dot"]
+  var street = street_with(players)
+  begin_by_hand(edit street.real, span, names[..suppers.size], dealt, seed)
   street
 }
 

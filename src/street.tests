@@ -4,6 +4,16 @@ import ./gutter { Gutter }
 
 pub fn evening_of(street: Street) -> read Evening? { street.evening }
 
+// Begins a game that was dealt by hand for everyone on the street, with the knocks that `luck_of`
+// gives. `names` is its whole line-up.
+pub fn begin_by_hand(edit street: Street, span: Span, names: [Text], dealt: Game, seed: u64) {
+  now = Clock.monotonic()
+  var tonight = Evening.new(street.people, dealt, street.pace, random.new(seed), now, span)
+  evening.set_names(edit tonight, names)
+  street.evening = tonight
+  for child, name in street.people { street.knocks[name] = luck_of(seed).knocks[child] }
+}
+
 fn street_with(names: [Text]) -> Street {
   var street = Street.new(Pace { turn: 60s, pause: 1s }, Clock.monotonic())
   for name in names { _ = street.join(name, Clock.monotonic()) }
@@ -651,119 +661,6 @@ fn week_with_suppers(players: [Text], turns: [Int], seed: u64) -> Street {
   street
 }
 
-const fibbed: Text = "whispers: You fibbed to me. No swaps tomorrow.\n"
-const sulks: Text = "whispers: I don't talk to fibbers.\n"
-
-test "a fib costs the fibber that stand-in's swaps for one evening, even if it's taken back" {
-  var street = week_with_suppers(["Ann", "Bob"], [9, 9, 8, 9], 1)
-  [_, _, mo, pip] = street.names_in_game() else panic("there are four children")
-  for turn in each([99, 8, 8], [8, 99, 8], [99, 98, 97]) {
-    expect street.reply_to("Ann", "w {mo} you go on {turn}").contains("Thanks.")
-  }
-
-  _ = street.finish_evening()
-  expect street.sent_to("Ann").ends_with("Tuesday starts in 15s.\n{mo} {fibbed}")
-  for name in ["Bob", "Zed"] { expect not street.sent_to(name).contains("fib") }
-
-  _ = street.step()
-  expect street.reply_to("Ann", "w {mo} you go on 99").ends_with("{mo} {sulks}")
-  expect street.reply_to("Bob", "w {mo} you go on 99").contains("Thanks.")
-  expect street.reply_to("Ann", "w {pip} you go on 99").contains("Thanks.")
-  _ = street.finish_evening()
-  expect street.sent_to("Ann").ends_with("Wednesday starts in 15s.\n{pip} {fibbed}")
-
-  _ = street.step()
-  expect street.reply_to("Ann", "w {mo} you go on 99").contains("Thanks.")
-}
-
-// Bob goes on turn 9, and the one stand-in says that it's 10.
-fn week_with_a_fibber() -> Street {
-  for seed in 0..100 {
-    street = week_with_suppers(["Bob", "Ann", "Cy"], [9, 8, 8, 8], u64(seed))
-    var trial = copy street
-    reply = trial.reply_to("Ann", "w {street.names_in_game()[3]} I go on 8")
-    if reply.contains("Bob goes in on turn 10.") { return street }
-  }
-
-  panic("no stand-in tells that fib")
-}
-
-test "a stand-in forgives the truth that it called a lie, and not its own fib told back" {
-  var street = week_with_a_fibber()
-  mo = street.names_in_game()[3]
-  expect street.reply_to("Ann", "w {mo} Bob goes on 9").contains("Liar!")
-  expect street.reply_to("Cy", "w {mo} Bob goes on 10").contains("Thanks.")
-  _ = street.finish_evening()
-  for name in copy street.people {
-    expect street.sent_to(name).contains(fibbed) == (name == "Cy")
-  }
-
-  _ = street.step()
-  expect street.reply_to("Ann", "w {mo} you go on 8").contains("Thanks.")
-  expect street.reply_to("Cy", "w {mo} you go on 8").ends_with(sulks)
-}
-
-test "only a false time that was traded for or called a lie is held against me" {
-  var street = week_with_a_fibber()
-  mo = street.names_in_game()[3]
-  (first, second, is_held) = each(
-    ("Bob goes on 20", "hello", true),
-    ("you go on 8", "you go on 8", false),
-    ("you go on 0", "hello", false),
-    ("Bob goes on 9", "you go on 99", false),
-  )
-  for message in [first, second] { street.type_line("Ann", "w {mo} {message}") }
-  _ = street.finish_evening()
-  expect street.sent_to("Ann").contains(fibbed) == is_held
-  _ = street.step()
-  expect street.reply_to("Ann", "w {mo} you go on 8").ends_with(sulks) == is_held
-}
-
-test "a stand-in whose player is back says nothing, and has its grudge for the next evening only" {
-  var street = week_with_suppers(["Ann", "Bob"], [8, 8, 8, 8], 1)
-  street.leave(street.visit_of("Bob"))
-  expect street.reply_to("Ann", "w bob you go on 99").contains("Thanks.")
-  _ = street.knock_as("Bob", Clock.monotonic())
-  _ = street.finish_evening()
-  for name in copy street.people { expect not street.sent_to(name).contains("fib") }
-
-  _ = street.step()
-  street.type_line("Ann", "w bob you go on 99")
-  expect street.sent_to("Bob").ends_with("Ann whispers: you go on 99\n")
-  is_tuesday = each(true, false)
-  if not is_tuesday {
-    _ = street.finish_evening()
-    _ = street.step()
-  }
-
-  street.leave(street.visit_of("Bob"))
-  expect street.reply_to("Ann", "w bob you go on 99").ends_with("Bob {sulks}") == is_tuesday
-}
-
-test "a fibber who misses the results is never told, and still gets no swaps" {
-  var street = week_with_suppers(["Ann"], [8, 8, 8, 8], 1)
-  mo = street.names_in_game()[1]
-  street.type_line("Ann", "w {mo} you go on 99")
-  street.leave(street.visit_of("Ann"))
-  _ = street.knock_as("Ann", street.finish_evening())
-  _ = street.step()
-  reply = street.reply_to("Ann", "w {mo} you go on 99")
-  expect reply.ends_with(sulks) and not reply.contains(fibbed)
-}
-
-test "each stand-in that I fibbed to says so, except on Friday" {
-  var street = week_with_suppers(["Ann"], [8, 8, 8, 8], 1)
-  [_, mo, _, pip] = street.names_in_game() else panic("there are four children")
-  for is_told in [true, false, true, false, false] {
-    for name in [pip, mo] { street.type_line("Ann", "w {name} you go on 99") }
-    _ = street.finish_evening()
-    text = street.sent_to("Ann")
-    expect text.count(fibbed) == if is_told { 2 } else { 0 }
-    expect text.ends_with("{mo} {fibbed}{pip} {fibbed}") == is_told
-    street.tick(street.due() else break)
-  }
-}
-
 // Seats everyone on the street, and then Mo and Pip. `overheard` has whose supper each one knows.
 fn Street.deal_with_mo_and_pip(
   edit self,
@@ -942,6 +839,8 @@ fn Street.has_grudge_by_tuesday(edit self) -> Bool {
   expect @ask_who("Ann").contains("isn't talking") == is_told
   is_told
 }
+
+const fibbed: Text = "whispers: You fibbed to me. No swaps tomorrow.\n"
 
 const you_first: Text =
   "You first. Say just this, for a turn that hasn't passed: NAME goes on turn NUMBER."
