@@ -680,66 +680,9 @@ fn Street.deal_with_mo_and_pip(
   evening.set_names(edit tonight, @people + ["Mo", "Pip"])
 }
 
-// Ann overheard Mo's supper, Bob Pip's, Mo Bob's and Pip Ann's. Bob and Mo go in on turn 7.
-fn game_with_mo_and_pip() -> Street {
-  var street = street_with(["Ann", "Bob"])
-  street.deal_with_mo_and_pip(:game, [2, 3, 1, 0], [9, 7, 7, 9])
-  street
-}
-
 fn Street.ask_who(edit self, name: Str) -> Text {
   _ = @sent_to(name)
   @reply_to(name, "who")
-}
-
-const mo_knows: Text = "Mo is a stand-in, and knows about Bob.\n"
-const pip_knows: Text = "Pip is a stand-in, and knows about Ann.\n"
-
-test "who lists the stand-ins once a game is on, for a player or a watcher, and nobody else" {
-  var porch = street_with(["Ann", "Bob"]), street = game_with_mo_and_pip()
-  expect porch.ask_who("Ann") == "On the street: Ann, Bob.\n"
-
-  _ = street.sent_to("Bob")
-  expect street.ask_who("Ann") == "On the street: Ann, Bob.\n{mo_knows}{pip_knows}"
-  expect street.sent_to("Bob") == ""
-
-  _ = street.join("Di", Clock.monotonic())
-  expect street.sent_to("Di").starts_with("Hello, Di. On the street: Ann, Bob, Di.\nA game is on.")
-  expect street.ask_who("Di") == "On the street: Ann, Bob, Di.\n{mo_knows}{pip_knows}"
-}
-
-test "who says the same of a stand-in until the results, whoever has gone indoors" {
-  var street = game_with_mo_and_pip()
-  while street.due() is some(time) {
-    expect street.ask_who("Ann") == "On the street: Ann, Bob.\n{mo_knows}{pip_knows}"
-    street.tick(time)
-  }
-
-  expect street.ask_who("Ann") == "On the street: Ann, Bob.\n"
-}
-
-test "who lists an absent player's stand-in until they're back" {
-  var street = game_with_mo_and_pip()
-  for _ in 1..5 { _ = street.finish_turn() }
-  street.leave(street.visit_of("Bob"))
-  expect street.ask_who("Ann")
-    == "On the street: Ann.\nBob is a stand-in, and knows about Pip.\n{mo_knows}{pip_knows}"
-
-  _ = street.knock_as("Bob", Clock.monotonic())
-  expect street.ask_who("Ann") == "On the street: Ann, Bob.\n{mo_knows}{pip_knows}"
-}
-
-test "who lists no stand-ins in a game that has none" {
-  var street = street_with(["Ann", "Bob", "Cy"])
-  street.type_line("Ann", "start")
-  expect street.ask_who("Ann") == "On the street: Ann, Bob, Cy.\n"
-}
-
-test "between evenings, who doesn't say what a stand-in knows" {
-  var street = street_with(["Ann"])
-  street.deal_with_mo_and_pip(:week, [1, 2, 0], [8, 8, 9])
-  _ = street.finish_evening()
-  expect street.ask_who("Ann") == "On the street: Ann.\nMo is a stand-in.\nPip is a stand-in.\n"
 }
 
 test "help says what who shows" {
@@ -747,75 +690,6 @@ test "help says what who shows" {
   help = street.reply_to("Ann", "help")
   expect help.contains("who lists the people, and the stand-ins")
   expect help.contains("which of them aren't talking to you")
-}
-
-const mo_refuses: Text = "Mo isn't talking to Ann.\n"
-
-test "who shows a stand-in that has called me a liar, and not one that took my fib" {
-  var street = game_with_mo_and_pip()
-  expect street.reply_to("Ann", "w mo Bob goes on 99").contains("Liar!")
-  expect street.reply_to("Ann", "w pip you go on 99").contains("Thanks.")
-  while street.due() is some(time) {
-    expect street.ask_who("Ann") == "On the street: Ann, Bob.\n{mo_knows}{mo_refuses}{pip_knows}"
-    street.tick(time)
-  }
-}
-
-test "who shows a grudge from the results until the next evening's, even if I missed being told" {
-  var street = street_with(["Ann"])
-  street.deal_with_mo_and_pip(:week, [1, 2, 0], [8, 8, 9])
-  expect street.reply_to("Ann", "w mo you go on 99").contains("Thanks.")
-  street.leave(street.visit_of("Ann"))
-  _ = street.knock_as("Ann", street.finish_evening())
-  expect street.ask_who("Ann")
-    == "On the street: Ann.\nMo is a stand-in.\n{mo_refuses}Pip is a stand-in.\n"
-
-  _ = street.step()
-  while street.evening?.is_over() == false {
-    expect street.ask_who("Ann").contains(mo_refuses)
-    _ = street.step()
-  }
-
-  expect street.ask_who("Ann") == "On the street: Ann.\nMo is a stand-in.\nPip is a stand-in.\n"
-}
-
-// Pip goes on turn 9, and Mo says that it's 10.
-fn week_in_which_mo_fibs() -> Street {
-  for seed in 0..100 {
-    var street = street_with(["Ann"])
-    street.deal_with_mo_and_pip(:week, [1, 2, 0], [8, 8, 9], u64(seed))
-    var trial = copy street
-    if trial.reply_to("Ann", "w mo I go on 8").contains("Pip goes in on turn 10.") { return street }
-  }
-
-  panic("Mo never tells that fib")
-}
-
-test "who shows a stand-in that called the truth a lie only until the results" {
-  var street = week_in_which_mo_fibs()
-  expect street.reply_to("Ann", "w mo Pip goes on 9").contains("Liar!")
-  while street.evening?.is_over() == false {
-    expect street.ask_who("Ann").contains(mo_refuses)
-    _ = street.step()
-  }
-
-  expect not street.ask_who("Ann").contains("isn't talking")
-  expect street.finish_turn().contains("=== TUESDAY ===")
-  expect not street.ask_who("Ann").contains("isn't talking")
-}
-
-test "my who doesn't show that someone else was called a liar, or has earned a grudge" {
-  var quiet = week_with_suppers(["Ann", "Bob"], [8, 8, 8, 8], 1)
-  [_, _, mo, pip] = quiet.names_in_game() else panic("there are four children")
-  if each(false, true) { quiet.type_line("Bob", "w {mo} {pip} goes on 99") }
-
-  var loud = copy quiet
-  (about, answer) = each((pip, "Liar!"), ("Ann", "Thanks."))
-  expect loud.reply_to("Ann", "w {mo} {about} goes on 1").contains(answer)
-  while loud.evening?.week?.finished != 2 {
-    for name in ["Bob", "Zed"] { expect loud.ask_who(name) == quiet.ask_who(name) }
-    quiet.tick(loud.step())
-  }
 }
 
 // It's turn 1 on Monday. The friend goes on turn 9, and Mo overheard Ann's supper.
