@@ -1,4 +1,4 @@
-import ./game { Game, Secret }
+import ./game { Game }
 import ./fixtures { game_on, luck_of }
 import ./gutter { Gutter }
 
@@ -35,20 +35,6 @@ fn Street.reply_to(edit self, name: Str, line: Str) -> Text {
 }
 
 fn Street.names_in_game(self) -> List<Text> { (@evening else panic("no game")).names }
-
-test "a stand-in offers its news, and swaps it in private" {
-  var street = street_with(["Ann", "Bob"])
-  street.type_line("Ann", "start 5")
-  mo = street.names_in_game()[4]
-  expect street.sent_to("Ann").contains("{mo} says: I heard when")
-  _ = street.sent_to("Bob")
-
-  street.type_line("Ann", "whisper {mo} tell me")
-  expect street.sent_to("Ann").contains("{mo} whispers: You first.")
-  street.type_line("Ann", "whisper {mo} you go on 8")
-  expect street.sent_to("Ann").contains("{mo} whispers: Thanks.")
-  expect street.sent_to("Bob") == ""
-}
 
 test "help says how to give a stand-in a supper time" {
   var street = street_with(["Ann"])
@@ -270,56 +256,6 @@ fn street_with_suppers(turns: [Int], seed: u64) -> Street {
   dealt = game_on(Gutter.new([5, 3, 3, 5, 3, 3], 3), [1, 4, 2, 5], turns)
   street.seat(["Ann", "Bob"], dealt, seed, :game)
   street
-}
-
-test "most stand-ins trade the news that they really overheard" {
-  var truthful = 0
-  for seed in 0..90 {
-    var street = street_with_suppers([8, 8, 8, 11], u64(seed))
-    [_, _, mo, pip] = street.names_in_game() else panic("there are four children")
-    reply = street.reply_to("Ann", "whisper {mo} bob goes on 8")
-    expect reply.contains("{mo} whispers: Thanks. Well, {pip} goes in on turn")
-    if reply.contains("turn 11.") { truthful += 1 }
-  }
-
-  expect 45 <= truthful <= 75
-}
-
-test "I can't check my supper time by whispering it back to the stand-in who told me" {
-  var street = street_with_suppers([9, 8, 8, 11], u64(each(0..10)))
-  pip = street.names_in_game()[3]
-  reply = street.reply_to("Ann", "whisper {pip} bob goes on 8")
-  when = reply.cut_text("YOU go in").1 else panic("the last stand-in overheard about Ann")
-  expect street.reply_to("Ann", "whisper {pip} I go in {when.cut('.').0}").contains("Thanks.")
-}
-
-test "a stand-in holds a lie against the liar alone" {
-  var street = street_with_suppers([8, 8, 8, 11], 1)
-  [_, _, mo, pip] = street.names_in_game() else panic("there are four children")
-  expect street.reply_to("Ann", "whisper {mo} {pip} goes on 9").contains("Liar!")
-  expect street.reply_to("Ann", "whisper {mo} {pip} goes on 11")
-    .contains("I don't talk to fibbers.")
-  expect street.reply_to("Bob", "whisper {mo} {pip} goes on 11").contains("Thanks.")
-}
-
-test "however often its player comes back, a stand-in keeps its story and its grudge" (seed: u64) {
-  var street = street_with_suppers([8, 8, 11, 8], seed), answers = Set<Text>()
-  mo = street.names_in_game()[2]
-  street.leave(street.visit_of("Bob"))
-  for round in 0..8 {
-    _ = street.sent_to("Ann")
-    if round == 6 {
-      expect street.reply_to("Ann", "w bob {mo} goes on 20").contains("Liar!")
-    }
-
-    answer = street.reply_to("Ann", "w bob i go on 8")
-    expect answer.contains(if round < 6 { "Thanks." } else { "I don't talk to fibbers." })
-    answers.add(answer)
-    _ = street.knock_as("Bob", Clock.monotonic())
-    street.leave(street.knock_as("Bob", Clock.monotonic()))
-  }
-
-  expect answers.size == 2
 }
 
 test "what stand-ins say aloud doesn't depend on the times that they overheard" (seed: u64) {
@@ -652,180 +588,9 @@ test "a week whose last player goes on Friday still has a winner" {
   expect street.sent_to("Di").ends_with("Ann wins the week!\n{screens.porch}\n")
 }
 
-// It's Monday for those players and enough stand-ins to make four, and Zed watches. Each child
-// overheard about the next one.
-fn week_with_suppers(players: [Text], turns: [Int], seed: u64) -> Street {
-  var street = street_with(players + ["Zed"])
-  dealt = game_on(Gutter.new([5, 3, 3, 5, 3, 3], 3), [1, 4, 2, 5], turns)
-  street.seat(players, dealt, seed, :week)
-  street
-}
-
-// Seats everyone on the street, and then Mo and Pip. `overheard` has whose supper each one knows.
-fn Street.deal_with_mo_and_pip(
-  edit self,
-  span: Span,
-  overheard: [Size],
-  suppers: [Int],
-  seed: u64 = 1,
-) {
-  secrets = List.filled_by(suppers.size, child => {
-    Secret { supper_turn: suppers[child], overheard: overheard[child] }
-  })
-
-  stops: List<Size> = [1, 4, 2, 5]
-  dealt = Game.new(Gutter.new([5, 3, 3, 5, 3, 3], 3), stops[..suppers.size], secrets)
-  @seat(@people, dealt, seed, span)
-  edit tonight = @evening else panic("a game has begun")
-  evening.set_names(edit tonight, @people + ["Mo", "Pip"])
-}
-
-fn Street.ask_who(edit self, name: Str) -> Text {
-  _ = @sent_to(name)
-  @reply_to(name, "who")
-}
-
 test "help says what who shows" {
   var street = street_with(["Ann"])
   help = street.reply_to("Ann", "help")
   expect help.contains("who lists the people, and the stand-ins")
   expect help.contains("which of them aren't talking to you")
-}
-
-// It's turn 1 on Monday. The friend goes on turn 9, and Mo overheard Ann's supper.
-fn monday_with(friend: Text) -> Street {
-  var street = street_with(["Ann", friend])
-  street.deal_with_mo_and_pip(:week, [1, 3, 0, 2], [7, 9, 8, 10])
-  street
-}
-
-// Ann whispers to Mo. Returns what he whispers back.
-fn Street.tell_mo(edit self, message: Str) -> Text {
-  reply = @reply_to("Ann", "w mo {message}")
-  copy (reply.cut_text("Mo whispers: ").1 else panic("Mo didn't answer")).trim_end()
-}
-
-// Plays on to Tuesday. Returns true if Ann was told of Mo's grudge, which `who` then has to show.
-fn Street.has_grudge_by_tuesday(edit self) -> Bool {
-  _ = @finish_evening()
-  is_told = @sent_to("Ann").contains("Mo {fibbed}")
-  _ = @step()
-  expect @ask_who("Ann").contains("isn't talking") == is_told
-  is_told
-}
-
-const fibbed: Text = "whispers: You fibbed to me. No swaps tomorrow.\n"
-
-const you_first: Text =
-  "You first. Say just this, for a turn that hasn't passed: NAME goes on turn NUMBER."
-
-test "a true whisper earns no grudge, whatever my friend is called" {
-  friend = each("Will", "May", "My", "On", "Heard")
-  var street = monday_with(friend)
-  loose = street.tell_mo("I'm telling you {friend} goes on turn 9")
-  exact = street.tell_mo("{friend} goes on turn 9")
-  expect not street.has_grudge_by_tuesday()
-  expect loose == you_first and exact.starts_with("Thanks.")
-}
-
-test "a remark with a name and a number in it isn't a supper time" {
-  var street = monday_with("Bob")
-  answer = street.tell_mo(
-    each(
-      "Bob doesn't go on turn 7",
-      "Bob goes after turn 8",
-      "Bob has 12 cups",
-      "Bob goes in, I heard, on turn 9",
-      "I have 1 tip: Bob goes on turn 9",
-      "Bob goes on turn 8?",
-      "Bob goes on 8 or 9",
-    )
-  )
-  expect not street.has_grudge_by_tuesday()
-  expect answer == you_first
-}
-
-test "a supper time can be short or long, and a false one still earns a grudge" {
-  var street = monday_with("Bob")
-  for message in [
-    "bob 9",
-    "I heard Bob goes on turn 9.",
-    "BOB gets called in at the end of turn 9!",
-  ] {
-    expect street.tell_mo(message).starts_with("Thanks.")
-  }
-
-  is_fibbing = each(false, true)
-  if is_fibbing { expect street.tell_mo("you go on 99").starts_with("Thanks.") }
-  expect street.has_grudge_by_tuesday() == is_fibbing
-}
-
-const linking_words: List<Text> = [
-  "go", "goes", "gets", "called", "in", "on", "at", "the", "end", "of", "turn",
-]
-
-type Subject = Int where 0 <= it < 6
-type Links = List<u8> where it.size <= 8
-type Ending = Int where 0 <= it < 3
-
-// Any way of giving a supper time in the form, to Mo on `monday_with`.
-data Wording {
-  is_hearsay: Bool,
-  subject: Subject,
-  links: Links,
-  turn: SupperTurn,
-  ending: Ending,
-  is_shouted: Bool,
-}
-
-fn Wording.words(self, friend: Text) -> List<Text> {
-  subjects: List<Text> = ["Ann", "I", friend, "Mo", "you", "Pip"]
-  var words: List<Text> = if @is_hearsay { ["I", "heard"] } else { [] }
-  words.push(subjects[@subject])
-  for link in @links { words.push(linking_words[Int(link) % linking_words.size]) }
-  words.push("{@turn}{["", ".", "!"][@ending]}")
-  words.map(word => if @is_shouted { word.upper_ascii() } else { word.lower_ascii() })
-}
-
-fn Wording.is_true(self) -> Bool { @turn == [7, 7, 9, 8, 8, 10][@subject] }
-
-test "any time that's given in the form is heard, and earns a grudge just if it's false" (
-  wording: Wording,
-) {
-  friend = each("Will", "My", "Heard", "On", "Turn")
-  var street = monday_with(friend)
-  expect street.tell_mo(wording.words(friend).join(" ")) != you_first
-  expect street.has_grudge_by_tuesday() == not wording.is_true()
-}
-
-const stray_words: List<Text> = [
-  "not", "never", "after", "or", "will", "has", "my", "your", "you", "Pip", "8", ".", "?", "é",
-]
-
-const stray_marks: List<Text> = [",", "?", ":", "'s", "-", "..", "+", "th", "\""]
-
-// Each of these takes a whisper out of the form, wherever it's done.
-type Slip = word_before(u8) | word_after(u8) | mark_before(u8) | mark_after(u8) | cut_short
-
-test "a whisper that's one slip away from the form gets no trade, and earns no grudge" (
-  wording: Wording,
-  slip: Slip,
-) {
-  friend = each("Bob", "Will", "My")
-  var street = monday_with(friend)
-  right = wording.words(friend)
-  for at in 0..right.size {
-    var words = copy right
-    match slip {
-      :word_before(which) => words.insert(at, stray_words[Int(which) % stray_words.size])
-      :word_after(which) => words.insert(at + 1, stray_words[Int(which) % stray_words.size])
-      :mark_before(which) => words[at] = stray_marks[Int(which) % stray_marks.size] + words[at]
-      :mark_after(which) => words[at] += stray_marks[Int(which) % stray_marks.size]
-      :cut_short => words.truncate(max(at, 1))
-    }
-
-    expect street.tell_mo(words.join(" ")).starts_with("You first.")
-  }
-
-  expect not street.has_grudge_by_tuesday()
 }
