@@ -14,6 +14,12 @@ pub fn begin_by_hand(edit street: Street, span: Span, names: [Text], dealt: Game
   for child, name in street.people { street.knocks[name] = luck_of(seed).knocks[child] }
 }
 
+// Changes what everyone went in with, once they're all indoors.
+pub fn set_scores(edit street: Street, scores: [Size]) {
+  edit tonight = street.evening else panic("the results are still to come")
+  evening.set_scores(edit tonight, scores)
+}
+
 fn street_with(names: [Text]) -> Street {
   var street = Street.new(Pace { turn: 60s, pause: 1s }, Clock.monotonic())
   for name in names { _ = street.join(name, Clock.monotonic()) }
@@ -421,171 +427,6 @@ test "however players come and go, each seat has one player, and no turn passes 
       expect not outbox.text.contains("AAAAAAAAA")  // Every knock ends so, and none is sent again.
     }
   }
-}
-
-// Takes the clock's next step, and returns when that was.
-fn Street.step(edit self) -> MonotonicTime {
-  time = @due() else panic("no game is on")
-  @tick(time)
-  time
-}
-
-// Plays on to an evening's results, and returns when they were given.
-fn Street.finish_evening(edit self) -> MonotonicTime {
-  loop {
-    time = @step()
-    if @evening?.is_over() else true { return time }
-  }
-}
-
-// Plays on to an evening's results, which have those scores. Returns all that Ann was sent.
-fn Street.score_evening(edit self, scores: [Size]) -> Text {
-  _ = @step()
-  while @evening?.game.is_over() == false { _ = @step() }
-  edit tonight = @evening else panic("the results are still to come")
-  evening.set_scores(edit tonight, scores)
-  _ = @finish_evening()
-  @sent_to("Ann")
-}
-
-test "cups add up over a week, and the totals are on every screen from Tuesday" {
-  var street = street_with(["Ann", "Bob"])
-  street.type_line("Ann", "week")
-  _ = street.join("Zed", Clock.monotonic())
-  mo = street.names_in_game()[2]
-  so_far = "Week so far: Bob 36, Ann 20, {mo} 20."
-  monday = street.score_evening([20, 36, 20])
-  expect monday.ends_with("and wins!\n{so_far}\nTuesday starts in 15s.\n")
-  expect monday.count("Week so far") == 1
-  _ = street.sent_to("Zed")
-
-  for tuesday in [street.score_evening([31, 0, 12]), street.sent_to("Zed")] {
-    expect tuesday.starts_with("\n=== TUESDAY === Evening 2 of 5.\n\n=== TURN 1 ===")
-    expect tuesday.count(" down the drain\n{so_far}\n") == tuesday.count("=== TURN")
-    expect tuesday.contains("{so_far}\nAt the table:")
-  }
-
-  _ = street.score_evening([0, 24, 40])
-  expect street.score_evening([28, 16, 8])
-    .ends_with("Week so far: {mo} 80, Ann 79, Bob 76.\nFriday starts in 15s.\n")
-
-  (bobs, ending) = each(
-    (24, "The week: Ann 100, Bob 100, {mo} 92.\nAnn and Bob share the week!"),
-    (25, "The week: Bob 101, Ann 100, {mo} 92.\nBob wins the week!"),
-  )
-  expect street.score_evening([21, bobs, 12])
-    .ends_with("Bob had the biggest puddle, and wins!\n{ending}\n{screens.porch}\n")
-}
-
-test "the next evening is a quarter of a turn or one pause away, which is told rounded up" {
-  (turn, pause, gap, told) =
-    each((10s, 1s, 2.5s, "3s"), (8s, 5s, 5s, "5s"), (1s, 5s, 5s, "5s"), (0s, 0s, 0s, "0s"))
-  var street = street_with(["Ann"])
-  street.pace = Pace { turn, pause }
-  street.type_line("Ann", "week")
-  ended = street.finish_evening()
-  expect street.sent_to("Ann").ends_with("Tuesday starts in {told}.\n")
-  expect street.due() == ended + gap
-}
-
-test "a newcomer between evenings is shown the totals, and is still only watching" {
-  var street = street_with(["Ann"])
-  street.type_line("Ann", "week")
-  _ = street.join("Zed", street.finish_evening() + 1s)
-  [_, welcome, totals, countdown] = street.sent_to("Zed").lines() else panic("that's four lines")
-  expect welcome == "A game is on. You can watch, talk, and play next."
-  expect totals.starts_with("Week so far: ") and countdown == "Tuesday starts in 14s."
-
-  mo = street.names_in_game()[1]
-  expect street.reply_to("Zed", "pack") == "! You're only watching this game."
-  expect street.reply_to("Zed", "week") == "! A game is on already."
-  expect street.reply_to("Zed", "w {mo} you go on 8") == "! {mo} only whispers with players."
-}
-
-test "a daydreamer who types between evenings is waited for in the next" {
-  var street = street_with(["Ann", "Bob"])
-  street.type_line("Ann", "week")
-  _ = street.finish_evening()
-  _ = street.reply_to("Ann", "say I'm here")
-  _ = street.sent_to("Bob")
-  opened = street.step()
-  expect street.sent_to("Ann").contains("Choose within 60s") and street.due() == opened + 60s
-  expect street.sent_to("Bob").contains("You're daydreaming")
-}
-
-fn Street.score_of(self, child: Size) -> Size {
-  @evening?.game.score(child) else panic("that child is still outside")
-}
-
-test "a stand-in's cups count for its absent player, whose name and knock last all week" {
-  var street = street_with(["Ann", "Bob"])
-  street.type_line("Ann", "week")
-  _ = street.score_evening([1, 20, 1])
-  for _ in 0..3 { _ = street.finish_turn() }
-  street.leave(street.visit_of("Bob"))
-  _ = street.score_evening([1, 18, 1])
-
-  wednesday = street.step()
-  expect street.join("Bob", wednesday) fails Refusal {
-    reason: "Bob is taken. Try another name, or type it with your knock.",
-  }
-
-  _ = street.join("Di", wednesday)
-  expect street.reply_to("Ann", "w bob hello").contains("Bob whispers: You first.")
-  _ = street.score_evening([1, 7, 1])
-
-  _ = street.knock_as("Bob", street.step())
-  news = street.evening?.game.news(1) else panic("it's Thursday")
-  about = street.names_in_game()[news.child]
-  screen = street.sent_to("Bob")
-  expect screen.starts_with("\n=== TURN 1 ===") and screen.contains("Week so far: Bob 45, Ann 3")
-  expect screen.contains("You overheard: {about} gets called in at the end of turn {news.turn}.")
-
-  for _ in 0..2 { _ = street.finish_evening() }
-  watched = street.sent_to("Di")
-  expect watched.contains("The week: ") and not watched.contains("(you)")
-}
-
-test "a week outlasts its last player until the next evening is due, or someone starts a game" {
-  var street = street_with(["Ann"])
-  street.type_line("Ann", "week")
-  _ = street.join("Di", Clock.monotonic())
-  _ = street.finish_turn()
-  street.leave(street.visit_of("Ann"))
-  expect street.sent_to("Di").ends_with("Ann has gone.\nA stand-in takes over as Ann.\n")
-  _ = street.knock_as("Ann", street.finish_evening())
-  expect street.evening?.week?.totals[0] == street.score_of(0)
-  expect street.reply_to("Di", "start") == "! A game is on already."
-  expect street.finish_turn().contains("=== TUESDAY ===")
-
-  street.leave(street.visit_of("Ann"))
-  off = "All the players have gone, so that game is off."
-  (is_between, line) = each((true, ""), (true, "start"), (false, "start"), (false, "week"))
-  if is_between { _ = street.finish_evening() }
-  expect not street.sent_to("Di").contains(off)
-  if line == "" {
-    _ = street.step()
-    expect street.sent_to("Di") == "{off}\n{screens.porch}\n" and street.due() is none
-  } else {
-    begun = if line == "week" { "week" } else { "game" }
-    reply = street.reply_to("Di", line)
-    expect reply.starts_with("{off}\nDi starts a {begun}.\n") and not reply.contains("Week so far")
-  }
-
-  expect street.admit(
-    Greeting { name: "Ann", knock: "BAAAAAAAAA" },
-    Clock.monotonic(),
-  ) fails Refusal { reason: "That knock doesn't work." }
-}
-
-test "a week whose last player goes on Friday still has a winner" {
-  var street = street_with(["Ann"])
-  street.type_line("Ann", "week")
-  for _ in 0..4 { _ = street.score_evening([1000, 0, 0]) }
-  _ = street.join("Di", street.step())
-  street.leave(street.visit_of("Ann"))
-  _ = street.finish_evening()
-  expect street.sent_to("Di").ends_with("Ann wins the week!\n{screens.porch}\n")
 }
 
 test "help says what who shows" {

@@ -1,7 +1,164 @@
-// Plays random weeks against a plain model, which knows only the text that people are sent.
+// A week's totals, the wait between its evenings, and how it ends.
 import random { Rng }
+import ./evening { Pace }
 import ./fixtures { knock_of }
 import ./harness { TestStreet, street_with }
+import ./screens
+import ./street { set_scores }
+import ./command
+
+// Plays on to an evening's results, which have those scores. Returns all that Ann was sent.
+fn TestStreet.score_evening(edit self, scores: [Size]) -> Text {
+  @step()
+  while not @evening().game.is_over() { @step() }
+  set_scores(edit @real, scores)
+  @finish_evening()
+  @sent_to("Ann")
+}
+
+test "cups add up over a week, and the totals are on every screen from Tuesday" {
+  var street = street_with(["Ann", "Bob"])
+  street.type_line("Ann", "week")
+  street.admit("Zed")
+  mo = street.line_up()[2]
+  so_far = "Week so far: Bob 36, Ann 20, {mo} 20."
+  monday = street.score_evening([20, 36, 20])
+  expect monday.ends_with("and wins!\n{so_far}\nTuesday starts in 15s.\n")
+  expect monday.count("Week so far") == 1
+  _ = street.sent_to("Zed")
+
+  for tuesday in [street.score_evening([31, 0, 12]), street.sent_to("Zed")] {
+    expect tuesday.starts_with("\n=== TUESDAY === Evening 2 of 5.\n\n=== TURN 1 ===")
+    expect tuesday.count(" down the drain\n{so_far}\n") == tuesday.count("=== TURN")
+    expect tuesday.contains("{so_far}\nAt the table:")
+  }
+
+  _ = street.score_evening([0, 24, 40])
+  expect street.score_evening([28, 16, 8])
+    .ends_with("Week so far: {mo} 80, Ann 79, Bob 76.\nFriday starts in 15s.\n")
+
+  (bobs, ending) = each(
+    (24, "The week: Ann 100, Bob 100, {mo} 92.\nAnn and Bob share the week!"),
+    (25, "The week: Bob 101, Ann 100, {mo} 92.\nBob wins the week!"),
+  )
+  expect street.score_evening([21, bobs, 12])
+    .ends_with("Bob had the biggest puddle, and wins!\n{ending}\n{screens.porch}\n")
+}
+
+test "a stand-in's cups count for its absent player, whose name and knock last all week" {
+  var street = street_with(["Ann", "Bob"])
+  street.type_line("Ann", "week")
+  _ = street.score_evening([1, 20, 1])
+  for _ in 0..3 { _ = street.finish_turn() }
+  street.leave("Bob")
+  _ = street.score_evening([1, 18, 1])
+
+  street.step()
+  expect street.admit("Bob") fails command.Refusal {
+    reason: "Bob is taken. Try another name, or type it with your knock.",
+  }
+
+  street.admit("Di")
+  expect street.reply_to("Ann", "w bob hello").contains("Bob whispers: You first.")
+  _ = street.score_evening([1, 7, 1])
+
+  street.step()
+  street.knock_as("Bob")
+  news = street.evening().game.news(1)
+  about = street.line_up()[news.child]
+  screen = street.sent_to("Bob")
+  expect screen.starts_with("\n=== TURN 1 ===") and screen.contains("Week so far: Bob 45, Ann 3")
+  expect screen.contains("You overheard: {about} gets called in at the end of turn {news.turn}.")
+
+  for _ in 0..2 { street.finish_evening() }
+  watched = street.sent_to("Di")
+  expect watched.contains("The week: ") and not watched.contains("(you)")
+}
+
+test "the next evening is a quarter of a turn or one pause away, which is told rounded up" {
+  (turn, pause, gap, told) =
+    each((10s, 1s, 2.5s, "3s"), (8s, 5s, 5s, "5s"), (1s, 5s, 5s, "5s"), (0s, 0s, 0s, "0s"))
+  var street = street_with(["Ann"], Pace { turn, pause })
+  street.type_line("Ann", "week")
+  street.finish_evening()
+  expect street.sent_to("Ann").ends_with("Tuesday starts in {told}.\n")
+  expect street.due() == street.now + gap
+}
+
+test "a newcomer between evenings is shown the totals, and is still only watching" {
+  var street = street_with(["Ann"])
+  street.type_line("Ann", "week")
+  street.finish_evening()
+  street.now += 1s
+  street.admit("Zed")
+  [_, welcome, totals, countdown] = street.sent_to("Zed").lines() else panic("that's four lines")
+  expect welcome == "A game is on. You can watch, talk, and play next."
+  expect totals.starts_with("Week so far: ") and countdown == "Tuesday starts in 14s."
+
+  mo = street.line_up()[1]
+  expect street.reply_to("Zed", "pack") == "! You're only watching this game."
+  expect street.reply_to("Zed", "week") == "! A game is on already."
+  expect street.reply_to("Zed", "w {mo} you go on 8") == "! {mo} only whispers with players."
+}
+
+test "a daydreamer who types between evenings is waited for in the next" {
+  var street = street_with(["Ann", "Bob"])
+  street.type_line("Ann", "week")
+  street.finish_evening()
+  street.type_line("Ann", "say I'm here")
+  _ = street.sent_to("Ann")
+  _ = street.sent_to("Bob")
+  street.step()
+  expect street.sent_to("Ann").contains("Choose within 60s") and street.due() == street.now + 60s
+  expect street.sent_to("Bob").contains("You're daydreaming")
+}
+
+test "a week outlasts its last player until the next evening is due, or someone starts a game" {
+  var street = street_with(["Ann"])
+  street.type_line("Ann", "week")
+  street.admit("Di")
+  _ = street.finish_turn()
+  street.leave("Ann")
+  expect street.sent_to("Di").ends_with("Ann has gone.\nA stand-in takes over as Ann.\n")
+  street.finish_evening()
+  street.knock_as("Ann")
+  score = street.evening().game.score(0) else panic("Ann's stand-in is indoors")
+  expect street.evening().week?.totals[0] == score
+  expect street.reply_to("Di", "start") == "! A game is on already."
+  expect street.finish_turn().contains("=== TUESDAY ===")
+
+  street.leave("Ann")
+  off = "All the players have gone, so that game is off."
+  (is_between, line) = each((true, ""), (true, "start"), (false, "start"), (false, "week"))
+  if is_between { street.finish_evening() }
+  expect not street.sent_to("Di").contains(off)
+  if line == "" {
+    street.step()
+    expect street.sent_to("Di") == "{off}\n{screens.porch}\n" and not street.is_playing()
+  } else {
+    begun = if line == "week" { "week" } else { "game" }
+    reply = street.reply_to("Di", line)
+    expect reply.starts_with("{off}\nDi starts a {begun}.\n") and not reply.contains("Week so far")
+  }
+
+  expect street.admit("Ann", knock_of(0)) fails command.Refusal {
+    reason: "That knock doesn't work.",
+  }
+}
+
+test "a week whose last player goes on Friday still has a winner" {
+  var street = street_with(["Ann"])
+  street.type_line("Ann", "week")
+  for _ in 0..4 { _ = street.score_evening([1000, 0, 0]) }
+  street.step()
+  street.admit("Di")
+  street.leave("Ann")
+  street.finish_evening()
+  expect street.sent_to("Di").ends_with("Ann wins the week!\n{screens.porch}\n")
+}
+
+// The rest plays random weeks against a plain model, which knows only the text that people are
+// sent.
 
 const players: List<Text> = ["Ann", "Bob", "Cy"]
 
@@ -161,5 +318,5 @@ test "whatever its players do, a week keeps its totals, its grudges and its time
     if is_off { break }
   }
 
-  expect model.street.due() is none
+  expect not model.street.is_playing()
 }
