@@ -1,9 +1,34 @@
-// People come, go, knock and play one game after another at random. A plain model, which knows only
-// the text that they're sent, says whose knock should work.
+// Coming back with a knock, and how long one lasts.
 import random { Rng }
 import ./command { Refusal }
-import ./harness { TestStreet, street_with }
+import ./harness { TestStreet, street_dealt, street_with }
 import ./street { Luck }
+
+test "a player who's indoors comes back to their score" {
+  var street = street_dealt(:game, ["Ann", "Bob"], [9, 1, 9, 9])
+  _ = street.finish_turn()
+  score = street.evening().game.score(1) else panic("Bob goes in on turn 1")
+  street.leave("Bob")
+  street.knock_as("Bob")
+  screen = street.sent_to("Bob")
+  expect screen.contains("At the table: Bob {score}.") and not screen.contains("Choose")
+  expect street.sent_to("Ann") == "Bob has gone.\nBob is back.\n"
+}
+
+test "a player who's back while a turn is told is waited for in the next" {
+  var street = street_with(["Ann", "Bob"])
+  street.type_line("Ann", "start")
+  street.leave("Bob")
+  street.step()
+  street.knock_as("Bob")
+  expect street.sent_to("Bob").starts_with("The water's still running.")
+  _ = street.finish_turn()
+  expect street.sent_to("Bob").contains("Choose within 60s")
+  expect street.due() == street.evening().deadline()
+}
+
+// In the rest, people come, go, knock and play one game after another at random. A plain model,
+// which knows only the text that they're sent, says whose knock should work.
 
 // There are more than a game can seat, and some are names that stand-ins have too.
 const names: List<Text> = ["Ann", "Bob", "Mo", "Pip", "Dot", "Gus", "Cy", "Di", "Ed", "Flo"]

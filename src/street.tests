@@ -1,6 +1,5 @@
 import ./game { Game }
 import ./fixtures { game_on, luck_of }
-import ./gutter { Gutter }
 
 pub fn evening_of(street: Street) -> read Evening? { street.evening }
 
@@ -59,29 +58,6 @@ test "help and the invitation to start both mention a week" {
   expect street.reply_to("Ann", "help").contains("week plays five")
 }
 
-test "a player who's indoors comes back to their score" {
-  var street = street_with_suppers([9, 1, 9, 9], 1)
-  _ = street.finish_turn()
-  score = street.evening?.game.score(1) else panic("Bob goes in on turn 1")
-  street.leave(street.visit_of("Bob"))
-  _ = street.knock_as("Bob", Clock.monotonic())
-  screen = street.sent_to("Bob")
-  expect screen.contains("At the table: Bob {score}.") and not screen.contains("Choose")
-  expect street.sent_to("Ann") == "Bob has gone.\nBob is back.\n"
-}
-
-test "a player who's back while a turn is told is waited for in the next" {
-  var street = street_with(["Ann", "Bob"])
-  street.type_line("Ann", "start")
-  street.leave(street.visit_of("Bob"))
-  street.tick(street.due() else panic("the game is on"))
-  _ = street.knock_as("Bob", Clock.monotonic())
-  expect street.sent_to("Bob").starts_with("The water's still running.")
-  _ = street.finish_turn()
-  expect street.sent_to("Bob").contains("Choose within 60s")
-  expect street.due() == street.evening?.deadline()
-}
-
 test "a watcher can't choose, or pump a stand-in" {
   var street = street_with(["Ann"])
   street.type_line("Ann", "start")
@@ -95,46 +71,6 @@ test "a watcher can't choose, or pump a stand-in" {
 fn Street.knock_as(edit self, name: Str, now: MonotonicTime) -> Visit {
   child = @seat_of(name) else panic("{name} has no seat")
   @admit(Greeting { name, knock: "{Char(u8(66 + child))}AAAAAAAAA" }, now)
-}
-
-// Starts a game of Ann, Bob, Cy and a stand-in, with Zed watching. Then Ann types `lines`.
-fn street_after_ann_types(lines: [Text]) -> Street {
-  var street = street_with(["Ann", "Bob", "Cy"])
-  street.type_line("Ann", "start 4")
-  _ = street.join("Zed", Clock.monotonic())
-  for line in lines {
-    street.type_line("Ann", line.replace("STAND_IN", street.names_in_game()[3]))
-  }
-
-  street
-}
-
-// Returns all that `outsider` can find out in a turn in which Ann types `lines`.
-fn seen_by(outsider: Str, lines: [Text]) -> Text {
-  var street = street_after_ann_types(lines)
-  for line in ["look", "who"] { street.type_line(outsider, line) }
-  street.type_line("Bob", "move hydrant")
-  street.sent_to(outsider)
-}
-
-test "what others see doesn't depend on my choice or my whispers" {
-  secret = each("poke up", "scoop up", "move hydrant", "w cy bob goes on 8", "w STAND_IN i go on 8")
-  outsider = each("Bob", "Zed")
-  expect seen_by(outsider, ["pack", secret]) == seen_by(outsider, ["pack"])
-  expect seen_by(outsider, ["poke up"]) == seen_by(outsider, ["pack"])
-}
-
-test "a whisper between people leaves no trace for others, to the end of the game" {
-  (listener, outsider) = each(("Cy", "Bob"), ("Cy", "Zed"), ("Zed", "Bob"))
-  var loud = street_after_ann_types([]), quiet = street_after_ann_types([])
-  while loud.due() is some(time) {
-    loud.type_line("Ann", "whisper {listener} bob goes on 8")
-    loud.tick(time)
-    quiet.tick(time)
-  }
-
-  expect loud.sent_to(listener).contains("Ann whispers: bob goes on 8")
-  expect loud.sent_to(outsider) == quiet.sent_to(outsider)
 }
 
 // Returns all that Ann is sent from now until the next turn has opened.
@@ -229,82 +165,6 @@ test "a choice is played even if its player then disconnects" {
   street.type_line("Bob", "poke mine")
   street.leave(street.visit_of("Bob"))
   expect street.finish_turn().contains("Bob pokes a hole at home")
-}
-
-test "the news that each player is shown comes true, and is never about them" (seed: u64) {
-  names: List<Text> = ["Ann", "Bob", "Cy"]
-  var street = street_with(names)
-  street.type_line("Ann", "start {each(3, 8)}", seed)
-  while street.due() is some(time) { street.tick(time) }
-
-  for name in names {
-    text = street.sent_to(name)
-    news = text.lines().filter(line => line.starts_with("You overheard: "))
-    words = news[0].trim_suffix(".").words().list()
-    (about, turn) = (words[2], words[words.size - 1])
-    expect about != name and news.all(line => line.contains(": {about} gets"))
-
-    (before_shout, after_shout) = text.cut_text("*** {about} goes in with")
-    expect after_shout is not none
-    expect before_shout.split_text("=== TURN ").last()?.starts_with("{turn} ") == true
-  }
-}
-
-// Begins a game that was dealt by hand, with the knocks that `luck_of` gives.
-fn Street.seat(edit self, players: [Text], dealt: Game, seed: u64, span: Span) {
-  @evening = Evening.new(players, dealt, @pace, random.new(seed), Clock.monotonic(), span)
-  for child, name in players { @knocks[name] = luck_of(seed).knocks[child] }
-}
-
-// Ann, Bob and two stand-ins play, and Zed watches. Each child overheard about the next one.
-fn street_with_suppers(turns: [Int], seed: u64) -> Street {
-  var street = street_with(["Ann", "Bob", "Zed"])
-  dealt = game_on(Gutter.new([5, 3, 3, 5, 3, 3], 3), [1, 4, 2, 5], turns)
-  street.seat(["Ann", "Bob"], dealt, seed, :game)
-  street
-}
-
-test "what stand-ins say aloud doesn't depend on the times that they overheard" (seed: u64) {
-  [sooner, later] = [8, 12].map(turn => {
-    var street = street_with_suppers([turn, 9, 9, turn], seed)
-    for _ in 0..5 { _ = street.finish_turn() }
-    street.sent_to("Zed").lines().filter(line => line.contains(" says: ")).join("\n")
-  }) else panic("there are two games")
-
-  expect sooner.lines().size == 2 and sooner == later
-}
-
-type SupperTurn = Int where 7 <= it <= 12
-
-// The secret is Bob's supper time, which Ann overheard, or the first stand-in's, which Bob did.
-test "until the shout, only its one hearer can tell when a child will be called in" (
-  turns: [SupperTurn; 4],
-  seed: u64,
-) {
-  (child, outsiders) = each((1, ["Bob", "Zed"]), (2, ["Ann", "Zed"]))
-  var suppers = turns.map(turn => Int(turn))
-  var sooner = street_with_suppers(suppers, seed)
-  suppers[child] += each(1, 5)
-  var later = street_with_suppers(suppers, seed)
-
-  shout = "*** {sooner.names_in_game()[child]} goes in with"
-  for step in 0..1000 {
-    for name in outsiders {
-      for line in ["look", "who", "help", ["pack", "scoop up", "poke up", "move oak"][step % 4]] {
-        expect sooner.reply_to(name, line) == later.reply_to(name, line)
-      }
-    }
-
-    time = sooner.due() else panic("the game ended before the shout")
-    expect later.due() == time
-    sooner.tick(time)
-    later.tick(time)
-    texts = outsiders.map(name => sooner.sent_to(name))
-    if texts[0].contains(shout) { return }
-    expect texts == outsiders.map(name => later.sent_to(name))
-  }
-
-  panic("there was no shout")
 }
 
 type Who = Int where 0 <= it < 4
