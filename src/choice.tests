@@ -1,5 +1,7 @@
+// What a choice can be aimed at, who can make one, and which one is played.
 import ./fixtures { game_on }
 import ./gutter { Gutter }
+import ./harness { TestStreet, street_with }
 
 // Ann is at Hydrant, Bob at Bakery and Cy at Oak, which is the last stop.
 fn aim(child: Size, verb: Verb, target: Str) -> Action {
@@ -15,3 +17,91 @@ expect aim(0, :move, "cy") == :move(3)
 expect aim(0, :poke, each("up", "cy", "")) fails Refusal { .. }
 expect aim(2, :scoop, each("down", "mine")) fails Refusal { .. }
 expect aim(0, :move, each("hydrant", "laundry", "nowhere")) fails Refusal { .. }
+
+test "a watcher can't choose, or pump a stand-in" {
+  var street = street_with(["Ann"])
+  street.type_line("Ann", "start")
+  street.admit("Zed")
+  expect not street.sent_to("Zed").contains("overheard")
+  mo = street.line_up()[1]
+  expect street.type_line("Zed", each("pack", "start", "w {mo} you go on 8")) fails Refusal { .. }
+}
+
+test "a choice is played even if its player then disconnects" {
+  var street = street_with(["Ann", "Bob", "Cy"])
+  street.type_line("Ann", "start")
+  street.type_line("Bob", "poke mine")
+  street.leave("Bob")
+  expect street.finish_turn().contains("Bob pokes a hole at home")
+}
+
+// What Ann can type at Bakery, how it's confirmed, and how it's told once it has been played.
+table Choice | line: Str      | confirmation: Str        | telling: Str {
+  pack       | "pack"         | "pack your wall"         | "Ann packs 3 mud"
+  scoop      | "scoop up"     | "scoop mud from Hydrant" | "Ann scoops 3 mud from Hydrant"
+  poke       | "poke up"      | "poke a hole at Hydrant" | "Ann pokes a hole in the abandoned dam"
+  move       | "move hydrant" | "move to Hydrant"        | "Ann runs to Hydrant"
+}
+
+fn street_with_ann_at_bakery() -> TestStreet {
+  for seed in 0..100 {
+    var street = street_with(["Ann", "Bob", "Cy"])
+    street.type_line("Ann", "start", u64(seed))
+    if street.evening().game.stop_of(0) == 1 { return street }
+  }
+
+  panic("Ann is never dealt Bakery")
+}
+
+test "the last choice that was confirmed is played, once" {
+  (first, last) = (each(Choice.all), each(Choice.all))
+  var street = street_with_ann_at_bakery()
+  street.type_line("Ann", first.line)
+  expect street.reply_to("Ann", last.line).starts_with("You'll {last.confirmation}")
+  expect street.type_line("Ann", "scoop mine") fails Refusal { .. }
+
+  story = street.finish_turn()
+  for kind in Choice.all { expect story.contains(kind.telling) == (kind == last) }
+
+  next = street.finish_turn()
+  expect next.contains("Ann packs") or next.contains("Ann stands guard")
+}
+
+const small_words: List<Text> = ["a", "at", "from", "hole", "in", "mud", "my", "the", "to", "your"]
+
+const other_words: List<Text> = [
+  "wall", "dam", "mine", "up", "down", "hydrant", "Oak", "Ann", "Bob", "faster!", "it", "5",
+  "wall?",
+]
+
+// The words that each verb can end in, for Ann at Bakery. A child's name depends on the deal.
+table targets_of(verb: Verb) -> List<Text> {
+  :pack  => ["wall", "dam", "mud", "mine"]
+  :scoop => ["up", "down", "hydrant", "Bob"]
+  :poke  => ["up", "down", "hydrant", "mine", "Ann", "Bob"]
+  :move  => ["up", "down", "hydrant", "Oak", "Bob"]
+}
+
+type Opening = List<u8> where it.size <= 3
+
+test "only a verb, small words and something that it can be done to replace my choice" (
+  opening: Opening,
+) {
+  var ready = street_with_ann_at_bakery()
+  ready.type_line("Ann", "poke mine")
+  words = small_words + other_words
+  between = opening.map(index => words[Int(index) % words.size])
+  for verb in Verb.all {
+    for last in words {
+      var street = copy ready
+      reply = street.reply_to("Ann", "{verb.name} {between.join(" ")} {last}")
+      is_choice = between.all(word => small_words.has(word)) and targets_of(verb).has(last)
+      if reply.starts_with("! ") {
+        expect not is_choice or last == "Bob"
+        expect street.finish_turn().contains("Ann pokes a hole at home")
+      } else {
+        expect is_choice and reply.starts_with("You'll {verb.name} ")
+      }
+    }
+  }
+}

@@ -1,8 +1,24 @@
 import random
 import ./fixtures { game_on }
 import ./gutter { Gutter }
+import ./harness { street_with }
 
 const names: List<Text> = ["Ann", "Bob", "Cy"]
+
+test "the invitation to start mentions a week" {
+  var street = street_with(["Ann"])
+  expect street.sent_to("Ann").contains("type week")
+}
+
+test "help explains giving a supper time, coming back, a week and who" {
+  var street = street_with(["Ann"])
+  reply = street.reply_to("Ann", "help")
+  expect reply.contains("NAME goes on turn NUMBER")
+  expect reply.contains("connect again and type your name and then your knock")
+  expect reply.contains("week plays five")
+  expect reply.contains("who lists the people, and the stand-ins")
+  expect reply.contains("which of them aren't talking to you")
+}
 
 // Plays a game to its end. Each child scores 2 cups for each turn that they stay out.
 fn results_with_suppers(turns: [Int]) -> List<Text> {

@@ -41,32 +41,6 @@ fn Street.reply_to(edit self, name: Str, line: Str) -> Text {
 
 fn Street.names_in_game(self) -> List<Text> { (@evening else panic("no game")).names }
 
-test "help says how to give a stand-in a supper time" {
-  var street = street_with(["Ann"])
-  expect street.reply_to("Ann", "help").contains("NAME goes on turn NUMBER")
-}
-
-test "help says how to come back" {
-  var street = street_with(["Ann"])
-  expect street.reply_to("Ann", "help")
-    .contains("connect again and type your name and then your knock")
-}
-
-test "help and the invitation to start both mention a week" {
-  var street = street_with(["Ann"])
-  expect street.sent_to("Ann").contains("type week")
-  expect street.reply_to("Ann", "help").contains("week plays five")
-}
-
-test "a watcher can't choose, or pump a stand-in" {
-  var street = street_with(["Ann"])
-  street.type_line("Ann", "start")
-  _ = street.join("Zed", Clock.monotonic())
-  expect not street.sent_to("Zed").contains("overheard")
-  mo = street.names_in_game()[1]
-  expect street.type_line("Zed", each("pack", "start", "w {mo} you go on 8")) fails Refusal { .. }
-}
-
 // Comes back with the knock that `luck_of` gives that player.
 fn Street.knock_as(edit self, name: Str, now: MonotonicTime) -> Visit {
   child = @seat_of(name) else panic("{name} has no seat")
@@ -83,88 +57,6 @@ fn Street.finish_turn(edit self) -> Text {
   }
 
   text
-}
-
-// What Ann can type at Bakery, how it's confirmed, and how it's told once it has been played.
-table Choice | line: Str      | confirmation: Str        | telling: Str {
-  pack       | "pack"         | "pack your wall"         | "Ann packs 3 mud"
-  scoop      | "scoop up"     | "scoop mud from Hydrant" | "Ann scoops 3 mud from Hydrant"
-  poke       | "poke up"      | "poke a hole at Hydrant" | "Ann pokes a hole in the abandoned dam"
-  move       | "move hydrant" | "move to Hydrant"        | "Ann runs to Hydrant"
-}
-
-fn street_with_ann_at_bakery() -> Street {
-  for seed in 0..100 {
-    var street = street_with(["Ann", "Bob", "Cy"])
-    street.type_line("Ann", "start", u64(seed))
-    if street.evening?.game.stop_of(0) == 1 { return street }
-  }
-
-  panic("Ann is never dealt Bakery")
-}
-
-test "the last choice that was confirmed is played, once" {
-  (first, last) = (each(Choice.all), each(Choice.all))
-  var street = street_with_ann_at_bakery()
-  street.type_line("Ann", first.line)
-  _ = street.sent_to("Ann")
-  street.type_line("Ann", last.line)
-  expect street.sent_to("Ann").starts_with("You'll {last.confirmation}")
-  expect street.type_line("Ann", "scoop mine") fails Refusal { .. }
-
-  story = street.finish_turn()
-  for kind in Choice.all { expect story.contains(kind.telling) == (kind == last) }
-
-  next = street.finish_turn()
-  expect next.contains("Ann packs") or next.contains("Ann stands guard")
-}
-
-const small_words: List<Text> = ["a", "at", "from", "hole", "in", "mud", "my", "the", "to", "your"]
-
-const other_words: List<Text> = [
-  "wall", "dam", "mine", "up", "down", "hydrant", "Oak", "Ann", "Bob", "faster!", "it", "5",
-  "wall?",
-]
-
-// The words that each verb can end in, for Ann at Bakery. A child's name depends on the deal.
-table targets_of(verb: Verb) -> List<Text> {
-  :pack  => ["wall", "dam", "mud", "mine"]
-  :scoop => ["up", "down", "hydrant", "Bob"]
-  :poke  => ["up", "down", "hydrant", "mine", "Ann", "Bob"]
-  :move  => ["up", "down", "hydrant", "Oak", "Bob"]
-}
-
-type Opening = List<u8> where it.size <= 3
-
-test "only a verb, small words and something that it can be done to replace my choice" (
-  opening: Opening,
-) {
-  var ready = street_with_ann_at_bakery()
-  ready.type_line("Ann", "poke mine")
-  words = small_words + other_words
-  between = opening.map(index => words[Int(index) % words.size])
-  for verb in Verb.all {
-    for last in words {
-      var street = copy ready
-      _ = street.sent_to("Ann")
-      reply = street.reply_to("Ann", "{verb.name} {between.join(" ")} {last}")
-      is_choice = between.all(word => small_words.has(word)) and targets_of(verb).has(last)
-      if reply.starts_with("! ") {
-        expect not is_choice or last == "Bob"
-        expect street.finish_turn().contains("Ann pokes a hole at home")
-      } else {
-        expect is_choice and reply.starts_with("You'll {verb.name} ")
-      }
-    }
-  }
-}
-
-test "a choice is played even if its player then disconnects" {
-  var street = street_with(["Ann", "Bob", "Cy"])
-  street.type_line("Ann", "start")
-  street.type_line("Bob", "poke mine")
-  street.leave(street.visit_of("Bob"))
-  expect street.finish_turn().contains("Bob pokes a hole at home")
 }
 
 type Who = Int where 0 <= it < 4
@@ -287,11 +179,4 @@ test "however players come and go, each seat has one player, and no turn passes 
       expect not outbox.text.contains("AAAAAAAAA")  // Every knock ends so, and none is sent again.
     }
   }
-}
-
-test "help says what who shows" {
-  var street = street_with(["Ann"])
-  help = street.reply_to("Ann", "help")
-  expect help.contains("who lists the people, and the stand-ins")
-  expect help.contains("which of them aren't talking to you")
 }
