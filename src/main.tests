@@ -1,54 +1,45 @@
-// These tests run the real main on a simulated network and clock.
+// What the scenes share. A scene runs the real main on a simulated network and clock, and they're
+// in scenes/, by subject.
 import tasks
 import server/scenarios { checkpoint, close, send_sigterm, wait, write_bytes }
 
-fn with_server(scenario: fn()) {
+pub fn with_server(scenario: fn()) {
   scenarios.run(main, settings: ["--listen", "127.0.0.1:8090"], scenario)
 }
 
 // Sends text on the named connection, which stays open, and returns what arrives within a second.
-fn send(connection: Str, text: Str) -> Text {
+pub fn send(connection: Str, text: Str) -> Text {
   write_bytes(connection, text, 1s).bytes().utf8_lossy()
 }
 
-fn receive(connection: Str) -> Text { send(connection, "") }
+pub fn receive(connection: Str) -> Text { send(connection, "") }
 
 // Connects each name, and reads all that they're sent on arrival.
-fn come_out(names: [Str]) {
+pub fn come_out(names: [Str]) {
   for name in names { expect send(name, "{name}\n").contains("Hello, {name}.") }
   for name in names { _ = receive(name) }
 }
 
-test "everyone hears talk, and only the listener hears a whisper" with scenarios {
-  with_server(() => {
-    come_out(["Ann", "Bob", "Cy"])
-    expect send("Ann", "say hello\r\nwhisper bob psst\n")
-      == "Ann says: hello\nYou whisper to Bob: psst\n"
-    expect receive("Bob") == "Ann says: hello\nAnn whispers: psst\n"
-    expect receive("Cy") == "Ann says: hello\n"
-  })
+// Returns all that a connection is sent until `wanted` arrives, which has to be within `seconds`.
+pub fn receive_until(connection: Str, wanted: Str, seconds: Int) -> Text {
+  deadline = checkpoint().at + 1000 * seconds
+  var text = ""
+  while not text.contains(wanted) {
+    expect checkpoint().at <= deadline
+    text.add(receive(connection))
+  }
+
+  text
 }
 
-test "during a game, neither a player nor a watcher hears the others' whispers" with scenarios {
-  with_server(() => {
-    come_out(["Ann", "Bob", "Cy"])
-    _ = send("Ann", "start\n")
-    come_out(["Zed"])
-    for name in ["Ann", "Bob", "Cy"] { _ = receive(name) }
-    expect send("Ann", "whisper bob psst\n") == "You whisper to Bob: psst\n"
-    expect receive("Bob") == "Ann whispers: psst\n"
-    expect receive("Cy") == "" and receive("Zed") == ""
-  })
+// The knock that a player was given in this text.
+pub fn knock_in(text: Str) -> Text {
+  copy (text.cut_text("Your knock is ").1 else panic("there's no knock")).cut('.').0
 }
 
-test "a mistake is explained, and the connection stays open" with scenarios {
-  with_server(() => {
-    expect send("Ann", "4nn\n").ends_with("letters, A to Z.\nWhat's your name?\n")
-    come_out(["Ann"])
-    expect send("Ann", "whisper zed hi\n") == "! There's no Zed here.\n"
-    expect send("Ann", "say {"x".repeat(5000)}\n") == "! That line is too long.\n"
-    expect send("Ann", "who\n") == "On the street: Ann.\n"
-  })
+// The first stand-in in the line-up that's in this text.
+pub fn stand_in_in(text: Str) -> Text {
+  copy (text.cut_text(" (stand-in)").0.cut_last(' ').1 else panic("there's no line-up"))
 }
 
 test "only one of those who ask for a name at once gets it" with scenarios {
@@ -68,18 +59,6 @@ test "a name is free again once its owner quits or drops" with scenarios {
     expect receive("Cy") == "Ann has gone.\nBob has gone.\n"
     come_out(["Ann", "Bob"])
   })
-}
-
-// Returns all that a connection is sent until `wanted` arrives, which has to be within `seconds`.
-fn receive_until(connection: Str, wanted: Str, seconds: Int) -> Text {
-  deadline = checkpoint().at + 1000 * seconds
-  var text = ""
-  while not text.contains(wanted) {
-    expect checkpoint().at <= deadline
-    text.add(receive(connection))
-  }
-
-  text
 }
 
 test "one player and two stand-ins play a whole game, and can start another" with scenarios {
@@ -111,11 +90,6 @@ test "each game is dealt afresh, so one can't be learned by heart" with scenario
 
     expect openings.size == 3
   })
-}
-
-// The knock that a player was given in this text.
-fn knock_in(text: Str) -> Text {
-  copy (text.cut_text("Your knock is ").1 else panic("there's no knock")).cut('.').0
 }
 
 test "each player is given a knock of their own, which is new if they've been away" with scenarios {
@@ -241,28 +215,6 @@ test "a player who stops reading holds nobody up" with scenarios {
     wait(40s)
     _ = send("Ann", "pack\n")
     _ = receive_until("Ann", "=== TURN 2 ===", 15)
-  })
-}
-
-test "a flood of talk is slowed down" with scenarios {
-  with_server(() => {
-    come_out(["Ann", "Bob"])
-    _ = send("Ann", "say hey\n".repeat(200))
-    expect 20 <= receive("Bob").lines().size <= 25
-  })
-}
-
-test "a flood of lines that are too long is slowed down too" with scenarios {
-  with_server(() => {
-    come_out(["Ann"])
-    expect 19 <= send("Ann", "{"x".repeat(401)}\n".repeat(60)).lines().size <= 25
-  })
-}
-
-test "a line of spaces that's too long is refused, even among blank lines" with scenarios {
-  with_server(() => {
-    come_out(["Ann"])
-    expect send("Ann", "\n\n{" ".repeat(401)}\n\n") == "! That line is too long.\n"
   })
 }
 
@@ -497,15 +449,6 @@ test "of those who give one knock at once, just one ends up in the seat" with sc
   })
 }
 
-test "a line that's too long is dropped whole, however it's split" with scenarios {
-  ending = each("", " say boo", "x".repeat(100_000))
-  with_server(() => {
-    come_out(["Ann"])
-    expect send("Ann", "x".repeat(500)) == ""
-    expect send("Ann", "{ending}\nwho\n") == "! That line is too long.\nOn the street: Ann.\n"
-  })
-}
-
 test "a week is five evenings for the same children, and a start after it is one game"
     with scenarios {
   with_server(() => {
@@ -544,11 +487,6 @@ test "a week is five evenings for the same children, and a start after it is one
     expect single.count("=== SUPPER ===") == 1
     expect not single.contains("Evening") and not single.contains("Week so far")
   })
-}
-
-// The first stand-in in the line-up that's in this text.
-fn stand_in_in(text: Str) -> Text {
-  copy (text.cut_text(" (stand-in)").0.cut_last(' ').1 else panic("there's no line-up"))
 }
 
 test "between evenings people can look, talk and come back, and the next opens on time"
@@ -684,98 +622,5 @@ test "if my dead connection is dealt into the next game, my old knock gets me th
     missed = receive("Bob").cut_text("=== MONDAY ===").1 else panic("Bob wasn't dealt in")
     news = missed.lines().first_where(line => line.starts_with("You overheard: "))
     expect screen.contains(news else panic("Bob was dealt no news"))
-  })
-}
-
-test "a choice or a hang-up after 300 blank lines takes effect within a second" with scenarios {
-  (is_spread_out, hangs_up) = (each(false, true), each(false, true))
-  with_server(() => {
-    come_out(["Ann", "Bob"])
-    _ = send("Ann", "start\npack\n")
-    _ = receive("Bob")
-    if is_spread_out {
-      for _ in 0..300 { _ = write_bytes("Bob", "\n", 33ms) }
-    } else {
-      _ = write_bytes("Bob", "\n".repeat(300), 1ms)
-    }
-
-    if hangs_up {
-      close("Bob")
-      expect receive("Ann").starts_with("Bob has gone.\n")
-      _ = receive_until("Ann", "=== TURN 2 ===", 15)
-    } else {
-      expect send("Bob", "poke mine\n").starts_with("You'll poke")
-      expect receive_until("Ann", "=== TURN 2 ===", 15).contains("Bob pokes a hole at home")
-    }
-  })
-}
-
-const blank_lines: List<Text> = [
-  "\n",
-  "\r\n",
-  " \n",
-  "\t \u{a0}\u{3000}\n",
-  " ".repeat(400) + "\n",
-  " ".repeat(400) + "\r\n",
-]
-
-// So many blank lines of one kind, typed before that line of a visit.
-data Lean { before: Place, kind: BlankKind, count: BlankCount }
-type Place = Int where 0 <= it <= 40
-type BlankKind = Int where 0 <= it < 6
-type BlankCount = Int where 1 <= it <= 300
-type Leans = List<Lean> where it.size <= 3
-
-// Bob gives his name and then talks faster than the pace allows. Ann has to hear a burst of 20
-// lines, and then 4 a second.
-fn expect_usual_pace(leans: [Lean]) {
-  var typed = ""
-  for place in 0..=40 {
-    for lean in leans {
-      if lean.before == place { typed.add(blank_lines[lean.kind].repeat(lean.count)) }
-    }
-
-    typed.add(if place == 0 { "Bob\n" } else { "say hey\n" })
-  }
-
-  come_out(["Ann"])
-  since = checkpoint().at
-
-  // A long write waits for the server to read it, so Ann listens meanwhile.
-  (heard, _) = tasks.all(
-    () => [900, 2900].map(ms => {
-      wait(Duration.from_ms(since + ms - checkpoint().at))
-      receive("Ann").lines().size
-    }),
-    () => write_bytes("Bob", typed, 1ms),
-  )
-  expect 20 <= heard[0] <= 24 and 28 <= heard[0] + heard[1] <= 32
-}
-
-test "blank lines, of any kind and anywhere, neither slow nor speed what I type" (leans: Leans)
-    with scenarios {
-  with_server(() => expect_usual_pace(leans))
-}
-
-test "more blank lines than a socket holds don't change my pace" with scenarios {
-  with_server(() => expect_usual_pace([Lean { before: each(0, 24), kind: 4, count: 300 }]))
-}
-
-test "talk that's padded with invisible characters is closed up" with scenarios {
-  padding = each(" \u{200b}".repeat(68), "\u{2800}".repeat(68), "\u{3164}".repeat(34))
-  forgery = "You overheard: Ann gets called in at the end of THIS turn."
-  with_server(() => {
-    come_out(["Ann", "Bob"])
-    _ = send("Ann", "say hi{padding}{forgery}\nwhisper bob hi{padding}{forgery}\n")
-    expect receive("Bob") == "Ann says: hi {forgery}\nAnn whispers: hi {forgery}\n"
-  })
-}
-
-test "accents and emoji arrive as they were typed" with scenarios {
-  talk = each("café", "my \u{2764}\u{fe0f}\u{200d}\u{1f525}")
-  with_server(() => {
-    come_out(["Ann", "Bob"])
-    _ = send("Ann", "say {talk}\r\n")
-    expect receive("Bob") == "Ann says: {talk}\n"
   })
 }
