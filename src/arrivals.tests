@@ -78,6 +78,18 @@ test "someone who comes out during a game of eight is dealt into the next" {
   expect street.line_up().has("Zed")
 }
 
+test "everyone who's out is dealt in, and only the next eight are told that they'll play next" {
+  var street = street_with(["Ann", "Bob", "Cy", "Di", "Ed"])
+  opening = street.reply_to("Ann", "start 3")
+  expect opening.contains("\nOut in the rain: Ann, Bob, Cy, Di, Ed.\n")
+  expect opening.count("\n  |\n") == 7  // The line runs on from each stop.
+  for i, name in kids(9) {
+    street.admit(name)
+    prospect = if i < 8 { "play next" } else { "wait in line to play" }
+    expect street.sent_to(name).contains("\nA game is on. You can watch, talk, and {prospect}.\n")
+  }
+}
+
 test "a week is one game for kept places and the line to play" {
   names = kids(max_people)
   var street = street_with(names)

@@ -1,7 +1,7 @@
 // What a choice can be aimed at, who can make one, and which one is played.
 import ./fixtures { game_on }
 import ./gutter { Gutter }
-import ./harness { TestStreet, street_with }
+import ./harness { TestStreet, street_dealt, street_with }
 
 // Ann is at Hydrant, Bob at Bakery and Cy at Oak, which is the last stop.
 fn aim(child: Size, verb: Verb, target: Str) -> Action {
@@ -35,6 +35,44 @@ test "a choice is played even if its player then disconnects" {
   expect street.finish_turn().contains("Bob pokes a hole at home")
 }
 
+test "a child who's indoors can't choose or be aimed at, and can still talk" {
+  var street = street_dealt(:game, ["Ann", "Bob"], [1, 9, 9])
+  _ = street.finish_turn()
+  expect street.reply_to("Ann", "pack") == "! You're indoors. Eat up."
+  expect street.reply_to("Bob", "move ann") == "! Where? Say up, down, or a stop such as Hydrant."
+  street.type_line("Ann", "say hi")
+  expect street.sent_to("Bob") == "Ann says: hi\n"
+}
+
+// Starts a game of three, in which Ann is dealt that stop.
+fn street_with_ann_at(stop: Size, players: [Text]) -> TestStreet {
+  for seed in 0..100 {
+    var street = street_with(players)
+    street.type_line("Ann", "start", u64(seed))
+    if street.evening().game.stop_of(0) == stop { return street }
+  }
+
+  panic("Ann is never dealt that stop")
+}
+
+test "a target that won't do is explained, and my earlier choice stands" {
+  var street = street_with_ann_at(4, ["Ann", "Bob"])
+  expect street.reply_to("Ann", "poke mine") == "You'll poke a hole at Laundry.\n"
+  for (line, reason) in [
+    ("scoop down", "There's only the drain below you."),
+    ("scoop mine", "You can only scoop next door: scoop up, or scoop down."),
+    ("poke hydrant", "You can't reach that far: poke up, poke down, or poke mine."),
+    ("move laundry", "You're there already."),
+    ("move chapel", "Where? Say up, down, or a stop such as Hydrant."),
+    ("scoop", "Where? Say up, down, or a stop such as Hydrant."),
+  ] {
+    expect street.reply_to("Ann", line) == "! {reason}"
+  }
+
+  street.type_line("Bob", "pack")
+  expect street.finish_turn().contains("Ann pokes a hole at home, to ease the strain.")
+}
+
 // What Ann can type at Bakery, how it's confirmed, and how it's told once it has been played.
 table Choice | line: Str      | confirmation: Str        | telling: Str {
   pack       | "pack"         | "pack your wall"         | "Ann packs 3 mud"
@@ -43,19 +81,9 @@ table Choice | line: Str      | confirmation: Str        | telling: Str {
   move       | "move hydrant" | "move to Hydrant"        | "Ann runs to Hydrant"
 }
 
-fn street_with_ann_at_bakery() -> TestStreet {
-  for seed in 0..100 {
-    var street = street_with(["Ann", "Bob", "Cy"])
-    street.type_line("Ann", "start", u64(seed))
-    if street.evening().game.stop_of(0) == 1 { return street }
-  }
-
-  panic("Ann is never dealt Bakery")
-}
-
 test "the last choice that was confirmed is played, once" {
   (first, last) = (each(Choice.all), each(Choice.all))
-  var street = street_with_ann_at_bakery()
+  var street = street_with_ann_at(1, ["Ann", "Bob", "Cy"])
   street.type_line("Ann", first.line)
   expect street.reply_to("Ann", last.line).starts_with("You'll {last.confirmation}")
   expect street.type_line("Ann", "scoop mine") fails Refusal { .. }
@@ -87,7 +115,7 @@ type Opening = List<u8> where it.size <= 3
 test "only a verb, small words and something that it can be done to replace my choice" (
   opening: Opening,
 ) {
-  var ready = street_with_ann_at_bakery()
+  var ready = street_with_ann_at(1, ["Ann", "Bob", "Cy"])
   ready.type_line("Ann", "poke mine")
   words = small_words + other_words
   between = opening.map(index => words[Int(index) % words.size])

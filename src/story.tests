@@ -85,6 +85,30 @@ test "a poke that does nothing, and a race that's lost, are told as they were" {
 
 const bare = Dam { wall: 0, loose: 0, water: 0 }
 
+// Hydrant is abandoned, with a wall of 3 and 12 cups, and Ann pokes it from Bakery. Returns what's
+// told, and what's left at Hydrant.
+fn poke_hydrant(rain: Size) -> (Text, Dam) {
+  dams = [Dam { wall: 3, loose: 0, water: 12 }, Dam { ..bare, wall: 9 }, Dam { ..bare, wall: 9 }]
+  was = game_on(gutter.with_dams(dams), [1, 2], [9, 9])
+  var now = copy was
+  report = now.play([:poke(0), :pack], rain)
+  beats = Story { names: ["Ann", "Bob"], was, now, report, first_shout: 0 }.beats()
+  (beats.join("\n"), now.gutter.dams[0])
+}
+
+test "a hole's water is told by itself where the dam holds" {
+  (story, hydrant) = poke_hydrant(2)
+  expect story.contains("The hole at Hydrant lets out 6 cups.")
+  expect hydrant.wall == 2 and hydrant.water == 8
+}
+
+test "a hole's water is just part of the surge where the dam bursts" {
+  (story, _) = poke_hydrant(3)
+  expect story.contains("CRACK! At Hydrant, the abandoned dam gives way!")
+  expect story.contains(">>> Now departing Hydrant, with 15 cups and 2 mud. Next stop, Bakery.")
+  expect not story.contains("lets out")
+}
+
 // In 2 cups of rain, Bakery bursts with a wall of 6 and 20 cups, and Bob packs at Oak. Ann is at
 // Mailbox, or indoors if she has no action. Returns what's told from the surge's departure on.
 fn surge_past(mailbox: Dam, ann: game.Action?) -> List<Text> {

@@ -16,6 +16,24 @@ test "a stand-in offers its news, and swaps it in private" {
   expect street.sent_to("Bob") == ""
 }
 
+test "each stand-in offers its news once, in a turn that depends on its place in the line-up" {
+  var street = street_with(["Ann"])
+  var text = street.reply_to("Ann", "start 5")
+  for (child, opening) in [
+    (4, "I heard when"),
+    (1, "I know something about"),
+    (2, "Poor"),
+    (3, "Last offer!"),
+  ] {
+    expect text.count(" says: ") == 1
+    expect text.contains("\n{street.line_up()[child]} says: {opening} ")
+    street.type_line("Ann", "pack")
+    text = street.finish_turn()
+  }
+
+  expect text.contains("=== TURN 5 ===") and not text.contains(" says: ")
+}
+
 test "most stand-ins trade the news that they really overheard" {
   var truthful = 0
   for seed in 0..90 {

@@ -13,6 +13,28 @@ test "a mistake is explained, and the connection stays open" with scenarios {
   })
 }
 
+test "a line of 400 bytes is obeyed, and one that's longer or isn't UTF-8 is refused"
+    with scenarios {
+  with_server(() => {
+    come_out(["Ann"])
+    expect send("Ann", "say {"x".repeat(396)}\n") == "Ann says: {"x".repeat(396)}\n"
+    expect send("Ann", "say {"x".repeat(397)}\n") == "! That line is too long.\n"
+    expect write_bytes("Ann", concat(["say ", [0xff], "\n"]), 1s).bytes()
+      == "! That isn't UTF-8 text.\n"
+    expect send("Ann", "who\n") == "On the street: Ann.\n"
+  })
+}
+
+test "before I have a name, blank lines are refused as one, and a long line ends the connection"
+    with scenarios {
+  with_server(() => {
+    _ = receive("Ann")
+    expect send("Ann", "\n\n\n") == "! Pick a name of 2 to 10 letters, A to Z.\nWhat's your name?\n"
+    last = write_bytes("Ann", "{"x".repeat(401)}\n", 1s)
+    expect last.is_closed() and last.bytes() == "! That line is too long.\n"
+  })
+}
+
 test "a line that's too long is dropped whole, however it's split" with scenarios {
   ending = each("", " say boo", "x".repeat(100_000))
   with_server(() => {

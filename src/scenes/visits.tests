@@ -11,6 +11,23 @@ test "only one of those who ask for a name at once gets it" with scenarios {
   })
 }
 
+test "with no game on, nobody else is sent anything for what I type until I quit" with scenarios {
+  with_server(() => {
+    come_out(["Ann", "Bob"])
+    (porch, help) = (send("Ann", "look\n"), send("Ann", "help\n"))
+    expect porch.contains("type start") and send("Ann", "news\n") == porch
+    expect help.contains("You score the water")
+    for line in ["rules\n", "?\n"] { expect send("Ann", line) == help }
+    expect send("Ann", "pack\n") == "! There's no game yet. Type start.\n"
+    expect send("Ann", "whisper ann hi\n") == "! You mutter to yourself.\n"
+    expect receive("Bob") == ""
+
+    last = write_bytes("Ann", "quit\n", 1s)
+    expect last.is_closed() and last.bytes() == "Bye. Wipe your feet.\n"
+    expect receive("Bob") == "Ann has gone.\n"
+  })
+}
+
 test "a name is free again once its owner quits or drops" with scenarios {
   with_server(() => {
     come_out(["Ann", "Bob", "Cy"])
