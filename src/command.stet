@@ -1,5 +1,6 @@
 // Turns the lines that players type into names and commands.
 import unicode
+import ./evening { Span }
 import ./game { max_children, min_children }
 
 const max_name_size = 10
@@ -15,8 +16,7 @@ pub type Verb = pack | scoop | poke | move
 pub type Command =
   | say(message: Text)
   | whisper(listener: Text, message: Text)
-  | start(child_count: Size)
-  | week(child_count: Size)
+  | start(span: Span, child_count: Size)
   | choose(verb: Verb, target: Text)
   | look
   | who
@@ -83,8 +83,8 @@ pub fn parse(line: [u8]) -> Command? fails Refusal {
     "whisper" | "w" if rest.size >= 2 and parse_name(rest[0]) is some(name) =>
       :whisper(name, rest[1..].join(" "))
     "whisper" | "w" => fail Refusal { reason: "Whisper what, to whom? Try: whisper NAME hello" }
-    "start" => :start(parse_child_count(rest))
-    "week" => :week(parse_child_count(rest))
+    "start" => :start(:game, parse_child_count(rest))
+    "week" => :start(:week, parse_child_count(rest))
     "look" | "news" => :look
     "who" => :who
     "help" | "rules" | "?" => :help

@@ -15,11 +15,11 @@ expect parse("w bob you go on 7") == :whisper("Bob", "you go on 7")
 expect parse("whisper bob") fails Refusal { .. }
 expect parse("whsiper bob a secret") fails Refusal { .. }
 expect parse("Move to OAK") == :choose(:move, "oak")
-expect parse("start") == :start(3)
-expect parse("start 8") == :start(8)
+expect parse("start") == :start(:game, 3)
+expect parse("start 8") == :start(:game, 8)
 expect parse(each("start 2", "start 9", "start now")) fails Refusal { .. }
-expect parse("week") == :week(3)
-expect parse("WEEK 6") == :week(6)
+expect parse("week") == :start(:week, 3)
+expect parse("WEEK 6") == :start(:week, 6)
 
 expect parse(each("week 2", "week 9", "week now")) fails Refusal {
   reason: "A game has 3 to 8 children.",

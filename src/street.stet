@@ -246,10 +246,12 @@ pub fn Street.wake(edit self, visit: Visit) {
 
 // The random numbers for a game. `seed` decides how it goes, and there's a knock for every seat,
 // in case its player has none.
-pub data Luck { seed: u64, knocks: List<Knock> }
+pub data Luck { seed: u64, knocks: List<Knock> } where knocks.size == game.max_children
 
-// `luck` is for a game that this command starts.
-pub fn Street.obey(edit self, visit: Visit, command: Command, now: MonotonicTime, luck: Luck) {
+// Only a command that starts a game needs `luck`.
+pub fn Street.obey(edit self, visit: Visit, command: Command, now: MonotonicTime, luck: Luck?) {
+  proved require if command is :start(_, _) { luck is not none }
+
   // Lines can still arrive from a connection whose visit is over, and they do nothing.
   spec is_current = (old @outboxes).is_current(visit)
   claim if not is_current { identical(self, old self) }
@@ -257,7 +259,7 @@ pub fn Street.obey(edit self, visit: Visit, command: Command, now: MonotonicTime
   // No command replaces a game or holds it up, unless it starts one when all the players have gone.
   claim if old @evening is some(was) {
     is_left = every player in was.names { not (old @people).has(player) }
-    (is_left and command is :start(_) | :week(_))
+    (is_left and command is :start(_, _))
       or (@evening is some(evening) and stands_still(was, evening))
   }
 
@@ -265,7 +267,7 @@ pub fn Street.obey(edit self, visit: Visit, command: Command, now: MonotonicTime
   claim if fails { identical(@evening, old @evening) }
 
   // Only the start of a game changes any knock.
-  claim if fails or command is not :start(_) | :week(_) { identical(@knocks, old @knocks) }
+  claim if fails or command is not :start(_, _) { identical(@knocks, old @knocks) }
 
   // Only the two ends of a whisper are sent anything, whether or not it's refused.
   claim if command is :whisper(listener, _) {
@@ -300,8 +302,8 @@ pub fn Street.obey(edit self, visit: Visit, command: Command, now: MonotonicTime
   match command {
     :say(message) => @say(name, message)
     :whisper(listener, message) => @whisper(name, listener, message)
-    :start(child_count) => @start(name, :game, child_count, now, luck)
-    :week(child_count) => @start(name, :week, child_count, now, luck)
+    :start(span, child_count) =>
+      @start(name, span, child_count, now, luck else panic("a start comes with its luck"))
     :choose(verb, target) => @choose(name, verb, target)
     :look => @look(name, now)
     :who => @who(name)

@@ -152,11 +152,14 @@ fn obey(visit: Visit, line: [u8]) -> Bool fails Refusal {
   change_street(street => street.wake(visit))
   typed = command.parse(line) else return true
   now = Clock.monotonic()
-  knock_count = if typed is :start(_) | :week(_) { max_children } else { 0 }
-  knocks = List.filled_by(knock_count, _ => Knock(random_id(possible_knocks)))
-  luck = Luck { seed: Random.bytes(8).load_le64(0), knocks }
+  luck = if typed is :start(_, _) { some(draw_luck()) } else { none }
   change_street(street => street.obey(visit, typed, now, luck))
   typed is not :quit
+}
+
+fn draw_luck() -> Luck {
+  knocks = List.filled_by(max_children, _ => Knock(random_id(possible_knocks)))
+  Luck { seed: Random.bytes(8).load_le64(0), knocks }
 }
 
 pub fn send_goodbye(socket: net.Conn, reason: listener.EndReason) {
