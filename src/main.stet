@@ -5,10 +5,10 @@ import net
 import shared_state
 import tasks
 import server/listener
+import ./connections { Shared }
 import ./evening { Pace }
 import ./knock
 import ./street { Street }
-import ./talk { Shared }
 
 data Options is cli.Cli {
   listen: net.Address,  // where players connect
@@ -28,11 +28,11 @@ fn main() {
     has_listened = listener.serve(
       address.host,
       address.port,
-      talk.options,
+      connections.options,
       port => Console.line("listening on {address.line_with_port(port)}"),
-      connection => talk.handle_connection(edit connection),
-      talk.send_goodbye,
-      background: talk.keep_time,
+      connection => connections.handle_connection(edit connection),
+      connections.send_goodbye,
+      background: connections.keep_time,
     )
     if not has_listened { tasks.quit(1) }
   }
