@@ -70,25 +70,33 @@ pub fn handle_connection(edit connection: listener.Connection) {
     if outbox.is_last or not is_staying { return }
 
     connection.mark_idle()
-    line = connection.read_line_or(
-      max_line_size,
-      street_changed,
-      () => shared_state.read(Shared, street => street.outboxes.has_text_for(guest.visit)),
-    ) catch :too_long {
-      if not skip_line(edit connection, guest.visit) { continue }
+    line = next_line(edit connection, guest.visit) else continue
+    if line is :typed(bytes) and command.is_blank(bytes) {
+      drop_blank_lines(edit connection)
+    } else {
       wait_for_pace(edit connection, edit pace)
-      change_street(street => street.wake(guest.visit))
-      connection.send("! That line is too long.\n")
-      continue
     }
 
-    typed = line else continue
-    pace_line(edit connection, edit pace, typed)
-    is_staying = obey(guest.visit, typed) catch refusal {
+    is_staying = obey(guest.visit, line) catch refusal {
       connection.send("! {refusal.reason}\n")
       true
     }
   }
+}
+
+type Line = typed(List<u8>) | too_long
+
+// Returns none if there's something to send first, or the visit has ended.
+fn next_line(edit connection: listener.Connection, visit: Visit) -> Line? {
+  bytes = connection.read_line_or(
+    max_line_size,
+    street_changed,
+    () => shared_state.read(Shared, street => street.outboxes.has_text_for(visit)),
+  ) catch :too_long {
+    return if skip_line(edit connection, visit) { some(:too_long) } else { none }
+  }
+
+  :typed(try bytes)
 }
 
 // Drops the rest of a line, which may never come. Returns false if the visit ends first.
@@ -113,7 +121,12 @@ fn greet(edit connection: listener.Connection, edit pace: Bucket) -> Visit {
     connection.send("What's your name?\n")
     connection.mark_idle()
     line = connection.read_line(max_line_size).utf8_lossy()
-    pace_line(edit connection, edit pace, line)
+    if command.is_blank(line) {
+      drop_blank_lines(edit connection)
+    } else {
+      wait_for_pace(edit connection, edit pace)
+    }
+
     now = Clock.monotonic()
     return change_street(street => street.admit(command.parse_greeting(line), now)) catch refusal {
       connection.send("! {refusal.reason}\n")
@@ -122,11 +135,9 @@ fn greet(edit connection: listener.Connection, edit pace: Bucket) -> Visit {
   }
 }
 
-// Waits until a line that has just been read may be acted on. A blank one is outside the typing
-// pace, and stands for all the blank ones that have arrived behind it.
-fn pace_line(edit connection: listener.Connection, edit pace: Bucket, line: [u8]) {
-  if not command.is_blank(line) { return wait_for_pace(edit connection, edit pace) }
-
+// A blank line is outside the typing pace, and stands for all the blank ones that have arrived
+// behind it, which this throws away.
+fn drop_blank_lines(edit connection: listener.Connection) {
   while connection.buffered().cut('\n') is (next, some(_))
       and (next.strip_suffix("\r") else next).size <= max_line_size
       and command.is_blank(next) {
@@ -148,9 +159,10 @@ fn rest(edit connection: listener.Connection, delay: Duration) {
 }
 
 // Returns false if the line asks to leave.
-fn obey(visit: Visit, line: [u8]) -> Bool fails Refusal {
+fn obey(visit: Visit, line: Line) -> Bool fails Refusal {
   change_street(street => street.wake(visit))
-  typed = command.parse(line) else return true
+  :typed(bytes) = line else fail Refusal { reason: "That line is too long." }
+  typed = command.parse(bytes) else return true
   now = Clock.monotonic()
   luck = if typed is :start(_, _) { some(draw_luck()) } else { none }
   change_street(street => street.obey(visit, typed, now, luck))
