@@ -4,7 +4,7 @@ import ./command { Refusal, Verb }
 import ./game { Action, Game }
 
 // A target is up, down, mine, a stop's name, or the name of a child who's outside.
-pub fn action_for(game: Game, names: [Text], child: Size, verb: Verb, target: Str) -> Action {
+pub fn action_for(game: Game, names: [Text], child: Size, verb: Verb, target: Str?) -> Action {
   claim if succeeds { game.allows(child, result) }
 
   action: Action = match verb {
@@ -25,25 +25,30 @@ pub fn action_for(game: Game, names: [Text], child: Size, verb: Verb, target: St
   }
 }
 
-fn find_stop(game: Game, names: [Text], child: Size, target: Str) -> Size {
+fn find_stop(game: Game, names: [Text], child: Size, target: Str?) -> Size {
   here = game.stop_of(child)
   stops = stop_names[..game.gutter.dams.size]
-  match target {
+  word = target else fail nowhere()
+  match word {
     "up" if here == 0 => fail Refusal { reason: "You're at the top of the street." }
     "up" => here - 1
     "down" if here == stops.size - 1 => fail Refusal { reason: "There's only the drain below you." }
     "down" => here + 1
     "mine" => here
     else => {
-      if stops.find_where(name => name.lower_ascii() == target) is some(stop) { return stop }
-      if names.find_where(name => name.lower_ascii() == target) is some(other)
+      if stops.find_where(name => name.lower_ascii() == word) is some(stop) { return stop }
+      if names.find_where(name => name.lower_ascii() == word) is some(other)
           and game.is_outside(other) {
         return game.stop_of(other)
       }
 
-      fail Refusal { reason: "Where? Say up, down, or a stop such as {stops[0]}." }
+      fail nowhere()
     }
   }
+}
+
+fn nowhere() -> Refusal {
+  Refusal { reason: "Where? Say up, down, or a stop such as {stop_names[0]}." }
 }
 
 pub fn describe(action: Action) -> Text {

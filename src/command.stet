@@ -5,19 +5,13 @@ import ./game { max_children, min_children }
 
 const max_name_size = 10
 
-// The words that can come before a choice's target, as in "poke a hole at Oak".
-const filler: List<Text> = ["a", "at", "from", "hole", "in", "mud", "my", "the", "to", "your"]
-
-// Packing has no target to look up, so its last word is checked here, where "" stands for none.
-const pack_endings: List<Text> = ["", "wall", "dam", "mud", "mine"]
-
 pub type Verb = pack | scoop | poke | move
 
 pub type Command =
   | say(message: Text)
   | whisper(listener: Text, message: Text)
   | start(span: Span, child_count: Size)
-  | choose(verb: Verb, target: Text)
+  | choose(verb: Verb, target: Text?)
   | look
   | who
   | help
@@ -60,37 +54,71 @@ pub fn is_blank(line: [u8]) -> Bool {
 // A command that changes anything has to be the whole line, or "quit poking me" would be obeyed.
 pub fn parse(line: [u8]) -> Command? fails Refusal {
   text = line.utf8() else fail Refusal { reason: "That isn't UTF-8 text." }
+  spaced = with_plain_spaces(text)
 
-  var spaced = ""
-  for letter in text.chars {
-    spaced.push_char(if counts_as_space(letter) { ' ' } else { letter })
-  }
+  // `rest` keeps the space that it begins with, which counts toward a run of padding.
+  (first_word, rest) = unicode.split_prefix_where(spaced.trim_start(), letter => letter != ' ')
+  if first_word.is_empty() { return none }
 
-  verb = (try spaced.words().first()).lower_ascii()
-  tidy = if verb is "say" | "whisper" | "w" { close_up(spaced) } else { copy spaced }
-  words = tidy.words().list()
-  rest = words[1..]
-  if Verb.from_name(verb) is some(action)
-      and every i in 1..rest.size { filler.has(rest[i - 1].lower_ascii()) } {
-    target = (rest.last() else "").lower_ascii()
-    if action is :pack and not pack_endings.has(target) { fail not_a_command() }
-    return :choose(action, target)
-  }
-
-  match verb {
-    "say" if rest.size >= 1 => :say(rest.join(" "))
-    "say" => fail Refusal { reason: "Say what? Try: say nice dam" }
-    "whisper" | "w" if rest.size >= 2 and parse_name(rest[0]) is some(name) =>
-      :whisper(name, rest[1..].join(" "))
-    "whisper" | "w" => fail Refusal { reason: "Whisper what, to whom? Try: whisper NAME hello" }
+  match first_word.lower_ascii() {
+    "say" => parse_say(rest)
+    "whisper" | "w" => parse_whisper(rest)
     "start" => :start(:game, parse_child_count(rest))
     "week" => :start(:week, parse_child_count(rest))
     "look" | "news" => :look
     "who" => :who
     "help" | "rules" | "?" => :help
-    "quit" if rest.is_empty() => :quit
+    "quit" if rest.is_blank() => :quit
+    other => parse_choice(Verb.from_name(other) else fail not_a_command(), rest)
+  }
+}
+
+fn with_plain_spaces(text: Str) -> Text {
+  var spaced = ""
+  for letter in text.chars {
+    spaced.push_char(if counts_as_space(letter) { ' ' } else { letter })
+  }
+
+  spaced
+}
+
+fn parse_child_count(rest: Str) -> Size fails Refusal {
+  match rest.words().list() {
+    [] => min_children
+    [word] if word.to_int() is some(count) and min_children <= count <= max_children => count
+    [_] => fail Refusal { reason: "A game has {min_children} to {max_children} children." }
     else => fail not_a_command()
   }
+}
+
+// The words that can come before a choice's target, as in "poke a hole at Oak".
+const filler: List<Text> = ["a", "at", "from", "hole", "in", "mud", "my", "the", "to", "your"]
+
+// Other targets depend on the game, so choice.stet looks them up.
+const pack_targets: List<Text> = ["wall", "dam", "mud", "mine"]
+
+fn parse_choice(verb: Verb, rest: Str) -> Command fails Refusal {
+  var words = rest.words().map(word => word.lower_ascii())
+  target = words.pop() else return :choose(verb, none)
+  is_aimed = verb is not :pack or pack_targets.has(target)
+  if not (is_aimed and words.all(word => filler.has(word))) { fail not_a_command() }
+  :choose(verb, target)
+}
+
+fn parse_say(rest: Str) -> Command fails Refusal {
+  message = close_up(rest).words().list().join(" ")
+  if message.is_empty() { fail Refusal { reason: "Say what? Try: say nice dam" } }
+  :say(message)
+}
+
+fn parse_whisper(rest: Str) -> Command fails Refusal {
+  talk = close_up(rest)
+  words = talk.words().list()
+  if words.size >= 2 and parse_name(words[0]) is some(listener) {
+    return :whisper(listener, words[1..].join(" "))
+  }
+
+  fail Refusal { reason: "Whisper what, to whom? Try: whisper NAME hello" }
 }
 
 const blank_braille = '\u{2800}'
@@ -114,15 +142,6 @@ fn close_up(talk: Str) -> Text {
   }
 
   closed
-}
-
-fn parse_child_count(words: [Str]) -> Size fails Refusal {
-  match words {
-    [] => min_children
-    [word] if word.to_int() is some(count) and min_children <= count <= max_children => count
-    [_] => fail Refusal { reason: "A game has {min_children} to {max_children} children." }
-    else => fail not_a_command()
-  }
 }
 
 fn not_a_command() -> Refusal {

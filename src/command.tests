@@ -15,6 +15,7 @@ expect parse("w bob you go on 7") == :whisper("Bob", "you go on 7")
 expect parse("whisper bob") fails Refusal { .. }
 expect parse("whsiper bob a secret") fails Refusal { .. }
 expect parse("Move to OAK") == :choose(:move, "oak")
+expect parse("pack") == :choose(:pack, none)
 expect parse("start") == :start(:game, 3)
 expect parse("start 8") == :start(:game, 8)
 expect parse(each("start 2", "start 9", "start now")) fails Refusal { .. }

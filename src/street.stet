@@ -393,7 +393,7 @@ fn Street.give_knock(edit self, name: Str, fresh: Knock) {
   @outboxes.tell(name, @knocks.get_or_insert(name, fresh).reminder(name))
 }
 
-fn Street.choose(edit self, name: Str, verb: Verb, target: Str) fails Refusal {
+fn Street.choose(edit self, name: Str, verb: Verb, target: Str?) fails Refusal {
   // The choice that's confirmed is the one that's now kept for the turn.
   claim if succeeds {
     @evening is some(evening)
