@@ -13,7 +13,7 @@ import ./knock { Knock, knock_size }
 import ./outboxes { Outboxes, Visit, was_told }
 import ./screens
 
-part street/arrivals, street/commands, street/clock
+part street/arrivals, street/commands, street/clock, street/knocks
 
 const called_off: Text = "All the players have gone, so that game is off."
 
@@ -95,10 +95,9 @@ fn Street.is_deserted(self) -> Bool {
   @evening is some(evening) and not evening.names.any(player => @people.has(player))
 }
 
-// The players who have gone lose their knocks along with their seats.
 fn Street.end_game(edit self) {
   @evening = none
-  @knocks.retain((name, _) => @people.has(name))
+  forget_free_knocks(edit @knocks, @people, @evening)
 }
 
 fn Street.call_off(edit self) {

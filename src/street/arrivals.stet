@@ -6,9 +6,6 @@ pub const max_people = 32
 // Each newcomer may type a burst of lines, so reconnecting would be a way round the typing pace.
 const arrival_pace = BucketLimit { n: 1, per: 1s, burst: max_people }
 
-// A player who has gone keeps their place on the street until the game ends.
-fn Street.places_kept(self) -> Int { @knocks.count((player, _) => not @people.has(player)) }
-
 // Lets in a newcomer, or a player who's coming back.
 pub fn Street.admit(edit self, greeting: Greeting, now: MonotonicTime) -> Visit fails Refusal {
   claim if succeeds {
@@ -57,7 +54,7 @@ fn Street.join(edit self, name: Str, now: MonotonicTime) -> Visit fails Refusal 
   }
 
   // A knock passes for a name, and a newcomer's name is announced to everyone.
-  if @knocks.any((_, knock) => knock.matches(name)) {
+  if @is_anyones_knock(name) {
     fail Refusal { reason: "Type your name first, and then your knock." }
   }
 
@@ -82,7 +79,7 @@ fn Street.join(edit self, name: Str, now: MonotonicTime) -> Visit fails Refusal 
 
 // If the player's old connection is still open, its visit ends here, and they never leave.
 fn Street.come_back(edit self, name: Str, typed: Str, now: MonotonicTime) -> Visit fails Refusal {
-  if @knocks.get(name)?.matches(typed) != true {
+  if not @is_knock_of(name, typed) {
     // Someone who types "Mary Ann" isn't knocking.
     if typed.size != knock_size and not @has_name(name) { fail command.not_a_name() }
     fail Refusal { reason: "That knock doesn't work." }
@@ -119,8 +116,8 @@ pub fn Street.leave(edit self, visit: Visit) {
   if not @outboxes.is_current(visit) { return }
   name = visit.name
   seat = @seat_of(name)
-  if seat is none { @knocks.swap_remove(name) }
   @people.retain(person => person != name)
+  forget_free_knocks(edit @knocks, @people, @evening)
   @outboxes.close(name)
   @outboxes.tell_everyone("{name} has gone.")
   child = seat else return

@@ -129,31 +129,8 @@ fn Street.start(
   evening = Evening.new(players, dealt, @pace, rng, now, span)
   @outboxes.tell_everyone("{name} starts a {span.name}.\n{screens.line_up(evening)}")
   @evening = evening
-  for child, player in players {
-    invariant every holder, _ in @knocks { @people.has(holder) }
-    invariant every holder in @people {
-      if (old @knocks).has(holder) { @knocks.get(holder) == (old @knocks).get(holder) }
-    }
-
-    @give_knock(player, luck.knocks[child])
-  }
-
+  @give_knocks(players, luck.knocks)
   @open_evening(now)
-}
-
-// Someone who has a knock already is told that one, since their connection may be dead.
-fn Street.give_knock(edit self, name: Str, fresh: Knock) {
-  proved require @people.has(name)
-
-  // That person is sent their own knock, and nobody else is sent anything.
-  claim @knocks.get(name) is some(knock)
-    and was_told(old @outboxes, @outboxes, name, knock.reminder(name))
-
-  claim every other: Text {
-    other == name or @outboxes.of(other) == (old @outboxes).of(other)
-  }
-
-  @outboxes.tell(name, @knocks.get_or_insert(name, fresh).reminder(name))
 }
 
 fn Street.choose(edit self, name: Str, verb: Verb, target: Str?) fails Refusal {
