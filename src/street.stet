@@ -15,8 +15,6 @@ import ./screens
 
 part street/arrivals, street/commands, street/clock, street/knocks
 
-const called_off: Text = "All the players have gone, so that game is off."
-
 pub type Street {
   people: List<Text>,        // in line for the next game, with those who've waited longest first
   evening: Evening?,         // between a week's evenings, the one that's just over
@@ -100,9 +98,11 @@ fn Street.end_game(edit self) {
   forget_free_knocks(edit @knocks, @people, @evening)
 }
 
-fn Street.call_off(edit self) {
+// Everyone is invited to start another game, unless one is about to replace this.
+fn Street.call_off(edit self, is_replaced: Bool = false) {
   @end_game()
-  @outboxes.tell_everyone("{called_off}\n{screens.porch}")
+  invitation = if is_replaced { "" } else { "\n{screens.porch}" }
+  @outboxes.tell_everyone("All the players have gone, so that game is off.{invitation}")
 }
 
 fn Street.roll_call(self) -> Text { "On the street: {@people.join(", ")}." }

@@ -115,14 +115,14 @@ pub fn Street.leave(edit self, visit: Visit) {
 
   if not @outboxes.is_current(visit) { return }
   name = visit.name
-  seat = @seat_of(name)
   @people.retain(person => person != name)
   forget_free_knocks(edit @knocks, @people, @evening)
   @outboxes.close(name)
   @outboxes.tell_everyone("{name} has gone.")
-  child = seat else return
+
   is_last_player = @is_deserted()
-  edit evening = @evening else panic("a seat is in a game")
+  edit evening = @evening else return
+  child = evening.seat_of(name) else return
   evening.hand_over(child)
   if evening.week is none and is_last_player {
     @call_off()

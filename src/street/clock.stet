@@ -74,8 +74,8 @@ fn Street.tell_grudges(edit self, name: Str) {
     other == name or @outboxes.of(other) == (old @outboxes).of(other)
   }
 
-  speaker = @seat_of(name) else return
-  evening = @evening else panic("a seat is in a game")
+  evening = @evening else return
+  speaker = evening.seat_of(name) else return
   for child, stand_in in evening.names {
     if evening.has_found_out(child, speaker) {
       @outboxes.tell(name, "{stand_in} whispers: {gossip.grudge}")

@@ -83,17 +83,19 @@ fn Street.say(edit self, name: Str, message: Str) {
 
 fn Street.whisper(edit self, name: Str, listener: Str, message: Str) fails Refusal {
   if listener == name { fail Refusal { reason: "You mutter to yourself." } }
-  if not @has_name(listener) { fail Refusal { reason: "There's no {listener} here." } }
 
-  @outboxes.tell(name, "You whisper to {listener}: {message}")
+  echo = "You whisper to {listener}: {message}"
   if @people.has(listener) {
-    return @outboxes.tell(listener, "{name} whispers: {message}")
+    @outboxes.tell(name, echo)
+    @outboxes.tell(listener, "{name} whispers: {message}")
+  } else if edit @evening is some(evening) and evening.seat_of(listener) is some(stand_in) {
+    @outboxes.tell(name, echo)
+    speaker = evening.seat_of(name)
+      else fail Refusal { reason: "{listener} only whispers with players." }
+    @outboxes.tell(name, "{listener} whispers: {evening.confide(speaker, stand_in, message)}")
+  } else {
+    fail Refusal { reason: "There's no {listener} here." }
   }
-
-  speaker = @seat_of(name) else fail Refusal { reason: "{listener} only whispers with players." }
-  stand_in = @seat_of(listener) else panic("a name that isn't a person's is a seat's")
-  edit evening = @evening else panic("a seat is in a game")
-  @outboxes.tell(name, "{listener} whispers: {evening.confide(speaker, stand_in, message)}")
 }
 
 fn Street.who(edit self, name: Str) {
@@ -119,8 +121,7 @@ fn Street.start(
 
   if @evening is not none {
     if not @is_deserted() { fail Refusal { reason: "A game is on already." } }
-    @end_game()
-    @outboxes.tell_everyone(called_off)
+    @call_off(is_replaced: true)
   }
 
   players = copy @people.first_items(game.max_children)
