@@ -75,13 +75,27 @@ expect parse_rumor(
 
 expect parse_rumor("Bob will go on turn 8", ["Will", "Bob", "Mo"], 0, 2) is none
 
-test "a whisper is about the child that it means, even among names that are also words" {
-  names: List<Text> = ["Ann", "Will", "May", "Can", "Mark", "Hope", "Bob", "Mo"]
-  (speaker, listener, child) = (0, 7, each(0..8))
-  subject = each(names[child], if child == speaker { "I" } else { names[child].lower_ascii() })
-  opening = each("", "Mo, ", "I heard ", "You overheard: ", "Will told me that ")
-  verb = each("goes", "gets called in", "will go", "may go", "can go", "WILL probably be called")
-  is_in_form = opening is "" | "I heard " and verb is "goes" | "gets called in"
-  expect parse_rumor("{opening}{subject} {verb} on turn 8.", names, speaker, listener)
-    == if is_in_form { some(News { child, turn: 8 }) } else { none }
+// Ann whispers to Mo, among children whose names are also words.
+const wordy_cast: List<Text> = ["Ann", "Will", "May", "Can", "Mark", "Hope", "Bob", "Mo"]
+
+test "a time that's given in the form is heard, even if the child's name is also a word" {
+  child = each(0..8)
+  name = wordy_cast[child]
+  subject = each(name, if name == "Ann" { "I" } else { name.lower_ascii() })
+  (opening, verb) = (each("", "I heard "), each("goes", "gets called in"))
+  expect parse_rumor("{opening}{subject} {verb} on turn 8.", wordy_cast, 0, 7)
+    == News { child, turn: 8 }
+}
+
+test "a word that isn't in the form means that no time is heard, even if it's a child's name" {
+  name = wordy_cast[each(0..8)]
+  subject = each(name, if name == "Ann" { "I" } else { name.lower_ascii() })
+  stray_openings: List<Text> = ["Mo, ", "You overheard: ", "Will told me that "]
+  stray_verbs: List<Text> = ["will go", "may go", "can go", "WILL probably be called"]
+  for opening in stray_openings + ["", "I heard "] {
+    for verb in stray_verbs + ["goes", "gets called in"] {
+      if not stray_openings.has(opening) and not stray_verbs.has(verb) { continue }
+      expect parse_rumor("{opening}{subject} {verb} on turn 8.", wordy_cast, 0, 7) is none
+    }
+  }
 }
