@@ -14,6 +14,10 @@ const stand_in_names: List<Text> = [
 // `turn` is the longest that a turn waits for choices, and `pause` is the time between beats.
 pub data Pace { turn: Duration, pause: Duration } where turn >= 0s and pause >= 0s
 
+// A wait that's long enough to notice and type in, but doesn't drag: the one between a week's
+// evenings, or for a turn that only daydreamers could choose in.
+fn Pace.breather(self) -> Duration { max(@turn / 4, @pause) }
+
 // What was started: a single game, or a week of them.
 pub type Span = game | week
 
@@ -332,7 +336,7 @@ pub fn Evening.due(self) -> MonotonicTime {
     result == min(@since + wait, @deadline())
   }
 
-  if @is_over() { return @since + max(@pace.turn / 4, @pace.pause) }
+  if @is_over() { return @since + @pace.breather() }
   if not @is_choosing() { return @since + @pace.pause }
   if any child in 0..@seats.size { @is_awaited(child) } { return @deadline() }
 
@@ -342,7 +346,7 @@ pub fn Evening.due(self) -> MonotonicTime {
   }
 
   is_slow = has_daydreamer and @seats.all(seat => seat.choice is none)
-  delay = if is_slow { max(@pace.turn / 4, @pace.pause) } else { @pace.pause }
+  delay = if is_slow { @pace.breather() } else { @pace.pause }
   min(@since + delay, @deadline())
 }
 
@@ -445,6 +449,9 @@ fn Evening.play_turn(edit self) -> List<Text> {
   }
 
   was = copy @game
+
+  // allow(slow-guard): it checks at most eight actions, once a turn. `stet prove` shows that it
+  // can't fail, but `play` keeps it for the tests and builds that prove nothing.
   report = @game.play(actions, @weather.cups)
   Story { names: @names, was, now: @game, report, first_shout: @first_shout }.beats()
 }
