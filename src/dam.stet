@@ -22,7 +22,7 @@ pub data Passage {
   outflow: Flow,
   after: Dam,
   outcome: Outcome,
-  leaked: Size = 0,  // the part of the outflow that went through a poked hole
+  leaked: Size = 0,  // what a hole let out of a dam that held, and 0 for any other outcome
   landed: Size = 0,  // the part of the inflow's mud that stayed here loose
 }
 

@@ -16,11 +16,12 @@ pub type StandIn {
   pub readonly overheard: News,
   story: News,                             // what it tells others, which is a lie for a fibber
   rumors: Map<Size, Int> = Map(),          // the supper turn that it was last told for each child
-  known_liars: Set<Size> = Set(),          // those it has called liars, and yesterday's fibbers
+  not_talking_to: Set<Size> = Set(),       // yesterday's fibbers, and any it called liars today
   tales: Map<(Size, Size), Tale> = Map(),  // by who spoke, and then whom it was about
 }
 
-pub spec fn StandIn.shuns(self, speaker: Size) -> Bool { @known_liars.has(speaker) }
+// Not everyone that it shuns has lied. A fibber shuns those who told it the truth that evening.
+pub spec fn StandIn.shuns(self, speaker: Size) -> Bool { @not_talking_to.has(speaker) }
 
 // This evening, `speaker` has given it a time other than `turn` for that child's supper.
 pub spec fn StandIn.heard_otherwise(self, speaker: Size, child: Size, turn: Int) -> Bool {
@@ -43,7 +44,7 @@ pub fn StandIn.new(overheard: News, edit rng: Rng) -> StandIn {
   StandIn { overheard, story: News { ..overheard, turn } }
 }
 
-pub fn StandIn.refuses(self, speaker: Size) -> Bool { @known_liars.has(speaker) }
+pub fn StandIn.refuses(self, speaker: Size) -> Bool { @not_talking_to.has(speaker) }
 
 pub type Answer = trades(News) | wants_news | spots_lie | sulks
 
@@ -76,7 +77,7 @@ pub fn StandIn.hear(edit self, speaker: Size, rumor: News?, turn: Int) -> Answer
   is_consistent = (@tales.get((speaker, told.child)) else tale) == tale
   @tales[(speaker, told.child)] = if is_consistent { tale } else { :changing }
   if told.child == @story.child and told != @story {
-    @known_liars.add(speaker)
+    @not_talking_to.add(speaker)
     return :spots_lie
   }
 
@@ -102,7 +103,7 @@ pub fn StandIn.tomorrow(self, suppers: [Int], overheard: News, edit rng: Rng) ->
 
   var next = StandIn(overheard, edit rng)
   for speaker in 0..suppers.size {
-    if @was_fibbed_to(speaker, suppers) { next.known_liars.add(speaker) }
+    if @was_fibbed_to(speaker, suppers) { next.not_talking_to.add(speaker) }
   }
 
   next
@@ -125,7 +126,7 @@ pub fn sticks_to_its_story(
 }
 
 spec fn talk_alike(a: StandIn, b: StandIn) -> Bool {
-  a.story == b.story and a.known_liars == b.known_liars
+  a.story == b.story and a.not_talking_to == b.not_talking_to
 }
 
 // Its own news comes before any rumor, even its own fib whispered back.
