@@ -5,7 +5,7 @@ import ./fixtures { knock_of }
 import ./harness { TestStreet, street_with }
 import ./screens
 import ./street { set_scores }
-import ./command
+import ./command { Refusal }
 
 // Plays on to an evening's results, which have those scores. Returns all that Ann was sent.
 fn TestStreet.score_evening(edit self, scores: [Size]) -> Text {
@@ -54,7 +54,7 @@ test "a stand-in's cups count for its absent player, whose name and knock last a
   _ = street.score_evening([1, 18, 1])
 
   street.step()
-  expect street.admit("Bob") fails command.Refusal {
+  expect street.admit("Bob") fails Refusal {
     reason: "Bob is taken. Try another name, or type it with your knock.",
   }
 
@@ -141,9 +141,7 @@ test "a week outlasts its last player until the next evening is due, or someone 
     expect reply.starts_with("{off}\nDi starts a {begun}.\n") and not reply.contains("Week so far")
   }
 
-  expect street.admit("Ann", knock_of(0)) fails command.Refusal {
-    reason: "That knock doesn't work.",
-  }
+  expect street.admit("Ann", knock_of(0)) fails Refusal { reason: "That knock doesn't work." }
 }
 
 test "a week whose last player goes on Friday still has a winner" {
