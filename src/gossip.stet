@@ -92,10 +92,9 @@ test "a word that isn't in the form means that no time is heard, even if it's a 
   subject = each(name, if name == "Ann" { "I" } else { name.lower_ascii() })
   stray_openings: List<Text> = ["Mo, ", "You overheard: ", "Will told me that "]
   stray_verbs: List<Text> = ["will go", "may go", "can go", "WILL probably be called"]
-  for opening in stray_openings + ["", "I heard "] {
-    for verb in stray_verbs + ["goes", "gets called in"] {
-      if not stray_openings.has(opening) and not stray_verbs.has(verb) { continue }
-      expect parse_rumor("{opening}{subject} {verb} on turn 8.", wordy_cast, 0, 7) is none
-    }
+  opening = each(stray_openings + ["", "I heard "])
+  verb = each(stray_verbs + ["goes", "gets called in"])
+  if stray_openings.has(opening) or stray_verbs.has(verb) {
+    expect parse_rumor("{opening}{subject} {verb} on turn 8.", wordy_cast, 0, 7) is none
   }
 }
