@@ -15,7 +15,7 @@ pub data Luck { seed: u64, knocks: List<Knock> } where knocks.size == game.max_c
 
 // Only a command that starts a game needs `luck`.
 pub fn Street.obey(edit self, visit: Visit, command: Command, now: MonotonicTime, luck: Luck?) {
-  proved require if command is :start(_, _) { luck is not none }
+  require if command is :start(_, _) { luck is not none }
 
   // Lines can still arrive from a connection whose visit is over, and they do nothing.
   spec is_current = (old @outboxes).is_current(visit)

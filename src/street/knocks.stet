@@ -39,5 +39,7 @@ fn Street.places_kept(self) -> Int { @knocks.count((owner, _) => not @people.has
 // This follows whatever can free a name: a person's going, or a game's end. It can't be a method,
 // since the street's claim about its knocks doesn't hold until it's done.
 fn forget_free_knocks(edit knocks: Map<Text, Knock>, people: [Text], evening: Evening?) {
-  knocks.retain((owner, _) => people.has(owner) or evening?.names.has(owner) == true)
+  knocks.retain((owner, _) => {
+    people.has(owner) or (evening is some(tonight) and tonight.names.has(owner))
+  })
 }
