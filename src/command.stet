@@ -68,7 +68,7 @@ pub fn parse(line: [u8]) -> Command? fails Refusal {
     "look" | "news" => :look
     "who" => :who
     "help" | "rules" | "?" => :help
-    "quit" if rest.is_blank() => :quit
+    "quit" if rest.trim().is_empty() => :quit
     other => parse_choice(Verb.from_name(other) else fail not_a_command(), rest)
   }
 }

@@ -26,6 +26,10 @@ expect parse(each("week 2", "week 9", "week now")) fails Refusal {
   reason: "A game has 3 to 8 children.",
 }
 
+// An invisible character is still a word, outside talk.
+expect parse("quit \t") == :quit
+expect parse("{each("quit", "start", "pack")} \u{200b}") fails Refusal { .. }
+
 expect parse([0xff]) fails Refusal { .. }
 
 test "a line is blank just if it's neither a command nor refused" (text: Text) {
