@@ -109,6 +109,10 @@ test "three in a row become a space just if they're spaces or can't be seen" {
   }
 }
 
+// The flag of Wales is a black flag and six invisible tags.
+expect parse("say \u{1f3f4}\u{e0067}\u{e0062}\u{e0077}\u{e006c}\u{e0073}\u{e007f}")
+  == :say("\u{1f3f4}")
+
 const padding: List<Text> = [" ", "\t", "\u{a0}", "\u{200b}", "\u{2800}", "\u{3164}", "\u{e0020}"]
 
 type Padding = Int where 0 <= it < 7

@@ -3,6 +3,21 @@ import tasks
 import server/scenarios { close, wait }
 import ../main { come_out, receive, receive_until, send, stand_in_in, with_server }
 
+test "a first game begins as README.md shows, whatever the deal" with scenarios {
+  with_server(() => {
+    expect receive("Ann")
+      == "CALLED IN FOR SUPPER\nIt's raining, and the gutter is starting to run.\nWhat's your name?\n"
+    expect send("Ann", "Ann\n").starts_with("Hello, Ann. On the street: Ann.\nWhen your friends")
+    opening = send("Ann", "start\n")
+    expect opening.starts_with("Ann starts a game.\nOut in the rain: Ann, ")
+    expect opening.contains("\n  o Hydrant  (slumping)          0/20    5     3  ..........##\n")
+    expect opening.contains(" Ann (you)           0/12    3     3  ......#\n")
+    expect opening.ends_with("within 60s: pack, scoop up|down, poke up|down|mine, or move STOP.\n")
+    expect send("Ann", "pack\n") == "You'll pack your wall.\n"
+    expect receive_until("Ann", "The rain comes down", 2).contains("Ann packs 3 mud onto the wall.")
+  })
+}
+
 test "one player and two stand-ins play a whole game, and can start another" with scenarios {
   with_server(() => {
     come_out(["Ann"])
