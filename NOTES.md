@@ -64,6 +64,6 @@ None.
 ### Lines and connections
 - A name can't be "You".
 - A line is at most 400 bytes, and after a burst of 20, lines that aren't blank are read at 4 a second.
-- Control characters and runs of spaces in talk become one space. The invisible characters that count toward a run of padding are those, Unicode's default-ignorable characters and blank Braille. The space before the talk counts too.
+- Control characters and runs of spaces in talk become one space. In a run of padding, an invisible character is a control character, one of Unicode's default-ignorable characters or blank Braille, and the space before the talk counts too.
 - A line is blank if it has only spaces or control characters, and isn't too long. What follows a run of them, even a hang-up, takes effect within a second, and an endless flood holds up nobody else. At "What's your name?", blank lines that arrive together are refused as one.
 - A connection is closed after a minute of silence before it has a name, or if it stops reading what it's sent.

@@ -180,25 +180,27 @@ text is ready to be sent.
   stand-in's choice on no supper time but those that it overheard or was told.
 - Nobody gets a name that's found to be in use without its knock. With the knock, only the limit on
   arrivals can keep you out. A stand-in never plays your seat while you're connected.
-- Nothing that anyone does moves a turn's deadline or the time of a week's next evening, and a turn
-  is never due after its deadline.
-- A stand-in's overnight grudges are against exactly those from whom it heard a false time. During
-  an evening, it's listed as not talking to you exactly when it would refuse your whisper.
+- While a game goes on, nothing that anyone does moves a turn's deadline or the time of a week's
+  next evening, and a turn is never due after its deadline.
+- A stand-in holds a grudge overnight exactly if it remembers a false time from you, and it
+  remembers just the times that it traded for or called a lie. During an evening, it's listed as not
+  talking to you exactly when it would refuse your whisper.
 
 ### Only tested
 - Reading what you type is only tested. That includes which lines are refused, whom a whisper is for
   and which stand-in is handed it, which time a stand-in hears in it, and closing up padding.
 - So are what each choice does, how far you can reach, and when a dam slumps, spills or bursts.
 - So is most of the printed text, including the board, the scores, totals and winners as they're
-  printed, what's said of holes and spills, and which stand-ins `who` lists. A referee reads random
-  games as a watcher, and checks the forecasts, announcements, scores and winners against the boards.
+  printed, what's said of holes and spills, and which stand-ins `who` lists. A referee watches
+  random games, and checks the forecasts, announcements, scores and winners against the boards.
 - That no other line gives a secret away is tested by comparing games that differ in one.
 - Finding which names are in use is only tested, and so is that each player is told a random knock.
 - So are the connections and the clock: that your text reaches you, that a drop is noticed, that
   each step is taken when it's due, and the limits on lines, arrivals and silence.
-- So are the deal and its odds, how stand-ins trade and play, when they tell you of a grudge, the
-  line for the next game, and that a week has five evenings. Take anything else that isn't listed as
-  proved, here or in NOTES.md, as only tested.
+- So are how stand-ins trade and play, when they tell you of a grudge, and that their memory lasts
+  while their player comes and goes.
+- So are the deal and its odds, the line for the next game, and that a week has five evenings. Take
+  any other rule, here or in NOTES.md, as only tested unless it's listed as proved.
 
 The proofs don't rule out a crash. As it runs, the server checks that each deal is a legal one and
 that its numbers are in range. If such a check fails while a turn is played, the server stops.
