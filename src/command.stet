@@ -55,10 +55,10 @@ pub fn is_blank(line: [u8]) -> Bool {
 pub fn parse(line: [u8]) -> Command? fails Refusal {
   text = line.utf8() else fail Refusal { reason: "That isn't UTF-8 text." }
   spaced = with_plain_spaces(text)
+  first_word = try spaced.words().first()
 
   // `rest` keeps the space that it begins with, which counts toward a run of padding.
-  (first_word, rest) = unicode.split_prefix_where(spaced.trim_start(), letter => letter != ' ')
-  if first_word.is_empty() { return none }
+  rest = spaced.trim_start().trim_prefix(first_word)
 
   match first_word.lower_ascii() {
     "say" => parse_say(rest)
@@ -98,10 +98,11 @@ const filler: List<Text> = ["a", "at", "from", "hole", "in", "mud", "my", "the",
 const pack_targets: List<Text> = ["wall", "dam", "mud", "mine"]
 
 fn parse_choice(verb: Verb, rest: Str) -> Command fails Refusal {
-  var words = rest.words().map(word => word.lower_ascii())
-  target = words.pop() else return :choose(verb, none)
+  var words = rest.words().list()
+  last_word = words.pop() else return :choose(verb, none)
+  target = last_word.lower_ascii()
   is_aimed = verb is not :pack or pack_targets.has(target)
-  if not (is_aimed and words.all(word => filler.has(word))) { fail not_a_command() }
+  if not (is_aimed and words.all(word => filler.has(word.lower_ascii()))) { fail not_a_command() }
   :choose(verb, target)
 }
 
